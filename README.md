@@ -1,0 +1,3 @@
+# Species Risk Assessment
+
+A full-screen terminal form for assessing a species from uncertain figures.

@@ -1,0 +1,28 @@
+// Everything that the assessor has entered.
+import ./facts { Estimate, Fact }
+
+// The facts that are typed in.
+pub table Typed | fact: Fact {
+  population    | :population
+  decline       | :decline
+}
+
+pub data Assessment {
+  species: Text = "",
+  population: Estimate = Estimate {},
+  decline: Estimate = Estimate {},
+}
+
+pub fn Assessment.estimate(self, typed: Typed) -> Estimate {
+  match typed {
+    :population => @population
+    :decline => @decline
+  }
+}
+
+pub fn Assessment.with_estimate(self, typed: Typed, estimate: Estimate) -> Assessment {
+  match typed {
+    :population => Assessment { ..self, population: estimate }
+    :decline => Assessment { ..self, decline: estimate }
+  }
+}

@@ -1,0 +1,87 @@
+// The facts that an assessment rests on, and uncertain estimates of them.
+
+// A figure in its fact's smallest unit: individuals, hundredths of a percent, km² or squares.
+pub type Amount = Int where it >= 0
+
+pub table Fact | title: Str         | unit: Str            | most: Amount    | is_worse_when_high: Bool {
+  population   | "Population"       | "mature individuals" | Int.max_value() | false
+  decline      | "Decline"          | "% of population"    | 100_00          | true
+  range        | "Enclosing range"  | "km²"                | Int.max_value() | false
+  squares      | "Occupied squares" | "of 2 × 2 km"        | Int.max_value() | false
+}
+
+// Why something that was typed or read can't be used, in words for the assessor.
+pub data Refusal { message: Text }
+
+type Percent = Decimal(2)
+
+pub fn Fact.format(self, amount: Amount) -> Text {
+  if self is :decline {
+    Percent.units(amount).text().without_trailing_zeros()
+  } else {
+    amount.with_commas()
+  }
+}
+
+pub fn Fact.parse(self, typed: Str) -> Amount {
+  claim if succeeds { result <= @most }
+
+  if self is :decline {
+    parse_percent(typed) else fail Refusal {
+      message: "A decline is 0 to 100, with at most two decimals. Enter 0 if there is none.",
+    }
+  } else {
+    parse_whole_number(typed)
+      else fail Refusal { message: "{@title} needs a whole number, such as 2500 or 2,500." }
+  }
+}
+
+fn parse_percent(typed: Str) -> Amount? {
+  percent = try Percent.read(typed.trim_suffix("%").trim())
+  if 0 <= percent <= 100 { percent.units } else { none }
+}
+
+// Commas have to separate thousands, so that a decimal comma, as in 2,5, isn't read as 25.
+fn parse_whole_number(typed: Str) -> Amount? {
+  amount = try Amount.of(try typed.replace(",", "").to_int())
+  if typed.has(',') and typed != amount.with_commas() { none } else { amount }
+}
+
+pub type Part = low | best | high
+
+// Each part is none if it was left blank, which means that it's unknown.
+pub data Estimate { low: Amount? = none, best: Amount? = none, high: Amount? = none }
+  where is_in_order(low, best) and is_in_order(best, high) and is_in_order(low, high)
+
+fn is_in_order(lower: Amount?, upper: Amount?) -> Bool {
+  if lower is some(a) and upper is some(b) { a <= b } else { true }
+}
+
+pub fn Estimate.of_parts(low: Amount?, best: Amount?, high: Amount?) -> Estimate {
+  if not (is_in_order(low, best) and is_in_order(best, high) and is_in_order(low, high)) {
+    fail Refusal { message: "Low, best and high must be in that order. Change the others first." }
+  }
+
+  Estimate { low, best, high }
+}
+
+pub fn Estimate.get(self, part: Part) -> Amount? {
+  match part {
+    :low => @low
+    :best => @best
+    :high => @high
+  }
+}
+
+pub fn Estimate.with_part(self, part: Part, amount: Amount?) -> Estimate {
+  match part {
+    :low => Estimate.of_parts(amount, @best, @high)
+    :best => Estimate.of_parts(@low, amount, @high)
+    :high => Estimate.of_parts(@low, @best, amount)
+  }
+}
+
+// Reads one part of an estimate, which is none if it's blank.
+pub fn Fact.parse_part(self, typed: Str) -> Amount? {
+  if typed.is_blank() { none } else { @parse(typed.trim()) }
+}

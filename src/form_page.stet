@@ -1,0 +1,87 @@
+// The form: the species, and a low, best and high figure for each fact.
+import extra/term_ui as ui
+import extra/tui { Style }
+import ./app { App, Field, FormRow, Prompt }
+import ./assessment { Typed }
+import ./facts { Estimate, Fact, Part }
+
+const title_width = 17
+const figure_width = 13
+
+pub fn show(edit app: App) {
+  text_row("Species", app.assessment.species, is_selected: app.row is :species)
+  ui.label("")
+  heading_row()
+  for typed in Typed.all {
+    selected: Part? = if typed_fact(app.row) == typed { app.part } else { none }
+    estimate_row(typed.fact, app.assessment.estimate(typed), selected)
+  }
+
+  handle_keys(edit app)
+}
+
+table typed_fact(row: FormRow) -> Typed? {
+  :population => :population
+  :decline    => :decline
+  :species    => none
+}
+
+fn text_row(title: Str, text: Str, is_selected: Bool) {
+  ui.row(gap: 1, () => {
+    ui.label(title, width: :fixed(title_width))
+    shown = if text.is_empty() { "unknown" } else { text }
+    ui.label(shown, style: Style { reverse: is_selected, dim: text.is_empty() })
+  })
+}
+
+fn heading_row() {
+  ui.row(gap: 1, style: Style { bold: true }, () => {
+    ui.label("", width: :fixed(title_width))
+    for part in Part.all {
+      ui.label(part.name, align: :right, width: :fixed(figure_width))
+    }
+  })
+}
+
+fn estimate_row(fact: Fact, estimate: Estimate, selected: Part?) {
+  ui.row(gap: 1, () => {
+    ui.label(fact.title, width: :fixed(title_width))
+    for part in Part.all {
+      amount = estimate.get(part)
+      text: Text = if amount is some(known) { fact.format(known) } else { "unknown" }
+      style = Style { reverse: selected == part, dim: amount is none }
+      ui.label(text, style: style, align: :right, width: :fixed(figure_width))
+    }
+
+    ui.label(fact.unit, style: ui.theme().muted, width: :fill)
+  })
+}
+
+fn handle_keys(edit app: App) {
+  if ui.is_pressed(:up) { app.move_down(-1) }
+  if ui.is_pressed(:down) { app.move_down(1) }
+  match app.row {
+    :species => if ui.is_pressed(:enter, help: "edit") { app.open(:species) }
+    :population => handle_figure_keys(edit app, :population)
+    :decline => handle_figure_keys(edit app, :decline)
+  }
+}
+
+fn handle_figure_keys(edit app: App, typed: Typed) {
+  field = Field.figure(typed, app.part)
+  if ui.is_pressed(:left) { app.move_across(-1) }
+  if ui.is_pressed(:right) { app.move_across(1) }
+  if ui.is_pressed(:enter, help: "edit") { app.open(field) }
+
+  // As in a spreadsheet, typing a number replaces the one under the cursor.
+  for digit in "0123456789".chars {
+    if ui.is_pressed(:char(digit)) { app.prompt = Prompt { field, text: "{digit}" } }
+  }
+
+  if ui.is_pressed(:char('d'), help: "blank") or ui.is_pressed(:delete) {
+    app.clear_figure(typed, app.part)
+  }
+
+  has_best = app.assessment.estimate(typed).best is not none
+  if has_best and ui.is_pressed(:char('='), help: "best is exact") { app.make_exact(typed) }
+}

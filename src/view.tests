@@ -1,0 +1,49 @@
+// A Session runs the view with no terminal.
+import ./assessment { Assessment }
+import ./facts { Estimate }
+
+const down = "\x1b[B"
+const left = "\x1b[D"
+const escape = "\x1b"
+const clear_line = "\x15"
+
+// Types each group of keys into a new assessment, and returns the state and the screen's text.
+fn after_typing(groups: [Text]) -> (App, Text) {
+  var app = App.new(Assessment {}), session = ui.Session.new((80, 24))
+  for keys in groups { session.send_keys(keys) }
+  frame = session.render((edit provider) => with ui.View = edit provider { show(edit app) })
+  (app, frame.text())
+}
+
+fn entered(groups: [Text]) -> Assessment { after_typing(groups).0.assessment }
+
+fn screen(groups: [Text]) -> Text { after_typing(groups).1 }
+
+test "the species is typed in, and its letters aren't shortcuts" {
+  expect entered(["\rSpotted quoll \r"]).species == "Spotted quoll"
+}
+
+test "three numbers fill a row from left to right" {
+  keys: List<Text> = [down, "200\r1500\r4,000\r"]
+  expect entered(keys).population == Estimate { low: 200, best: 1500, high: 4000 }
+  expect screen(keys).contains("200         1,500         4,000")
+}
+
+test "a figure that's refused stays in the prompt, with the reason" {
+  (app, text) = after_typing([down, "200\r100\r"])
+  expect app.assessment.population == Estimate { low: 200 }
+  expect app.prompt?.text == "100" and text.contains("must be in that order")
+}
+
+test "Escape leaves a figure as it was" {
+  expect entered([down, down, "12.5\r", left, "7", escape]).decline == Estimate { low: 12_50 }
+}
+
+test "a figure that's erased is unknown again" {
+  erase: Text = each("d", "\x1b[3~", "\r{clear_line}\r")
+  expect entered([down, "200\r", left, erase]).population == Estimate {}
+}
+
+test "= makes the best figure exact" {
+  expect entered([down, "1\r20\r="]).population == Estimate { low: 20, best: 20, high: 20 }
+}
