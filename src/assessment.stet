@@ -1,4 +1,5 @@
 // Everything that the assessor has entered.
+import ./criteria { Criterion }
 import ./facts { Estimate, Fact }
 
 // The facts that are typed in.
@@ -11,6 +12,7 @@ pub data Assessment {
   species: Text = "",
   population: Estimate = Estimate {},
   decline: Estimate = Estimate {},
+  criteria: List<Criterion> = criteria.standard(),
 }
 
 pub fn Assessment.estimate(self, typed: Typed) -> Estimate {

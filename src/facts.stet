@@ -10,6 +10,23 @@ pub table Fact | title: Str         | unit: Str            | most: Amount    | i
   squares      | "Occupied squares" | "of 2 × 2 km"        | Int.max_value() | false
 }
 
+// Returns whether `amount` is at least as safe for the species as `other`.
+pub fn Fact.is_no_worse(self, amount: Amount, other: Amount) -> Bool {
+  if @is_worse_when_high { amount <= other } else { amount >= other }
+}
+
+// An exact figure for every fact: one way that things might really be.
+pub data Figures { population: Amount, decline: Amount, range: Amount, squares: Amount }
+
+pub fn Figures.get(self, fact: Fact) -> Amount {
+  match fact {
+    :population => @population
+    :decline => @decline
+    :range => @range
+    :squares => @squares
+  }
+}
+
 // Why something that was typed or read can't be used, in words for the assessor.
 pub data Refusal { message: Text }
 
