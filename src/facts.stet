@@ -18,6 +18,15 @@ pub fn Fact.is_no_worse(self, amount: Amount, other: Amount) -> Bool {
 // An exact figure for every fact: one way that things might really be.
 pub data Figures { population: Amount, decline: Amount, range: Amount, squares: Amount }
 
+pub fn Figures.of(amount: fn(Fact) -> Amount) -> Figures {
+  Figures {
+    population: amount(:population),
+    decline: amount(:decline),
+    range: amount(:range),
+    squares: amount(:squares),
+  }
+}
+
 pub fn Figures.get(self, fact: Fact) -> Amount {
   match fact {
     :population => @population
@@ -80,6 +89,10 @@ pub fn Estimate.of_parts(low: Amount?, best: Amount?, high: Amount?) -> Estimate
   }
 
   Estimate { low, best, high }
+}
+
+pub fn Estimate.fits(self, fact: Fact) -> Bool {
+  is_in_order(@low, fact.most) and is_in_order(@best, fact.most) and is_in_order(@high, fact.most)
 }
 
 pub fn Estimate.get(self, part: Part) -> Amount? {

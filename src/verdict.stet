@@ -1,0 +1,101 @@
+// The best category and the plausible span around it.
+//
+// A worse figure never gives a milder category, so the two extremes of the estimates give the two
+// ends of the span, and nothing between them has to be tried.
+import ./criteria { Category, Criterion, category_for }
+import ./estimates { Estimates }
+import ./facts { Fact, Figures }
+
+pub data Span { mildest: Category, worst: Category }
+
+pub spec fn Span.has(self, category: Category) -> Bool {
+  @mildest.severity() <= category.severity() <= @worst.severity()
+}
+
+pub fn Span.text(self) -> Text {
+  if @mildest == @worst { @worst.code } else { "{@mildest.code} to {@worst.code}" }
+}
+
+pub fn plausible_span(rules: [Criterion], estimates: Estimates) -> Span {
+  // However things really are, their category is in the span.
+  claim every figures: Figures {
+    if estimates.allows(figures) { result.has(category_for(rules, figures)) }
+  }
+
+  // It's no wider than it has to be, since each end could really happen.
+  claim any figures: Figures {
+    estimates.allows(figures) and category_for(rules, figures) == result.mildest
+  }
+
+  claim any figures: Figures {
+    estimates.allows(figures) and category_for(rules, figures) == result.worst
+  }
+
+  Span {
+    mildest: category_for(rules, estimates.extreme(:mild)),
+    worst: category_for(rules, estimates.extreme(:severe)),
+  }
+}
+
+// Returns none for Data Deficient: no criterion is met, but one could be once the blanks are known.
+pub fn best_category(rules: [Criterion], estimates: Estimates) -> Category? {
+  // It's never too severe, whatever the blanks turn out to be, and it could be exactly right.
+  claim if result is some(best) {
+    every figures: Figures {
+      if estimates.allows_at_best(figures) {
+        best.severity() <= category_for(rules, figures).severity()
+      }
+    }
+  }
+
+  claim any figures: Figures {
+    estimates.allows_at_best(figures)
+      and category_for(rules, figures) == (result else :least_concern)
+  }
+
+  // No species is called safe on the strength of a blank, or Data Deficient when it is safe.
+  claim if result == :least_concern {
+    every figures: Figures {
+      if estimates.allows_at_best(figures) { category_for(rules, figures) is :least_concern }
+    }
+  }
+
+  claim if result is none {
+    any figures: Figures {
+      estimates.allows_at_best(figures) and category_for(rules, figures) is not :least_concern
+    }
+  }
+
+  supported = category_for(rules, estimates.best_or(:mild))
+  feared = category_for(rules, estimates.best_or(:severe))
+  if supported is :least_concern and feared is not :least_concern { none } else { supported }
+}
+
+pub proof fn best_is_in_span(rules: [Criterion], estimates: Estimates) {
+  claim if best_category(rules, estimates) is some(best) {
+    plausible_span(rules, estimates).has(best)
+  }
+}
+
+// To narrow is to raise a low figure, lower a high one, or fill in a blank.
+spec fn is_narrower(after: Estimates, before: Estimates) -> Bool {
+  every fact: Fact {
+    (if before.get(fact).low is some(low) {
+      after.get(fact).low is some(new) and new >= low
+    } else {
+      true
+    })
+      and (if before.get(fact).high is some(high) {
+        after.get(fact).high is some(new) and new <= high
+      } else {
+        true
+      })
+  }
+}
+
+pub proof fn narrowing_never_widens(rules: [Criterion], before: Estimates, after: Estimates) {
+  require is_narrower(after, before)
+
+  claim plausible_span(rules, before).has(plausible_span(rules, after).mildest)
+  claim plausible_span(rules, before).has(plausible_span(rules, after).worst)
+}
