@@ -36,6 +36,10 @@ pub fn Figures.get(self, fact: Fact) -> Amount {
   }
 }
 
+pub fn Figures.with_amount(self, fact: Fact, amount: Amount) -> Figures {
+  Figures.of(other => if other == fact { amount } else { @get(other) })
+}
+
 // Why something that was typed or read can't be used, in words for the assessor.
 pub data Refusal { message: Text }
 
@@ -102,6 +106,8 @@ pub fn Estimate.get(self, part: Part) -> Amount? {
     :high => @high
   }
 }
+
+pub fn Estimate.blanks(self) -> List<Part> { Part.all.filter(part => @get(part) is none) }
 
 pub fn Estimate.with_part(self, part: Part, amount: Amount?) -> Estimate {
   match part {

@@ -12,6 +12,8 @@ pub spec fn Span.has(self, category: Category) -> Bool {
   @mildest.severity() <= category.severity() <= @worst.severity()
 }
 
+pub fn Span.steps(self) -> Int { @worst.severity() - @mildest.severity() }
+
 pub fn Span.text(self) -> Text {
   if @mildest == @worst { @worst.code } else { "{@mildest.code} to {@worst.code}" }
 }

@@ -1,0 +1,80 @@
+// The uncertain facts that could change the category, and which of them matters most.
+import ./criteria { Condition, Criterion, category_for }
+import ./estimates { Estimates }
+import ./facts { Amount, Fact, Figures, Part }
+import ./verdict { Span }
+
+// The category moves across `swing` as this fact goes from one end of its estimate to the other.
+// If `acts_alone`, it does that with the other facts at their best estimates. If not, it needs
+// another fact to turn out differently too.
+pub data Unknown { fact: Fact, swing: Span, acts_alone: Bool }
+
+// Returns every fact that could change the category, with the one that matters most first.
+pub fn ranked(rules: [Criterion], estimates: Estimates) -> List<Unknown> {
+  claim every fact: Fact {
+    result.any(unknown => unknown.fact == fact) == (examine(rules, estimates, fact) is not none)
+  }
+
+  var found = List<Unknown>()
+  for fact in Fact.all {
+    if examine(rules, estimates, fact) is some(unknown) { found.push(unknown) }
+  }
+
+  found.sort_by(
+    unknown => (
+      not unknown.acts_alone,
+      -unknown.swing.steps(),
+      -unknown.swing.worst.severity(),
+      -estimates.get(unknown.fact).blanks().size,
+    )
+  )
+  found
+}
+
+// Returns none if this fact can't change the category, wherever the others lie in their estimates.
+fn examine(rules: [Criterion], estimates: Estimates, fact: Fact) -> Unknown? {
+  claim if result is some(unknown) { unknown.fact == fact and unknown.swing.steps() > 0 }
+
+  alone = swing_at(rules, estimates, fact, estimates.best_or(:mild))
+  if alone.steps() > 0 { return Unknown { fact, swing: alone, acts_alone: true } }
+
+  // If the fact ever tips a criterion, it does so where the other facts only just meet that
+  // criterion, since that's where the fewest other criteria are met to hide the change.
+  var widest = alone
+  for rule in rules {
+    swing = swing_at(rules, estimates, fact, just_meeting(rule, estimates))
+    if (swing.steps(), swing.worst.severity()) > (widest.steps(), widest.worst.severity()) {
+      widest = swing
+    }
+  }
+
+  if widest.steps() > 0 { Unknown { fact, swing: widest, acts_alone: false } } else { none }
+}
+
+// Returns the categories at the two ends of one fact's estimate, with the rest as in `others`.
+fn swing_at(rules: [Criterion], estimates: Estimates, fact: Fact, others: Figures) -> Span {
+  Span {
+    mildest: category_for(rules, others.with_amount(fact, estimates.bound(fact, :mild))),
+    worst: category_for(rules, others.with_amount(fact, estimates.bound(fact, :severe))),
+  }
+}
+
+// Returns the mildest figures within the estimates that meet this criterion. A condition that the
+// estimates rule out is passed over.
+fn just_meeting(rule: Criterion, estimates: Estimates) -> Figures {
+  worst = estimates.extreme(:severe)
+  var figures = estimates.extreme(:mild)
+  for condition in rule.conditions {
+    if condition.holds(worst) and not condition.holds(figures) {
+      figures = figures.with_amount(condition.fact, mildest_meeting(condition))
+    }
+  }
+
+  figures
+}
+
+// Some figure has to meet the condition, or the step past its threshold could leave the range.
+fn mildest_meeting(condition: Condition) -> Amount {
+  if condition.includes_threshold { return condition.threshold }
+  if condition.fact.is_worse_when_high { condition.threshold + 1 } else { condition.threshold - 1 }
+}

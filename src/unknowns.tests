@@ -1,0 +1,114 @@
+import ./facts { Estimate }
+
+fn exactly(amount: Amount) -> Estimate { Estimate { low: amount, best: amount, high: amount } }
+
+fn listed(estimates: Estimates) -> List<Text> {
+  ranked(criteria.standard(), estimates).map(unknown => {
+    "{unknown.fact.name} {unknown.swing.text()}{if unknown.acts_alone { "" } else { " with others" }}"
+  })
+}
+
+test "on a blank form everything matters, but the range only if there's a decline" {
+  expect listed(Estimates {}) == [
+    "population LC to CR",
+    "decline LC to CR",
+    "range LC to CR with others",
+    "squares LC to CR with others",
+  ]
+}
+
+test "a blank that can't change the category isn't listed" {
+  expect listed(Estimates { decline: exactly(0) }) == ["population LC to CR"]
+  expect listed(Estimates { population: Estimate { high: 49 } }).is_empty()
+}
+
+test "the fact that moves the category furthest comes first" {
+  estimates = Estimates {
+    population: Estimate { low: 200, best: 900, high: 950 },
+    range: exactly(50_000),
+    squares: exactly(900),
+  }
+
+  expect listed(estimates) == ["decline VU to CR", "population VU to EN"]
+}
+
+test "of two that move it as far, the one with more blanks comes first" {
+  population = Estimate { low: 1, best: 90_000, high: 100_000 }
+  expect listed(Estimates { population })[0] == "decline LC to CR"
+}
+
+test "a fact that matters only for middling values of another is found" {
+  // With no decline the range meets nothing, and with the worst one A2 gives CR anyway.
+  estimates = Estimates { population: exactly(50_000), squares: exactly(900) }
+  expect listed(estimates) == ["decline LC to CR", "range LC to CR with others"]
+}
+
+// Small figures make thresholds and bounds collide. They stop short of `beyond`, which stands for
+// all that's larger.
+type Small = Int where 0 <= it <= 3
+const beyond = 4
+
+data SmallCondition { fact: Fact, threshold: Small, includes_threshold: Bool }
+data SmallCriterion { category: criteria.Category, first: SmallCondition, second: SmallCondition? }
+data SmallEstimate { amounts: [Small; 3], is_given: [Bool; 3] }
+
+fn SmallCondition.full(self) -> Condition {
+  Condition { fact: @fact, threshold: @threshold, includes_threshold: @includes_threshold }
+}
+
+fn SmallCriterion.full(self) -> Criterion {
+  var conditions: List<Condition> = [@first.full()]
+  if @second is some(second) { conditions.push(second.full()) }
+  Criterion { code: "X", category: @category, conditions }
+}
+
+fn SmallEstimate.part(self, at: Int) -> Amount? {
+  if @is_given[at] { @amounts.sorted()[at] } else { none }
+}
+
+fn SmallEstimate.full(self) -> Estimate {
+  Estimate { low: @part(0), best: @part(1), high: @part(2) }
+}
+
+fn possible(estimate: Estimate) -> List<Amount> {
+  var amounts = List<Amount>()
+  for amount in (estimate.low else 0)..=(estimate.high else beyond) { amounts.push(amount) }
+  amounts
+}
+
+// Tries every way that things could be, and every other figure for this fact.
+fn can_change_category(rules: [Criterion], estimates: Estimates, fact: Fact) -> Bool {
+  for population in possible(estimates.population) {
+    for decline in possible(estimates.decline) {
+      for range in possible(estimates.range) {
+        for squares in possible(estimates.squares) {
+          figures = Figures { population, decline, range, squares }
+          category = category_for(rules, figures)
+          for other in possible(estimates.get(fact)) {
+            if category_for(rules, figures.with_amount(fact, other)) != category { return true }
+          }
+        }
+      }
+    }
+  }
+
+  false
+}
+
+test "the list is what trying every figure finds" (
+  small_rules: [SmallCriterion; 4],
+  small: [SmallEstimate; 4],
+) {
+  rules = small_rules.map(rule => rule.full())
+  estimates = Estimates {
+    population: small[0].full(),
+    decline: small[1].full(),
+    range: small[2].full(),
+    squares: small[3].full(),
+  }
+
+  found = ranked(rules, estimates).map(unknown => unknown.fact)
+  for fact in Fact.all {
+    expect found.has(fact) == can_change_category(rules, estimates, fact)
+  }
+}
