@@ -9,11 +9,25 @@ import ./verdict { Span }
 // another fact to turn out differently too.
 pub data Unknown { fact: Fact, swing: Span, acts_alone: Bool }
 
+spec fn never_matters(rules: [Criterion], estimates: Estimates, fact: Fact) -> Bool {
+  every figures: Figures {
+    every amount: Amount {
+      if estimates.allows(figures) and estimates.allows(figures.with_amount(fact, amount)) {
+        category_for(rules, figures) == category_for(rules, figures.with_amount(fact, amount))
+      }
+    }
+  }
+}
+
 // Returns every fact that could change the category, with the one that matters most first.
 pub fn ranked(rules: [Criterion], estimates: Estimates) -> List<Unknown> {
+  // Learning a fact that's left out can't change the category, whatever the others really are.
   claim every fact: Fact {
-    result.any(unknown => unknown.fact == fact) == (examine(rules, estimates, fact) is not none)
+    result.any(unknown => unknown.fact == fact) or never_matters(rules, estimates, fact)
   }
+
+  // Each fact that's listed really can change it.
+  claim every unknown in result { not never_matters(rules, estimates, unknown.fact) }
 
   var found = List<Unknown>()
   for fact in Fact.all {
@@ -33,7 +47,8 @@ pub fn ranked(rules: [Criterion], estimates: Estimates) -> List<Unknown> {
 
 // Returns none if this fact can't change the category, wherever the others lie in their estimates.
 fn examine(rules: [Criterion], estimates: Estimates, fact: Fact) -> Unknown? {
-  claim if result is some(unknown) { unknown.fact == fact and unknown.swing.steps() > 0 }
+  claim if result is some(unknown) { unknown.fact == fact }
+  claim (result is none) == never_matters(rules, estimates, fact)
 
   alone = swing_at(rules, estimates, fact, estimates.best_or(:mild))
   if alone.steps() > 0 { return Unknown { fact, swing: alone, acts_alone: true } }
@@ -48,7 +63,57 @@ fn examine(rules: [Criterion], estimates: Estimates, fact: Fact) -> Unknown? {
     }
   }
 
+  proof if widest.steps() <= 0 { no_swing_means_no_change(rules, estimates, fact) }
   if widest.steps() > 0 { Unknown { fact, swing: widest, acts_alone: false } } else { none }
+}
+
+proof fn no_swing_means_no_change(rules: [Criterion], estimates: Estimates, fact: Fact) {
+  require every rule in rules {
+    swing_at(rules, estimates, fact, just_meeting(rule, estimates)).steps() <= 0
+  }
+
+  claim never_matters(rules, estimates, fact)
+
+  prove every figures: Figures {
+    every amount: Amount {
+      if estimates.allows(figures) and estimates.allows(figures.with_amount(fact, amount)) {
+        category_for(rules, figures) == category_for(rules, figures.with_amount(fact, amount))
+      }
+    }
+  } by {
+    no_more_severe(rules, estimates, fact, figures, figures.with_amount(fact, amount))
+    no_more_severe(rules, estimates, fact, figures.with_amount(fact, amount), figures)
+  }
+}
+
+proof fn no_more_severe(
+  rules: [Criterion],
+  estimates: Estimates,
+  fact: Fact,
+  one: Figures,
+  other: Figures,
+) {
+  require every rule in rules {
+    swing_at(rules, estimates, fact, just_meeting(rule, estimates)).steps() <= 0
+  }
+
+  require estimates.allows(one) and estimates.allows(other)
+  require other == one.with_amount(fact, other.get(fact))
+
+  claim category_for(rules, one).severity() <= category_for(rules, other).severity()
+
+  prove every rule in rules {
+    if rule.is_met(one) {
+      rule.category.severity() <= category_for(rules, other).severity()
+    }
+  } by {
+    spec mild = just_meeting(rule, estimates).with_amount(fact, estimates.bound(fact, :mild))
+    spec severe = just_meeting(rule, estimates).with_amount(fact, estimates.bound(fact, :severe))
+    prove rule.is_met(severe)
+    prove category_for(rules, severe).severity() <= category_for(rules, mild).severity()
+    prove is_no_worse(mild, other)
+    prove category_for(rules, mild).severity() <= category_for(rules, other).severity()
+  }
 }
 
 // Returns the categories at the two ends of one fact's estimate, with the rest as in `others`.
@@ -62,6 +127,13 @@ fn swing_at(rules: [Criterion], estimates: Estimates, fact: Fact, others: Figure
 // Returns the mildest figures within the estimates that meet this criterion. A condition that the
 // estimates rule out is passed over.
 fn just_meeting(rule: Criterion, estimates: Estimates) -> Figures {
+  claim estimates.allows(result)
+  claim every other: Figures {
+    if estimates.allows(other) and rule.is_met(other) {
+      rule.is_met(result) and is_no_worse(result, other)
+    }
+  }
+
   worst = estimates.extreme(:severe)
   var figures = estimates.extreme(:mild)
   for condition in rule.conditions {
@@ -71,6 +143,13 @@ fn just_meeting(rule: Criterion, estimates: Estimates) -> Figures {
   }
 
   figures
+}
+
+spec fn is_no_worse(figures: Figures, other: Figures) -> Bool {
+  figures.population >= other.population
+    and figures.decline <= other.decline
+    and figures.range >= other.range
+    and figures.squares >= other.squares
 }
 
 // Some figure has to meet the condition, or the step past its threshold could leave the range.
