@@ -1,6 +1,7 @@
 // The state of the interface, and what the assessor can do to it. It knows nothing of the screen.
 import ./assessment { Assessment, Typed }
 import ./facts { Estimate, Part }
+import ./findings { Findings }
 
 // Something that a line of text can be entered into.
 pub type Field = species | figure(Typed, Part)
@@ -10,6 +11,7 @@ pub data Prompt { field: Field, text: Text, problem: Text = "" }
 
 pub type App {
   pub readonly assessment: Assessment,
+  pub readonly findings: Findings,
   pub prompt: Prompt? = none,
   // The cursor on the form.
   pub row: FormRow = :species,
@@ -18,10 +20,15 @@ pub type App {
 
 pub type FormRow = species | population | decline
 
-pub fn App.new(assessment: Assessment) -> App { App { assessment } }
+pub fn App.new(assessment: Assessment) -> App {
+  App { assessment, findings: Findings.of(assessment) }
+}
 
 // Every change to the assessment goes through here.
-fn App.change(edit self, changed: Assessment) { @assessment = changed }
+fn App.change(edit self, changed: Assessment) {
+  @findings = Findings.of(changed)
+  @assessment = changed
+}
 
 // Returns what a field holds, as it would be typed.
 pub fn App.text_of(self, field: Field) -> Text {

@@ -13,7 +13,7 @@ pub data Assessment {
   population: Estimate = Estimate {},
   decline: Estimate = Estimate {},
   criteria: List<Criterion> = criteria.standard(),
-}
+} where decline.fits(:decline)
 
 pub fn Assessment.estimate(self, typed: Typed) -> Estimate {
   match typed {

@@ -53,6 +53,14 @@ pub fn Fact.format(self, amount: Amount) -> Text {
   }
 }
 
+pub fn Fact.with_unit(self, amount: Amount) -> Text {
+  match self {
+    :population | :squares => @format(amount)
+    :decline => "{@format(amount)}%"
+    :range => "{@format(amount)} km²"
+  }
+}
+
 pub fn Fact.parse(self, typed: Str) -> Amount {
   claim if succeeds { result <= @most }
 

@@ -8,7 +8,7 @@ import ./facts { Fact, Figures }
 
 pub data Span { mildest: Category, worst: Category }
 
-pub spec fn Span.has(self, category: Category) -> Bool {
+pub fn Span.has(self, category: Category) -> Bool {
   @mildest.severity() <= category.severity() <= @worst.severity()
 }
 
@@ -71,6 +71,20 @@ pub fn best_category(rules: [Criterion], estimates: Estimates) -> Category? {
   supported = category_for(rules, estimates.best_or(:mild))
   feared = category_for(rules, estimates.best_or(:severe))
   if supported is :least_concern and feared is not :least_concern { none } else { supported }
+}
+
+// Returns the criteria that the best estimates meet, with the most severe first.
+pub fn criteria_met(rules: [Criterion], estimates: Estimates) -> List<Criterion> {
+  // A criterion is cited exactly if it's met whatever the blanks turn out to be.
+  claim every rule in result { rules.has(rule) }
+  claim every rule in rules {
+    result.has(rule) == every figures: Figures {
+      if estimates.allows_at_best(figures) { rule.is_met(figures) }
+    }
+  }
+
+  supported = estimates.best_or(:mild)
+  rules.filter(rule => rule.is_met(supported)).sorted_by(rule => -rule.category.severity())
 }
 
 pub proof fn best_is_in_span(rules: [Criterion], estimates: Estimates) {

@@ -3,9 +3,11 @@
 import extra/term_ui as ui
 import ./app { App, Field }
 import ./form_page
+import ./result_panel
 
 pub fn show(edit app: App) {
   ui.column(height: :fill, padding: (1, 1), () => form_page.show(edit app))
+  result_panel.show(app.findings)
   if ui.is_pressed(:char('q'), help: "quit") { ui.quit() }
   ui.key_help()
   prompt_dialog(edit app)

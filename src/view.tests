@@ -47,3 +47,11 @@ test "a figure that's erased is unknown again" {
 test "= makes the best figure exact" {
   expect entered([down, "1\r20\r="]).population == Estimate { low: 20, best: 20, high: 20 }
 }
+
+test "the result follows the figures" {
+  expect screen([]).contains("Data Deficient") and screen([]).contains("Population (unknown)")
+
+  text = screen([down, "200\r900\r1200\r"])
+  expect text.contains("Vulnerable (VU) under D")
+  expect text.contains("NT to CR     lc  ══NT═══[VU]═══EN════CR══")
+}
