@@ -1,0 +1,55 @@
+// Where the species was seen.
+import ./facts { Refusal }
+
+// The Earth is taken to be a sphere with its real area.
+pub const earth_radius_km = 6371.0072
+
+// A millionth of a degree is about 11 cm.
+type Degrees = Decimal(6)
+pub type Latitude = Degrees where -90 <= it <= 90
+pub type Longitude = Degrees where -180 <= it <= 180
+
+pub data Sighting { latitude: Latitude, longitude: Longitude }
+
+pub fn to_radians(degrees: Degrees) -> F64 { (F64(degrees.units) / 1e6).to_radians() }
+
+pub fn Sighting.text(self) -> Text {
+  "{@latitude.text().without_trailing_zeros()}, {@longitude.text().without_trailing_zeros()}"
+}
+
+// Reads a latitude and a longitude, with a comma, a semicolon or spaces between them.
+pub fn Sighting.parse(line: Str) -> Sighting {
+  numbers = line.split_in(ascii_set(",; \t"))
+    .filter(word => not word.is_empty())
+    .map(word => parse_degrees(word))
+  [some(north), some(east)] = numbers else fail Refusal {
+    message: "Write latitude, longitude in decimal degrees, as in -18.93, 48.41.",
+  }
+
+  latitude = Latitude.of(north)
+    else fail Refusal { message: "The latitude comes first, and is -90 to 90." }
+  longitude = Longitude.of(east) else fail Refusal { message: "A longitude is -180 to 180." }
+  Sighting { latitude, longitude }
+}
+
+// Maps often give more decimals than are kept, so this rounds.
+fn parse_degrees(word: Str) -> Degrees? { Degrees.from_float(try word.to_float(), :half_even) }
+
+// Reads a sighting from each line that isn't blank. One bad line refuses them all.
+pub fn parse_lines(text: Str) -> List<Sighting> {
+  // A terminal pastes line breaks as CR.
+  lines = text.replace("\r\n", "\n").replace("\r", "\n")
+  var found = List<Sighting>()
+  for at, line in lines.lines() {
+    if line.is_blank() { continue }
+    found.push(Sighting.parse(line) catch refusal {
+      fail if lines.has('\n') {
+        Refusal { message: "Line {at + 1}: {refusal.message}" }
+      } else {
+        refusal
+      }
+    })
+  }
+
+  found
+}

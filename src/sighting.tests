@@ -1,0 +1,41 @@
+test "coordinates are read as maps and spreadsheets write them" {
+  line = each(
+    "-18.93, 48.41",
+    "-18.93 48.41",
+    " -18.93\t+48.41 ",
+    "-18.93;48.41",
+    "-18.9300001,48.40999999",
+  )
+  expect Sighting.parse(line) == Sighting { latitude: -18.93, longitude: 48.41 }
+}
+
+test "a sighting needs both coordinates, on the Earth" {
+  line = each(
+    "",
+    "12",
+    "12,",
+    "1 2 3",
+    "12,5 48,4",
+    "90.1, 0",
+    "0, -180.1",
+    "18S 48E",
+    "nan, 0",
+    "0, inf",
+    "1e300, 0",
+  )
+  expect Sighting.parse(line) fails Refusal { .. }
+}
+
+test "a sighting reads back as it's shown" (seen: Sighting) {
+  expect Sighting.parse(seen.text()) == seen
+}
+
+test "pasted lines may end in any way" {
+  expect parse_lines("1,2\r3,4\r\n\n5,6\n").map(seen => seen.text()) == ["1, 2", "3, 4", "5, 6"]
+}
+
+test "a bad line is named" {
+  expect parse_lines("1,2\r\n\r\n3,400") fails Refusal {
+    message: "Line 3: A longitude is -180 to 180.",
+  }
+}
