@@ -2,32 +2,41 @@
 import ./assessment { Assessment, Typed }
 import ./facts { Estimate, Part }
 import ./findings { Findings }
+import ./sighting { Sighting }
 
 // Something that a line of text can be entered into.
-pub type Field = species | figure(Typed, Part)
+pub type Field = species | figure(Typed, Part) | new_sightings | sighting(Size)
+
+pub table Page | title: Str  | key: Char {
+  form         | "Figures"   | 'f'
+  sightings    | "Sightings" | 's'
+}
 
 // A field that's being edited. `problem` says why the text was last refused.
 pub data Prompt { field: Field, text: Text, problem: Text = "" }
 
 pub type App {
-  pub readonly assessment: Assessment,
-  pub readonly findings: Findings,
+  // The state is copied at each key, and these may hold many sightings, so they're shared.
+  pub readonly assessment: Frozen<Assessment>,
+  pub readonly findings: Frozen<Findings>,
+  pub page: Page = :form,
   pub prompt: Prompt? = none,
   // The cursor on the form.
   pub row: FormRow = :species,
   pub part: Part = :low,
+  pub selected_sighting: Size = 0,
 }
 
-pub type FormRow = species | population | decline
+pub type FormRow = species | population | decline | survey
 
 pub fn App.new(assessment: Assessment) -> App {
-  App { assessment, findings: Findings.of(assessment) }
+  App { assessment: Frozen.of(assessment), findings: Frozen.of(Findings.of(assessment)) }
 }
 
 // Every change to the assessment goes through here.
 fn App.change(edit self, changed: Assessment) {
-  @findings = Findings.of(changed)
-  @assessment = changed
+  @findings = Frozen.of(Findings.of(changed))
+  @assessment = Frozen.of(changed)
 }
 
 // Returns what a field holds, as it would be typed.
@@ -38,6 +47,8 @@ pub fn App.text_of(self, field: Field) -> Text {
       amount = @assessment.estimate(typed).get(part) else return ""
       typed.fact.format(amount)
     }
+    :new_sightings => ""
+    :sighting(at) => @assessment.sightings[at].text()
   }
 }
 
@@ -62,7 +73,33 @@ fn App.enter(edit self, field: Field, text: Str) {
       estimate = @assessment.estimate(typed).with_part(part, typed.fact.parse_part(text))
       @change(@assessment.with_estimate(typed, estimate))
     }
+    :new_sightings => {
+      sightings = @assessment.sightings + sighting.parse_lines(text)
+      @selected_sighting = max(sightings.size - 1, 0)
+      @change(Assessment { ..@assessment, sightings })
+    }
+    :sighting(at) => {
+      var sightings = @assessment.sightings
+      sightings[at] = Sighting.parse(text)
+      @change(Assessment { ..@assessment, sightings })
+    }
   }
+}
+
+// If a line is refused, the text is left in a prompt to be corrected.
+pub fn App.paste_sightings(edit self, text: Str) {
+  @prompt = Prompt { field: :new_sightings, text: text.replace("\r\n", "\n").replace("\r", "\n") }
+  @submit()
+}
+
+pub fn App.remove_sighting(edit self, at: Size) {
+  var sightings = @assessment.sightings
+  _ = sightings.remove(at)
+  @change(Assessment { ..@assessment, sightings })
+}
+
+pub fn App.toggle_survey_complete(edit self) {
+  @change(Assessment { ..@assessment, is_survey_complete: not @assessment.is_survey_complete })
 }
 
 pub fn App.clear_figure(edit self, typed: Typed, part: Part) {
@@ -73,6 +110,10 @@ pub fn App.clear_figure(edit self, typed: Typed, part: Part) {
 pub fn App.make_exact(edit self, typed: Typed) {
   best = @assessment.estimate(typed).best else return
   @change(@assessment.with_estimate(typed, Estimate { low: best, best, high: best }))
+}
+
+pub fn App.turn_page(edit self, pages: Int) {
+  @page = Page.all[(Int(@page) + pages).floor_mod(Page.all.size)]
 }
 
 // The cursor stops at the edges of the form.

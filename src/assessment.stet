@@ -1,6 +1,7 @@
 // Everything that the assessor has entered.
 import ./criteria { Criterion }
 import ./facts { Estimate, Fact }
+import ./sighting { Sighting }
 
 // The facts that are typed in.
 pub table Typed | fact: Fact {
@@ -12,6 +13,8 @@ pub data Assessment {
   species: Text = "",
   population: Estimate = Estimate {},
   decline: Estimate = Estimate {},
+  sightings: List<Sighting> = [],
+  is_survey_complete: Bool = false,
   criteria: List<Criterion> = criteria.standard(),
 } where decline.fits(:decline)
 

@@ -17,13 +17,29 @@ pub fn show(edit app: App) {
     estimate_row(typed.fact, app.assessment.estimate(typed), selected)
   }
 
+  ui.label("")
+  ui.label("From {app.assessment.sightings.size.with_noun("sighting", "sightings")}", style: Style {
+    bold: true,
+  })
+
+  for fact in [Fact.range, Fact.squares] {
+    estimate_row(fact, app.findings.estimates.get(fact), none)
+  }
+
+  completeness = if app.assessment.is_survey_complete {
+    "[x] It lives only where it was seen"
+  } else {
+    "[ ] It may also live where it wasn't seen"
+  }
+
+  text_row("Survey complete", completeness, is_selected: app.row is :survey)
   handle_keys(edit app)
 }
 
 table typed_fact(row: FormRow) -> Typed? {
-  :population => :population
-  :decline    => :decline
-  :species    => none
+  :population         => :population
+  :decline            => :decline
+  :species or :survey => none
 }
 
 fn text_row(title: Str, text: Str, is_selected: Bool) {
@@ -64,6 +80,9 @@ fn handle_keys(edit app: App) {
     :species => if ui.is_pressed(:enter, help: "edit") { app.open(:species) }
     :population => handle_figure_keys(edit app, :population)
     :decline => handle_figure_keys(edit app, :decline)
+    :survey => if ui.is_pressed(:enter, help: "switch") or ui.is_pressed(:char(' ')) {
+      app.toggle_survey_complete()
+    }
   }
 }
 

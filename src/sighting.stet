@@ -5,7 +5,7 @@ import ./facts { Refusal }
 pub const earth_radius_km = 6371.0072
 
 // A millionth of a degree is about 11 cm.
-type Degrees = Decimal(6)
+pub type Degrees = Decimal(6)
 pub type Latitude = Degrees where -90 <= it <= 90
 pub type Longitude = Degrees where -180 <= it <= 180
 

@@ -1,16 +1,41 @@
 // What the screen shows, and what each key does. The view runs again after every event, so it
 // changes the state only inside a handler.
 import extra/term_ui as ui
-import ./app { App, Field }
+import extra/tui { Style }
+import ./app { App, Field, Page }
 import ./form_page
 import ./result_panel
+import ./sightings_page
+
+const coordinates_hint = "Latitude, longitude in degrees, as in -18.93, 48.41."
 
 pub fn show(edit app: App) {
-  ui.column(height: :fill, padding: (1, 1), () => form_page.show(edit app))
+  page_titles(edit app)
+  ui.separator()
+  ui.column(height: :fill, padding: (1, 0), () => match app.page {
+    :form => form_page.show(edit app)
+    :sightings => sightings_page.show(edit app)
+  })
+
   result_panel.show(app.findings)
+  if ui.is_pressed(:tab, help: "next page") { app.turn_page(1) }
+  if ui.is_pressed(:tab, mods: :shift) { app.turn_page(-1) }
   if ui.is_pressed(:char('q'), help: "quit") { ui.quit() }
   ui.key_help()
   prompt_dialog(edit app)
+}
+
+fn page_titles(edit app: App) {
+  ui.row(gap: 1, () => {
+    for page in Page.all {
+      ui.label(" {page.key} {page.title} ", style: Style {
+        bold: page == app.page,
+        reverse: page == app.page,
+      })
+
+      if ui.is_pressed(:char(page.key)) { app.page = page }
+    }
+  })
 }
 
 // Returns a prompt's title, and a hint about what to type.
@@ -21,6 +46,8 @@ fn wording(field: Field) -> (Text, Text) {
       "{typed.fact.title}, {part.name} estimate",
       "In {typed.fact.unit}. Leave it blank if it's unknown.",
     )
+    :new_sightings => ("Add sightings", "{coordinates_hint} You can paste many lines.")
+    :sighting(_) => ("Edit the sighting", coordinates_hint)
   }
 }
 
@@ -29,7 +56,8 @@ fn prompt_dialog(edit app: App) {
   (title, hint) = wording(prompt.field)
   ui.dialog("prompt", title, width: :fixed(72), () => {
     ui.text(hint, style: ui.theme().muted)
-    is_submitted = ui.text_input("text", edit prompt.text)
+    max_rows = if prompt.field is :new_sightings { 6 } else { 1 }
+    is_submitted = ui.text_input("text", edit prompt.text, max_rows: max_rows)
     if not prompt.problem.is_empty() { ui.text(prompt.problem, style: ui.theme().error) }
 
     app.prompt = prompt

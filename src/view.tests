@@ -55,3 +55,40 @@ test "the result follows the figures" {
   expect text.contains("Vulnerable (VU) under D")
   expect text.contains("NT to CR     lc  ══NT═══[VU]═══EN════CR══")
 }
+
+fn pasted(text: Str) -> Text { "\x1b[200~{text}\x1b[201~" }
+
+fn sighting_texts(groups: [Text]) -> List<Text> {
+  entered(groups).sightings.map(seen => seen.text())
+}
+
+test "Tab and Shift-Tab go round the pages" {
+  expect after_typing(["\t"]).0.page is :sightings
+  expect after_typing(["sa1,2\r", each("\x1b[Z", "\t".repeat(Page.all.size - 1), "f")]).0.page
+    is :form
+}
+
+test "sightings are added, edited and deleted" {
+  expect sighting_texts(["s", "a1,2\r", "a3 4\r", "\r.5\r"]) == ["1, 2", "3, 4.5"]
+  expect sighting_texts(["s", "a1,2\r", "a3 4\r", "d"]) == ["1, 2"]
+  expect screen(["s", "a1,2\r", "a3 4\r", "ddd\r"]).contains("no sightings yet")
+}
+
+test "a list can be pasted on the page or in the prompt" {
+  list = pasted("0,0\r0,1\r1,1\r1,0\r1.00001,0.00001\r")
+  text = screen(["s", each(list, "a{list}\r")])
+  expect text.contains("5 sightings in 4 squares (16 km²), range 12,364 km²")
+}
+
+test "a pasted list with a bad line adds nothing, and stays to be corrected" {
+  keys: List<Text> = ["s", pasted("1,2\r3,400")]
+  expect sighting_texts(keys).is_empty() and screen(keys).contains("Line 2: A longitude")
+  expect sighting_texts(keys + ["\x7f\r"]) == ["1, 2", "3, 40"]
+}
+
+test "marking the survey complete narrows the span" {
+  keys: List<Text> = ["sa1,2\rf", down, down, "5\r"]
+  expect screen(keys).contains("Critically Endangered (CR) under B1, B2")
+  expect after_typing(keys).0.findings.span.text() == "LC to CR"
+  expect after_typing(keys + [down, " "]).0.findings.span.text() == "CR"
+}

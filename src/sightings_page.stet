@@ -1,0 +1,50 @@
+// The list of sightings.
+import extra/term_ui as ui
+import ./app { App }
+import ./grid
+
+const columns = [
+  ui.TableColumn { title: "Latitude", width: :fixed(10), align: :right },
+  ui.TableColumn { title: "Longitude", width: :fixed(11), align: :right },
+  ui.TableColumn { title: "Square", width: :fixed(11), align: :right },
+]
+
+pub fn show(edit app: App) {
+  if app.assessment.sightings.is_empty() {
+    ui.text("There are no sightings yet, so the range and the occupied squares are unknown.")
+    ui.text("Press a to add one, or paste a list with a latitude and a longitude on each line.")
+  } else {
+    ui.label(summary(app))
+    sighting_list(edit app)
+  }
+
+  if ui.is_pressed(:char('a'), help: "add") { app.open(:new_sightings) }
+  ui.on_event(event => {
+    :paste(text) = event else return false
+    app.paste_sightings(text)
+    true
+  })
+}
+
+fn summary(app: App) -> Text {
+  range = app.findings.estimates.range.best else panic("there are sightings")
+  squares = app.findings.estimates.squares.best else panic("there are sightings")
+  sightings = app.assessment.sightings.size.with_noun("sighting", "sightings")
+  occupied =
+    "{squares.with_noun("square", "squares")} ({(squares * grid.square_km2).with_commas()} km²)"
+  "{sightings} in {occupied}, range {range.with_commas()} km²"
+}
+
+fn sighting_list(edit app: App) {
+  count = app.assessment.sightings.size
+  at = ui.table_list("sightings", columns, count, app.selected_sighting, (row, column) => {
+    seen = app.assessment.sightings[row]
+    square = grid.square_of(seen)
+    cells = [seen.latitude.text(), seen.longitude.text(), "{square.row}/{square.column}"]
+    ui.label(cells[column], align: :right)
+  })
+
+  app.selected_sighting = at
+  if ui.is_pressed(:enter, help: "edit") { app.open(:sighting(at)) }
+  if ui.is_pressed(:char('d'), help: "delete") or ui.is_pressed(:delete) { app.remove_sighting(at) }
+}
