@@ -1,15 +1,23 @@
 // The state of the interface, and what the assessor can do to it. It knows nothing of the screen.
 import ./assessment { Assessment, Typed }
+import ./criteria { Criterion }
 import ./facts { Estimate, Part }
 import ./findings { Findings }
 import ./sighting { Sighting }
 
 // Something that a line of text can be entered into.
-pub type Field = species | figure(Typed, Part) | new_sightings | sighting(Size)
+pub type Field =
+  | species
+  | figure(Typed, Part)
+  | new_sightings
+  | sighting(Size)
+  | new_criterion
+  | criterion(Size)
 
 pub table Page | title: Str  | key: Char {
   form         | "Figures"   | 'f'
   sightings    | "Sightings" | 's'
+  criteria     | "Criteria"  | 'c'
 }
 
 // A field that's being edited. `problem` says why the text was last refused.
@@ -25,6 +33,7 @@ pub type App {
   pub row: FormRow = :species,
   pub part: Part = :low,
   pub selected_sighting: Size = 0,
+  pub selected_criterion: Size = 0,
 }
 
 pub type FormRow = species | population | decline | survey
@@ -49,6 +58,8 @@ pub fn App.text_of(self, field: Field) -> Text {
     }
     :new_sightings => ""
     :sighting(at) => @assessment.sightings[at].text()
+    :new_criterion => ""
+    :criterion(at) => @assessment.criteria[at].text()
   }
 }
 
@@ -83,6 +94,16 @@ fn App.enter(edit self, field: Field, text: Str) {
       sightings[at] = Sighting.parse(text)
       @change(Assessment { ..@assessment, sightings })
     }
+    :new_criterion => {
+      rules = @assessment.criteria + [Criterion.parse(text)]
+      @selected_criterion = rules.size - 1
+      @change(Assessment { ..@assessment, criteria: rules })
+    }
+    :criterion(at) => {
+      var rules = @assessment.criteria
+      rules[at] = Criterion.parse(text)
+      @change(Assessment { ..@assessment, criteria: rules })
+    }
   }
 }
 
@@ -96,6 +117,12 @@ pub fn App.remove_sighting(edit self, at: Size) {
   var sightings = @assessment.sightings
   _ = sightings.remove(at)
   @change(Assessment { ..@assessment, sightings })
+}
+
+pub fn App.remove_criterion(edit self, at: Size) {
+  var rules = @assessment.criteria
+  _ = rules.remove(at)
+  @change(Assessment { ..@assessment, criteria: rules })
 }
 
 pub fn App.toggle_survey_complete(edit self) {

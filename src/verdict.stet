@@ -87,6 +87,28 @@ pub fn criteria_met(rules: [Criterion], estimates: Estimates) -> List<Criterion>
   rules.filter(rule => rule.is_met(supported)).sorted_by(rule => -rule.category.severity())
 }
 
+// How the estimates stand against one criterion.
+pub table Status | title: Str {
+  certain        | "certainly met"
+  met            | "met"  // by the best figures, though not by all that are plausible
+  possible       | "could be met"
+  ruled_out      | "ruled out"
+}
+
+pub fn status(rule: Criterion, estimates: Estimates) -> Status {
+  claim (result is :certain) == every figures: Figures {
+    if estimates.allows(figures) { rule.is_met(figures) }
+  }
+
+  claim (result is :ruled_out) == every figures: Figures {
+    if estimates.allows(figures) { not rule.is_met(figures) }
+  }
+
+  if rule.is_met(estimates.extreme(:mild)) { return :certain }
+  if rule.is_met(estimates.best_or(:mild)) { return :met }
+  if rule.is_met(estimates.extreme(:severe)) { :possible } else { :ruled_out }
+}
+
 pub proof fn best_is_in_span(rules: [Criterion], estimates: Estimates) {
   claim if best_category(rules, estimates) is some(best) {
     plausible_span(rules, estimates).has(best)

@@ -40,3 +40,10 @@ test "a blank decline can't be over 100 percent" {
 test "with no criteria, nothing is a threat" {
   expect best_category([], Estimates {}) == :least_concern
 }
+
+test "a criterion's status says how much of the estimate meets it" {
+  estimates = Estimates { population: Estimate { low: 10, best: 20, high: 30 } }
+  statuses =
+    [31, 30, 20, 10].map(limit => status(Criterion.parse("D EN population < {limit}"), estimates))
+  expect statuses == [:certain, :met, :possible, :ruled_out]
+}

@@ -3,11 +3,19 @@
 import extra/term_ui as ui
 import extra/tui { Style }
 import ./app { App, Field, Page }
+import ./criteria_page
 import ./form_page
 import ./result_panel
 import ./sightings_page
 
 const coordinates_hint = "Latitude, longitude in degrees, as in -18.93, 48.41."
+
+const criterion_hint = """
+  A code, a category (NT, VU, EN or CR) and its conditions, as in
+      C1 EN population < 2500 and decline >= 20
+  Use < or <= with population, range (km²) and squares (4 km² each),
+  and > or >= with decline (%).
+  """
 
 pub fn show(edit app: App) {
   page_titles(edit app)
@@ -15,6 +23,7 @@ pub fn show(edit app: App) {
   ui.column(height: :fill, padding: (1, 0), () => match app.page {
     :form => form_page.show(edit app)
     :sightings => sightings_page.show(edit app)
+    :criteria => criteria_page.show(edit app)
   })
 
   result_panel.show(app.findings)
@@ -48,6 +57,8 @@ fn wording(field: Field) -> (Text, Text) {
     )
     :new_sightings => ("Add sightings", "{coordinates_hint} You can paste many lines.")
     :sighting(_) => ("Edit the sighting", coordinates_hint)
+    :new_criterion => ("Add a criterion", criterion_hint)
+    :criterion(_) => ("Edit the criterion", criterion_hint)
   }
 }
 

@@ -92,3 +92,24 @@ test "marking the survey complete narrows the span" {
   expect after_typing(keys).0.findings.span.text() == "LC to CR"
   expect after_typing(keys + [down, " "]).0.findings.span.text() == "CR"
 }
+
+test "editing the criteria changes the result" {
+  keys: List<Text> = [down, "3000\r3000\r=c"]
+  expect screen(keys).contains("Data Deficient")
+
+  added = keys + ["aX VU population < 5000\r"]
+  expect screen(added).contains("Vulnerable (VU) under X")
+    and screen(added).contains("certainly met")
+  expect screen(added + ["\r{clear_line}Y EN population <= 3000\r"])
+    .contains("Endangered (EN) under Y")
+  expect entered(added + ["d"]) == entered(keys)
+}
+
+test "a criterion that's refused changes nothing" {
+  keys: List<Text> = ["c\r and beauty < 3\r"]
+  expect entered(keys) == Assessment {} and screen(keys).contains("A condition is about")
+}
+
+test "every criterion can be deleted" {
+  expect screen(["c", "d".repeat(25), "\r"]).contains("There are no criteria")
+}
