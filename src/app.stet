@@ -23,10 +23,17 @@ pub table Page | title: Str  | key: Char {
 // A field that's being edited. `problem` says why the text was last refused.
 pub data Prompt { field: Field, text: Text, problem: Text = "" }
 
+// Each version has its own list of sightings, so keeping them all could fill the memory.
+const max_undo_steps = 100
+
+// The assessment as it was before a change, and the page on which that change was made.
+data Version { assessment: Frozen<Assessment>, page: Page }
+
 pub type App {
   // The state is copied at each key, and these may hold many sightings, so they're shared.
   pub readonly assessment: Frozen<Assessment>,
   pub readonly findings: Frozen<Findings>,
+  past: Deque<Version> = Deque(),
   pub page: Page = :form,
   pub prompt: Prompt? = none,
   // The cursor on the form.
@@ -43,9 +50,27 @@ pub fn App.new(assessment: Assessment) -> App {
 }
 
 // Every change to the assessment goes through here.
-fn App.change(edit self, changed: Assessment) {
-  @findings = Frozen.of(Findings.of(changed))
-  @assessment = Frozen.of(changed)
+fn App.change(edit self, take changed: Assessment) {
+  current = Frozen.of(changed)
+  if current == @assessment { return }
+
+  @past.push_back(Version { assessment: @assessment, page: @page })
+  if @past.size > max_undo_steps { _ = @past.pop_front() }
+  @make_current(current)
+}
+
+fn App.make_current(edit self, take current: Frozen<Assessment>) {
+  @findings = Frozen.of(Findings.of(current))
+  @assessment = current
+}
+
+pub fn App.can_undo(self) -> Bool { not @past.is_empty() }
+
+// Goes back to the page where the change was made, so that the assessor sees what was undone.
+pub fn App.undo(edit self) {
+  version = @past.pop_back() else return
+  @page = version.page
+  @make_current(version.assessment)
 }
 
 // Returns what a field holds, as it would be typed.

@@ -1,6 +1,7 @@
 // A Session runs the view with no terminal.
 import ./assessment { Assessment }
 import ./facts { Estimate }
+import ./findings { Findings }
 
 const down = "\x1b[B"
 const left = "\x1b[D"
@@ -112,4 +113,50 @@ test "a criterion that's refused changes nothing" {
 
 test "every criterion can be deleted" {
   expect screen(["c", "d".repeat(25), "\r"]).contains("There are no criteria")
+}
+
+test "u undoes one change at a time, and shows where it was made" {
+  keys: List<Text> = [down, "40\r40\r", "sa1,2\rd", "c"]
+  (app, _) = after_typing(keys + ["u"])
+  expect app.assessment.sightings.size == 1 and app.page is :sightings
+  expect entered(keys + ["uuu"]).population == Estimate { low: 40 }
+  expect screen(keys + ["uuuuu"]).contains("Data Deficient")
+}
+
+test "entering the same figure again isn't a step to undo" {
+  expect entered([down, "40\r", left, "\r\ru"]) == Assessment {}
+}
+
+const some_keys: List<Text> = [
+  "\t",
+  "\r",
+  down,
+  "\x1b[A",
+  left,
+  escape,
+  clear_line,
+  "a",
+  "d",
+  "u",
+  "=",
+  " ",
+  "7\r",
+  "90\r",
+  "a1,2\r",
+  "a1.5,3\r",
+  "aX EN squares < 2\r",
+  pasted("5,5\r6,6"),
+]
+
+test "whatever is typed, on a screen of any size, the result is up to date" (
+  choices: List<u8>,
+  columns: u8,
+  rows: u8,
+) {
+  var app = App.new(Assessment {}), session = ui.Session.new((columns, rows % 50))
+  for choice in choices.first_items(40) {
+    session.send_keys(some_keys[choice % some_keys.size])
+    _ = session.render((edit provider) => with ui.View = edit provider { show(edit app) })
+    expect app.findings == Frozen.of(Findings.of(app.assessment))
+  }
 }
