@@ -18,6 +18,7 @@ pub table Page | title: Str  | key: Char {
   form         | "Figures"   | 'f'
   sightings    | "Sightings" | 's'
   criteria     | "Criteria"  | 'c'
+  report       | "Report"    | 'r'
 }
 
 // A field that's being edited. `problem` says why the text was last refused.

@@ -3,7 +3,7 @@ import extra/term_ui as ui
 import extra/tui { Color, Style }
 import ./criteria { Category }
 import ./findings { Findings }
-import ./wording
+import ./report
 
 pub table color(category: Category) -> Color {
   :least_concern         => :green
@@ -17,7 +17,7 @@ pub fn show(found: Findings) {
   ui.panel("Result", height: :fixed(6), padding: (1, 0), () => {
     titled("Best category", () => {
       style = Style { bold: true, color: found.best.map(best => color(best)) else :usual }
-      ui.label(wording.headline(found), style: style, width: :fill)
+      ui.label(report.headline(found), style: style, width: :fill)
     })
 
     titled("Plausible span", () => {
@@ -27,7 +27,7 @@ pub fn show(found: Findings) {
 
     titled("Matters most", () => {
       advice: Text = if found.unknowns.first() is some(first) {
-        wording.unknown_text(found, first)
+        report.unknown_text(found, first)
       } else {
         "No unknown could change the category"
       }

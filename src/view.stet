@@ -5,6 +5,7 @@ import extra/tui { Style }
 import ./app { App, Field, Page }
 import ./criteria_page
 import ./form_page
+import ./report_page
 import ./result_panel
 import ./sightings_page
 
@@ -24,6 +25,7 @@ pub fn show(edit app: App) {
     :form => form_page.show(edit app)
     :sightings => sightings_page.show(edit app)
     :criteria => criteria_page.show(edit app)
+    :report => report_page.show(app.findings)
   })
 
   result_panel.show(app.findings)

@@ -127,6 +127,12 @@ test "entering the same figure again isn't a step to undo" {
   expect entered([down, "40\r", left, "\r\ru"]) == Assessment {}
 }
 
+test "the report lists the unknowns and the criteria met" {
+  text = screen([down, "200\r900\r1200\rr"])
+  expect text.contains("• Population (200 to 1,200) could give NT to EN by itself")
+  expect text.contains("• D VU population < 1,000 (population 900)")
+}
+
 const some_keys: List<Text> = [
   "\t",
   "\r",

@@ -21,3 +21,24 @@ test "an unknown says what's missing, and what it could do" {
   unknown = found.unknowns.first_where(one => one.fact is :decline) else panic("it isn't listed")
   expect unknown_text(found, unknown) == expected
 }
+
+test "the report cites every criterion that's met, the most severe first, with its figures" {
+  entered = Assessment { population: Estimate { best: 1200 }, decline: Estimate { low: 20_00 } }
+  expect Report.of(Findings.of(entered)).criteria_met == [
+    "C1 EN population < 2,500 and decline >= 20 (population 1,200; decline at least 20%)",
+    "C1 VU population < 10,000 and decline >= 10 (population 1,200; decline at least 20%)",
+    "A2 NT decline >= 20 (decline at least 20%)",
+    "C1 NT population < 15,000 and decline >= 10 (population 1,200; decline at least 20%)",
+    "D NT population < 1,500 (population 1,200)",
+  ]
+}
+
+test "a blank is never cited as a figure" {
+  entered = Assessment {
+    population: Estimate { high: 9 },
+    criteria: [Criterion.parse("X VU decline >= 0 and population < 10")],
+  }
+
+  expect Report.of(Findings.of(entered)).criteria_met
+    == ["X VU decline >= 0 and population < 10 (population at most 9; whatever the decline)"]
+}

@@ -1,0 +1,69 @@
+// Findings in words, for both the screen and the saved file.
+import ./criteria { Criterion }
+import ./facts { Fact }
+import ./findings { Findings }
+import ./unknowns { Unknown }
+
+pub data Report {
+  best_category: Text,
+  plausible_span: Text,
+  criteria_met: List<Text>,
+  unknowns: List<Text>,  // The one that matters most comes first.
+}
+
+pub fn Report.of(found: Findings) -> Report {
+  Report {
+    best_category: headline(found),
+    plausible_span: found.span.text(),
+    criteria_met: found.met.map(rule => citation(found, rule)),
+    unknowns: found.unknowns.map(unknown => unknown_text(found, unknown)),
+  }
+}
+
+// Quotes a criterion that's met, and the figures that meet it.
+fn citation(found: Findings, rule: Criterion) -> Text {
+  used = Fact.all.filter(fact => rule.conditions.any(condition => condition.fact == fact))
+  "{rule.text()} ({used.map(fact => evidence(found, fact)).join("; ")})"
+}
+
+// Where the best figure is blank, it's the mild bound that meets a criterion.
+fn evidence(found: Findings, fact: Fact) -> Text {
+  if found.estimates.get(fact).best is some(best) { return "{fact.name} {fact.with_unit(best)}" }
+
+  bound = if fact.is_worse_when_high {
+    found.estimates.get(fact).low
+  } else {
+    found.estimates.get(fact).high
+  }
+
+  amount = bound else return "whatever the {fact.name}"
+  "{fact.name} {if fact.is_worse_when_high { "at least" } else { "at most" }} {fact.with_unit(amount)}"
+}
+
+// Names the best category, and the criteria that give it.
+pub fn headline(found: Findings) -> Text {
+  best = found.best else return "Data Deficient (DD)"
+  codes = Set.of(found.met.filter(rule => rule.category == best).map(rule => rule.code)).keys()
+  grounds: Text = if codes.is_empty() { "" } else { " under {codes.join(", ")}" }
+  "{best.title} ({best.code}){grounds}"
+}
+
+pub fn unknown_text(found: Findings, unknown: Unknown) -> Text {
+  how = if unknown.acts_alone { "by itself" } else { "together with other unknowns" }
+  "{unknown.fact.title} ({gap(found, unknown)}) could give {unknown.swing.text()} {how}"
+}
+
+// Says what isn't known about a fact.
+fn gap(found: Findings, unknown: Unknown) -> Text {
+  fact = unknown.fact
+  match (found.estimates.get(fact).low, found.estimates.get(fact).high) {
+    (some(low), some(high)) => "{fact.with_unit(low)} to {fact.with_unit(high)}"
+    (some(_), none) => "no high figure"
+    (none, some(_)) => "no low figure"
+    (none, none) => if found.estimates.get(fact).best is none {
+      "unknown"
+    } else {
+      "no low or high figure"
+    }
+  }
+}
