@@ -78,10 +78,7 @@ pub fn App.undo(edit self) {
 pub fn App.text_of(self, field: Field) -> Text {
   match field {
     :species => @assessment.species
-    :figure(typed, part) => {
-      amount = @assessment.estimate(typed).get(part) else return ""
-      typed.fact.format(amount)
-    }
+    :figure(typed, part) => typed.fact.format_part(@assessment.estimate(typed).get(part))
     :new_sightings => ""
     :sighting(at) => @assessment.sightings[at].text()
     :new_criterion => ""

@@ -125,6 +125,10 @@ pub fn Estimate.with_part(self, part: Part, amount: Amount?) -> Estimate {
   }
 }
 
+pub fn Fact.format_part(self, amount: Amount?) -> Text {
+  if amount is some(known) { @format(known) } else { "" }
+}
+
 // Reads one part of an estimate, which is none if it's blank.
 pub fn Fact.parse_part(self, typed: Str) -> Amount? {
   if typed.is_blank() { none } else { @parse(typed.trim()) }
