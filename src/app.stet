@@ -30,11 +30,15 @@ const max_undo_steps = 100
 // The assessment as it was before a change, and the page on which that change was made.
 data Version { assessment: Frozen<Assessment>, page: Page }
 
+// How the file stands against the form. It's `no_file` until a new assessment is first changed.
+pub type Saving = no_file | saved | pending | failed(Text)
+
 pub type App {
   // The state is copied at each key, and these may hold many sightings, so they're shared.
   pub readonly assessment: Frozen<Assessment>,
   pub readonly findings: Frozen<Findings>,
   past: Deque<Version> = Deque(),
+  pub saving: Saving = :no_file,
   pub page: Page = :form,
   pub prompt: Prompt? = none,
   // The cursor on the form.
@@ -63,7 +67,12 @@ fn App.change(edit self, take changed: Assessment) {
 fn App.make_current(edit self, take current: Frozen<Assessment>) {
   @findings = Frozen.of(Findings.of(current))
   @assessment = current
+
+  // A failure stays on the screen until a save succeeds.
+  if @saving is not :failed(_) { @saving = :pending }
 }
+
+pub fn App.has_unsaved_changes(self) -> Bool { @saving is :pending | :failed(_) }
 
 pub fn App.can_undo(self) -> Bool { not @past.is_empty() }
 

@@ -1,42 +1,95 @@
-// assess
+// assess [FILE]
 //
-// A form for assessing the risk that a species dies out.
+// A form for assessing the risk that a species dies out. It's saved in FILE as it changes.
 import cli
 import io
 import screen_io { ScreenIo }
+import system
 import terminal
 import extra/term_ui as ui
 import ./app { App }
 import ./assessment { Assessment }
+import ./file_format
+import ./storage { Ownership }
 import ./view
 
-// Assesses a species' risk of extinction.
-data Options is cli.Cli {}
+// Assesses a species' risk of extinction, and keeps the assessment in FILE, or in assessment.json.
+data Options { file: cli.File? }
+
+Options is cli.Cli { file as "FILE" }
 
 // How long the program has to finish after a signal such as SIGTERM.
 const time_to_stop = 5s
 
-// Takes over the terminal, runs the view until it ends, and then puts the terminal back.
-fn run_on_screen(edit app: App) -> ui.Ending {
+const save_delay = 500ms
+
+type Failure { message: LogLine }
+
+type State { app: App, ownership: Ownership }
+
+fn open(path: Path) -> State {
+  (contents, ownership) = storage.read(path) catch e {
+    fail Failure { message: "can't open the assessment: {e}" }
+  }
+
+  bytes = contents else return State { app: App.new(Assessment {}), ownership }
+  entered = file_format.decode(bytes) catch refusal {
+    fail Failure {
+      message: "that file isn't a valid assessment: {system.unquoted_line(refusal.message)}",
+    }
+  }
+
+  // If the file was edited by hand, its report has to be brought up to date.
+  var app = App.new(entered)
+  app.saving = if encode(app).bytes == bytes { :saved } else { :pending }
+  State { app, ownership }
+}
+
+fn encode(app: App) -> Text { file_format.encode(app.assessment, app.findings) }
+
+fn save(path: Path, edit state: State) {
+  storage.save(path, edit state.ownership, encode(state.app))
+  state.app.saving = :saved
+}
+
+// After a failure the assessor can go on working, and the save is tried again.
+fn autosave(path: Path, edit state: State) {
+  if state.app.has_unsaved_changes() and ui.every("save", save_delay) {
+    save(path, edit state) catch e { state.app.saving = :failed("{e}") }
+  }
+}
+
+fn run(path: Path) -> ui.Ending {
+  var state = open(path)
+
+  // The mouse is left to the terminal, so that the report can be selected and copied.
+  options = ui.Options { uses_mouse: false }
   (ending, received) = terminal.full_screen(time_to_stop, screen => with ScreenIo = screen.io() {
-    ui.run(edit app, (edit draft, edit provider) => with ui.View = edit provider {
-      view.show(edit draft)
+    ui.run(edit state, options, (edit draft, edit provider) => with ui.View = edit provider {
+      view.show(edit draft.app)
+      autosave(path, edit draft)
     })
-  })
+  }) catch e {
+    fail Failure { message: "can't use the terminal: {e}" }
+  }
 
   // If a signal stopped the program, it exits by that signal once main has returned.
   if received is some(signal) { Signals.exit_with_signal(signal) }
+
+  if state.app.has_unsaved_changes() {
+    save(path, edit state) catch e {
+      Console.print(encode(state.app))
+      fail Failure { message: "can't save the assessment, so it's printed above: {e}" }
+    }
+  }
+
   ending
 }
 
 fn main() -> u8 {
-  _ = cli.read<Options>("assess") catch e { return cli.report(e) }
-  var app = App.new(Assessment {})
-  ending = run_on_screen(edit app) catch e {
-    return io.report(1, "assess: can't use the terminal: {e}")
-  }
-
-  // Save the user's work however it ended, but act on what they chose only after a quit.
+  options = cli.read<Options>("assess") catch e { return cli.report(e) }
+  path: Path = if options.file is some(file) { file.path() } else { "assessment.json" }
+  ending = run(path) catch failure { return io.report(1, "assess: {failure.message}") }
   match ending {
     :quit => 0
     :interrupted => 130  // as a shell reports Ctrl-C

@@ -1,37 +1,149 @@
-// These tests run the real main on a fake terminal. Time is simulated, so waiting takes no time.
-import sockets { FakeSignals }
-import system { FakeEnv, FakeLog, FakeStdin, FakeStdout }
-import unix { FakeTerminal }
+// These tests run the real main on a simulated machine, where waiting takes no time.
+import tasks
+import extra/tui
+import server/scenarios {
+  HostProcess, becomes_true, main_host, read_file, run_command, start_command, wait, write_file,
+}
+import ./facts { Estimate }
 
-with Env = FakeEnv.new(),
-  Log = FakeLog.new(),
-  Signals = FakeSignals.new(),
-  Stdin = FakeStdin { input: [], stays_open: true },
-  Stdout, Console = FakeStdout.new(),
-  Terminal = FakeTerminal.new()
+const down = "\x1b[B"
+const leave_full_screen = "\x1b[?1049l"
 
-test "q quits, and the terminal is put back" {
-  // If the q were lost, the program would rightly keep running.
-  run_as_written()
-  Stdin.after(2s, "q")
-  expect main() == 0 and Terminal.mode is :normal
-  expect Stdout.out.contains("Population")
+fn screen(running: HostProcess) -> Text {
+  var pane = tui.Pane.new(80, 24, 0)
+  _ = pane.push(running.terminal_output().bytes)
+  pane.frame(0).text()
 }
 
-test "Ctrl-C isn't a success" {
-  run_as_written()
-  Stdin.after(1s, "\x03")
-  expect main() == 130
+// Types the keys, and waits for the screen to show the text.
+fn press(running: HostProcess, keys: Str, expected: Str) {
+  running.type_text(keys)
+  expect becomes_true(5s, () => screen(running).contains(expected))
 }
 
-test "the terminal is put back after SIGTERM" {
-  run_as_written()  // If the signal were lost, the program would rightly keep running.
-  Signals.after(1s, :term)
-  _ = main()
-  expect Terminal.mode is :normal and Signals.exit_signal == :term
+fn start(arguments: Str = "frog.json") -> HostProcess {
+  running = start_command(arguments, has_terminal: true)
+  press(running, "", "Best category")
+  running
 }
 
-test "it says so if there's no terminal" {
-  Terminal.attached = false
-  expect main() == 1 and Log.lines.any(line => line.contains("can't use the terminal"))
+fn quit(running: HostProcess) -> Int? {
+  running.type_text("q")
+  running.wait_for_exit(10s)
+}
+
+fn saved() -> Assessment {
+  file_format.decode(read_file("frog.json") else panic("it wasn't saved")) catch e {
+    panic("{e.message}")
+  }
+}
+
+fn on_a_machine(story: fn()) { scenarios.run(main, autostart: false, story) }
+
+test "an assessment is saved as it changes, and opens where it was left" with scenarios {
+  on_a_machine(() => {
+    first = start()
+    press(first, "{down}200\r900\rsa1,2\r", "Saved")
+    first.signal(:kill)
+    expect saved().population == Estimate { low: 200, best: 900 } and saved().sightings.size == 1
+    expect screen(start()).contains("Vulnerable (VU) under D")
+  })
+}
+
+test "however it's ended, the last change is saved and the terminal is put back" with scenarios {
+  on_a_machine(() => {
+    running = start()
+    press(running, "\rFrog\r", "Saving")
+    match each(0..3) {
+      0 => expect quit(running) == 0
+      1 => {
+        running.type_text("\x03")
+        expect running.wait_for_exit(10s) == 130
+      }
+      else => {
+        running.signal(:term)
+        expect running.wait_for_exit(10s) == 143
+      }
+    }
+
+    expect saved().species == "Frog"
+    expect running.terminal_output().contains(leave_full_screen)
+  })
+}
+
+test "the file is assessment.json unless one is named, and only a change creates it"
+    with scenarios {
+  on_a_machine(() => {
+    expect quit(start("")) == 0 and read_file("assessment.json") is none
+    running = start("")
+    press(running, "\rFrog\r", "Saved")
+    expect read_file("assessment.json") is some(text) and text.contains("Frog")
+  })
+}
+
+test "the report follows a file that was edited by hand" with scenarios {
+  on_a_machine(() => {
+    write_file("frog.json", encode(App.new(Assessment {})).replace(`"best": ""`, `"best": "40"`))
+    expect quit(start()) == 0
+    expect read_file("frog.json") is some(text)
+      and text.contains("Critically Endangered (CR) under C1, D")
+  })
+}
+
+test "a file that isn't an assessment is left alone" with scenarios {
+  on_a_machine(() => {
+    write_file("frog.json", "shopping list")
+    result = run_command("frog.json")
+    expect result.exit_code == 1 and result.stderr.contains("isn't a valid assessment")
+    expect read_file("frog.json") == "shopping list"
+  })
+}
+
+test "of two assessors who change one file at once, one is told, and neither loses work"
+    with scenarios {
+  on_a_machine(() => {
+    runs = [start(), start()]
+    names = ["Frog", "Toad"]
+    for at, running in runs { running.type_text("\r{names[at]}\r") }
+    wait(5s)
+
+    winner = names.find(saved().species) else panic("neither was saved")
+    loser = runs[1 - winner]
+    expect screen(loser).contains("Not saved: something else has changed the file")
+    expect quit(runs[winner]) == 0 and quit(loser) == 1
+    expect saved().species == names[winner]
+    expect loser.terminal_output().contains("\"species\": \"{names[1 - winner]}\"")
+  })
+}
+
+test "a full disk is reported, and the save is tried again" with scenarios {
+  on_a_machine(() => {
+    running = start()
+    main_host().edit_disk(disk => disk.free_bytes = 0)
+    press(running, "\rFrog\r", "Not saved")
+    main_host().edit_disk(disk => disk.free_bytes = 1 << 20)
+    press(running, "", "Saved")
+    expect saved().species == "Frog"
+  })
+}
+
+test "whatever fails during a save, the file is the old assessment or the new one" with scenarios {
+  on_a_machine(() => {
+    write_file("frog.json", encode(App.new(Assessment { species: "Frog" })))
+    running = start()
+    exit_code = simulate(() => {
+      running.type_text("\rs\r")
+      wait(2s)
+      quit(running)
+    })
+
+    expect saved().species == "Frogs" or (exit_code != 0 and saved().species == "Frog")
+  })
+}
+
+test "it says so if there's no terminal" with scenarios {
+  on_a_machine(() => {
+    result = run_command("frog.json")
+    expect result.exit_code == 1 and result.stderr.contains("can't use the terminal")
+  })
 }

@@ -2,7 +2,7 @@
 // changes the state only inside a handler.
 import extra/term_ui as ui
 import extra/tui { Style }
-import ./app { App, Field, Page }
+import ./app { App, Field, Page, Saving }
 import ./criteria_page
 import ./form_page
 import ./report_page
@@ -21,6 +21,8 @@ const criterion_hint = """
 pub fn show(edit app: App) {
   page_titles(edit app)
   ui.separator()
+  if app.saving is :failed(reason) { ui.text("Not saved: {reason}", style: ui.theme().error) }
+
   ui.column(height: :fill, padding: (1, 0), () => match app.page {
     :form => form_page.show(edit app)
     :sightings => sightings_page.show(edit app)
@@ -37,6 +39,13 @@ pub fn show(edit app: App) {
   prompt_dialog(edit app)
 }
 
+table saving_text(saving: Saving) -> Str {
+  :no_file   => "New assessment"
+  :saved     => "Saved"
+  :pending   => "Saving…"
+  :failed(_) => "Not saved"
+}
+
 fn page_titles(edit app: App) {
   ui.row(gap: 1, () => {
     for page in Page.all {
@@ -47,6 +56,8 @@ fn page_titles(edit app: App) {
 
       if ui.is_pressed(:char(page.key)) { app.page = page }
     }
+
+    ui.label(saving_text(app.saving), style: ui.theme().muted, align: :right, width: :fill)
   })
 }
 
