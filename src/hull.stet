@@ -11,21 +11,23 @@ pub data Point { x: F64, y: F64 }
 
 pub type Hull =
   // The corners run counterclockwise. There are fewer than three if the sightings are in line.
-  | outline(corners: List<Point>)
+  // There's a point for each sighting, in order.
+  | outline(corners: List<Point>, points: List<Point>)
   // No half of the Earth holds all of the sightings, so only the whole of it encloses them.
   | whole_earth
 
 pub fn Hull.of(sightings: [Sighting]) -> Hull {
-  if sightings.is_empty() { return :outline([]) }
+  if sightings.is_empty() { return :outline([], []) }
 
   places = sightings.map(seen => Vector.toward(seen))
   center = hemisphere_center(places) else return :whole_earth
-  :outline(convex_corners(project(places, center)))
+  points = project(places, center)
+  :outline(convex_corners(points), points)
 }
 
 pub fn Hull.km2(self) -> F64 {
   steradians = match self {
-    :outline(corners) => {
+    :outline(corners, _) => {
       var total = 0.0
       for at, corner in corners {
         total += solid_angle(corner, corners[(at + 1) % corners.size])

@@ -2,6 +2,7 @@
 import extra/term_ui as ui
 import ./app { App }
 import ./grid
+import ./range_map
 
 const columns = [
   ui.TableColumn { title: "Latitude", width: :fixed(10), align: :right },
@@ -15,7 +16,14 @@ pub fn show(edit app: App) {
     ui.text("Press a to add one, or paste a list with a latitude and a longitude on each line.")
   } else {
     ui.label(summary(app))
-    sighting_list(edit app)
+    ui.row(gap: 2, () => {
+      sighting_list(edit app)
+
+      // The selected sighting may just have been deleted.
+      if app.selected_sighting < app.assessment.sightings.size {
+        range_map.show(app.findings.hull, app.selected_sighting)
+      }
+    })
   }
 
   if ui.is_pressed(:char('a'), help: "add") { app.open(:new_sightings) }
@@ -37,12 +45,19 @@ fn summary(app: App) -> Text {
 
 fn sighting_list(edit app: App) {
   count = app.assessment.sightings.size
-  at = ui.table_list("sightings", columns, count, app.selected_sighting, (row, column) => {
-    seen = app.assessment.sightings[row]
-    square = grid.square_of(seen)
-    cells = [seen.latitude.text(), seen.longitude.text(), "{square.row}/{square.column}"]
-    ui.label(cells[column], align: :right)
-  })
+  at = ui.table_list(
+    "sightings",
+    columns,
+    count,
+    app.selected_sighting,
+    width: :fixed(36),
+    (row, column) => {
+      seen = app.assessment.sightings[row]
+      square = grid.square_of(seen)
+      cells = [seen.latitude.text(), seen.longitude.text(), "{square.row}/{square.column}"]
+      ui.label(cells[column], align: :right)
+    },
+  )
 
   app.selected_sighting = at
   if ui.is_pressed(:enter, help: "edit") { app.open(:sighting(at)) }

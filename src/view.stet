@@ -85,6 +85,8 @@ fn prompt_dialog(edit app: App) {
     is_submitted = ui.text_input("text", edit prompt.text, max_rows: max_rows)
     if not prompt.problem.is_empty() { ui.text(prompt.problem, style: ui.theme().error) }
 
+    ui.label("Enter accepts, Esc cancels, and Ctrl-U clears the line.", style: ui.theme().muted)
+
     app.prompt = prompt
     if is_submitted { app.submit() }
     if ui.is_pressed(:escape, help: "cancel") { app.prompt = none }

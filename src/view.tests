@@ -133,6 +133,18 @@ test "the report lists the unknowns and the criteria met" {
   expect text.contains("• D VU population < 1,000 (population 900)")
 }
 
+test "the map has north up and east to the right, and marks the selected sighting" {
+  rows = screen(["s", pasted("0,0\r0,1\r1,1")]).lines().map(line => line.char_list())
+  north = rows.find_where(row => row.has('@')) else panic("nothing is selected")
+  south = rows.find_last_where(row => row.has('·')) else panic("there's no outline")
+  expect north < south and rows[south].count(mark => mark == 'o') == 2
+  expect rows[north].find('@') == rows[south].find_last_where(mark => mark == 'o')
+}
+
+test "sightings around the globe have no map" {
+  expect screen(["s", pasted("0,0\r0,180")]).contains("circle the globe")
+}
+
 const some_keys: List<Text> = [
   "\t",
   "\r",
