@@ -1,6 +1,6 @@
 // Types into the built program, PROGRAM, on a terminal of its own, and checks what it draws.
 //
-// Keep this to starting, a key or two and quitting. Test whole screens with a ui.Session.
+// It pastes a very large survey, quits, and starts again on the file that was saved.
 import exec
 import net
 import settings
@@ -15,7 +15,8 @@ fn wait_for(terminal: net.Conn, edit screen: tui.Pane, text: Str) {
   }
 }
 
-fn main() {
+// Starts the program, and at each step types the keys and waits for the text. Then it quits.
+fn session(steps: [(Text, Text)]) {
   program = settings.program("PROGRAM") else panic("PROGRAM isn't set")
   options = exec.Start {
     input: :terminal,
@@ -25,16 +26,34 @@ fn main() {
     input_permit: exec.any_input(),
   }
 
-  // To pass arguments, write "{program} ARG" in place of `program`.
-  :started(child) = exec.start(program, options) else panic("it didn't start")
+  :started(child) = exec.start("{program} frog.json", options) else panic("it didn't start")
   terminal = Exec.stream(child, :input) else panic("it has no terminal")
   var screen = tui.Pane.new(80, 24, 0)
-  wait_for(terminal, edit screen, "Population")
-  terminal.add("\x1b[B1200\r".bytes)
-  wait_for(terminal, edit screen, "1,200")
+  wait_for(terminal, edit screen, "Best category")
+  for (keys, text) in steps {
+    terminal.add(keys.bytes)
+    wait_for(terminal, edit screen, text)
+  }
+
   terminal.add("q".bytes)
 
   // Read to the end, since it can't end while the terminal's buffer is full.
   while tasks.limit_waits(10s, () => terminal.next()) is not none {}
   if not exec.wait_for_end(child) is :exited(0) { panic("it didn't end cleanly") }
+}
+
+// Pastes a lattice of 250 by 200 places, each in a square of its own and each seen twice.
+fn large_paste() -> Text {
+  var lines = ""
+  for north in 0..250 {
+    for east in 0..200 { lines.add("{F64(north) * 0.04}, {F64(east) * 0.04}\r") }
+  }
+
+  "\x1b[200~{lines}{lines}\x1b[201~"
+}
+
+fn main() {
+  summary = "100,000 sightings in 50,000 squares"
+  session([("\x1b[B1200\r", "1,200"), ("s", "no sightings yet"), (large_paste(), summary)])
+  session([("", "1,200"), ("s", summary), ("d", "99,999 sightings in 50,000 squares")])
 }
