@@ -21,6 +21,18 @@ pub data Condition { fact: Fact, threshold: Amount, includes_threshold: Bool }
 pub data Criterion { code: Text, category: Category, conditions: List<Condition> }
 
 pub fn Condition.holds(self, figures: Figures) -> Bool {
+  // The other claims all go through this function, so it's pinned down by itself.
+  claim result == match (@fact, @includes_threshold) {
+    (:population, false) => figures.population < @threshold
+    (:population, true) => figures.population <= @threshold
+    (:decline, false) => figures.decline > @threshold
+    (:decline, true) => figures.decline >= @threshold
+    (:range, false) => figures.range < @threshold
+    (:range, true) => figures.range <= @threshold
+    (:squares, false) => figures.squares < @threshold
+    (:squares, true) => figures.squares <= @threshold
+  }
+
   amount = figures.get(@fact)
   if amount == @threshold { @includes_threshold } else { @fact.is_no_worse(@threshold, amount) }
 }
