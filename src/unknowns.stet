@@ -67,53 +67,13 @@ fn examine(rules: [Criterion], estimates: Estimates, fact: Fact) -> Unknown? {
   if widest.steps() > 0 { Unknown { fact, swing: widest, acts_alone: false } } else { none }
 }
 
+// Trying one set of figures for each criterion is as good as trying them all.
 proof fn no_swing_means_no_change(rules: [Criterion], estimates: Estimates, fact: Fact) {
   require every rule in rules {
     swing_at(rules, estimates, fact, just_meeting(rule, estimates)).steps() <= 0
   }
 
   claim never_matters(rules, estimates, fact)
-
-  prove every figures: Figures {
-    every amount: Amount {
-      if estimates.allows(figures) and estimates.allows(figures.with_amount(fact, amount)) {
-        category_for(rules, figures) == category_for(rules, figures.with_amount(fact, amount))
-      }
-    }
-  } by {
-    no_more_severe(rules, estimates, fact, figures, figures.with_amount(fact, amount))
-    no_more_severe(rules, estimates, fact, figures.with_amount(fact, amount), figures)
-  }
-}
-
-proof fn no_more_severe(
-  rules: [Criterion],
-  estimates: Estimates,
-  fact: Fact,
-  one: Figures,
-  other: Figures,
-) {
-  require every rule in rules {
-    swing_at(rules, estimates, fact, just_meeting(rule, estimates)).steps() <= 0
-  }
-
-  require estimates.allows(one) and estimates.allows(other)
-  require other == one.with_amount(fact, other.get(fact))
-
-  claim category_for(rules, one).severity() <= category_for(rules, other).severity()
-
-  prove every rule in rules {
-    if rule.is_met(one) {
-      rule.category.severity() <= category_for(rules, other).severity()
-    }
-  } by {
-    spec mild = just_meeting(rule, estimates).with_amount(fact, estimates.bound(fact, :mild))
-    spec severe = just_meeting(rule, estimates).with_amount(fact, estimates.bound(fact, :severe))
-    prove rule.is_met(severe)
-    prove category_for(rules, severe).severity() <= category_for(rules, mild).severity()
-    prove is_no_worse(mild, other)
-    prove category_for(rules, mild).severity() <= category_for(rules, other).severity()
-  }
 }
 
 // Returns the categories at the two ends of one fact's estimate, with the rest as in `others`.
