@@ -18,3 +18,30 @@
 6. My saved assessment cites the criteria met, and lists every unknown that could change the
    category.
 7. I get back what I saved, and nobody else's file or changes are overwritten.
+
+## Other rules
+- A blank low or high figure is unbounded, so a best figure alone doesn't narrow the span.
+- Where a best figure is blank, a bound can still meet a criterion: at most 200 is fewer than 250.
+- Low, best and high have to be in order, and a figure that would break that is refused.
+- A population is a whole number. A decline is 0 to 100% with up to two decimals, and a population
+  that's stable or growing has a decline of 0.
+- A criterion can't ask for a large population or range, or a small decline. So a worse figure never
+  gives a milder category.
+- Unknowns that change the category with the other facts at their best estimates come first. (A
+  blank best estimate is taken at its mild end for this.) Next, they go by how many categories they
+  cross, how severe a one they reach, and how many of their figures are blank. Ties keep the form's
+  order.
+- Coordinates are decimal degrees, rounded to six places. A pasted list with one bad line adds
+  nothing, and stays in a prompt to be corrected.
+- The grid is fixed: rows 2 km tall from the South Pole, each cut into squares from longitude 180.
+- The range is the convex hull on a sphere, sea included, rounded down to whole km². It's never
+  less than the area of the occupied squares. If no hemisphere holds every sighting, it's the whole
+  Earth.
+- A survey that's marked as complete stays so when sightings change.
+- Undo goes back 100 changes, within one run.
+- A change is saved within about half a second, and on the way out. A new file is created only by a
+  change.
+- A save that fails is shown and tried again. A file that something else has changed isn't
+  overwritten. If the last save fails, the assessment is printed instead, and the exit code is 1.
+- A file that isn't a valid assessment is refused and left alone. In one that was edited by hand,
+  the report is worked out afresh and saved.
