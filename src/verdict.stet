@@ -83,6 +83,12 @@ pub fn criteria_met(rules: [Criterion], estimates: Estimates) -> List<Criterion>
     }
   }
 
+  claim every later in 0..result.size {
+    every earlier in 0..later {
+      result[earlier].category.severity() >= result[later].category.severity()
+    }
+  }
+
   supported = estimates.best_or(:mild)
   rules.filter(rule => rule.is_met(supported)).sorted_by(rule => -rule.category.severity())
 }
@@ -102,6 +108,11 @@ pub fn status(rule: Criterion, estimates: Estimates) -> Status {
 
   claim (result is :ruled_out) == every figures: Figures {
     if estimates.allows(figures) { not rule.is_met(figures) }
+  }
+
+  // It's called met exactly if `criteria_met` cites it, so never on the strength of a blank.
+  claim (result is :certain | :met) == every figures: Figures {
+    if estimates.allows_at_best(figures) { rule.is_met(figures) }
   }
 
   if rule.is_met(estimates.extreme(:mild)) { return :certain }

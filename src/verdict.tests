@@ -47,3 +47,14 @@ test "a criterion's status says how much of the estimate meets it" {
     [31, 30, 20, 10].map(limit => status(Criterion.parse("D EN population < {limit}"), estimates))
   expect statuses == [:certain, :met, :possible, :ruled_out]
 }
+
+test "a blank best figure leaves a criterion open, unless a bound settles it" {
+  (population, expected) = each(
+    (Estimate {}, Status.possible),
+    (Estimate { low: 10, high: 30 }, Status.possible),
+    (Estimate { high: 19 }, Status.certain),
+    (Estimate { low: 20 }, Status.ruled_out),
+  )
+
+  expect status(Criterion.parse("D EN population < 20"), Estimates { population }) == expected
+}
