@@ -12,7 +12,18 @@ pub table Category      | code: Str | title: Str {
   critically_endangered | "CR"      | "Critically Endangered"
 }
 
-pub fn Category.severity(self) -> Int { Int(self) }
+pub fn Category.severity(self) -> Int {
+  // "Most severe" means this in every other claim, so a reordered table mustn't change it.
+  claim result == match self {
+    :least_concern => 0
+    :near_threatened => 1
+    :vulnerable => 2
+    :endangered => 3
+    :critically_endangered => 4
+  }
+
+  Int(self)
+}
 
 // A condition holds on the dangerous side of its threshold, which the fact decides. So a worse
 // figure never gives a milder category, and the span and the unknowns both rely on that.
@@ -38,6 +49,8 @@ pub fn Condition.holds(self, figures: Figures) -> Bool {
 }
 
 pub fn Criterion.is_met(self, figures: Figures) -> Bool {
+  claim result == every condition in @conditions { condition.holds(figures) }
+
   @conditions.all(condition => condition.holds(figures))
 }
 

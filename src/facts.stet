@@ -37,6 +37,13 @@ pub fn Figures.get(self, fact: Fact) -> Amount {
 }
 
 pub fn Figures.with_amount(self, fact: Fact, amount: Amount) -> Figures {
+  claim result == match fact {
+    :population => Figures { ..self, population: amount }
+    :decline => Figures { ..self, decline: amount }
+    :range => Figures { ..self, range: amount }
+    :squares => Figures { ..self, squares: amount }
+  }
+
   Figures.of(other => if other == fact { amount } else { @get(other) })
 }
 
