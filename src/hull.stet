@@ -41,6 +41,10 @@ pub fn Hull.km2(self) -> F64 {
   steradians * earth_radius_km.powi(2)
 }
 
+pub fn Hull.whole_km2(self) -> Int {
+  @km2().floor().to_int() else panic("a range is no larger than the Earth")
+}
+
 data Vector { x: F64, y: F64, z: F64 }
 
 fn Vector.toward(seen: Sighting) -> Vector {

@@ -17,3 +17,9 @@ test "the range is never smaller than the occupied squares" {
   expect surveyed("5,5", false).range.best == 4
   expect surveyed("5,5\n6,6", false).range.best == 8
 }
+
+test "the range is rounded down" {
+  // This triangle is 12,364.97 km².
+  expect surveyed("0,0\n0,2\n1,1", true).range
+    == Estimate { low: 12_364, best: 12_364, high: 12_364 }
+}
