@@ -93,7 +93,11 @@ fn hemisphere_center(places: [Vector]) -> Vector? {
   var cap = Cap { center: places[0], reach: 1.0 }
   while cap.reach > rim_margin {
     farthest = places.min_by(place => place.dot(cap.center)) else panic("there are sightings")
-    if farthest.dot(cap.center) >= 0.999 * cap.reach { return cap.center }
+
+    // "Nearly" mustn't let a place inside the margin, or whether the range is the whole Earth would
+    // depend on the order of the search, and another sighting could halve it.
+    reach = farthest.dot(cap.center)
+    if reach >= 0.999 * cap.reach and reach > rim_margin { return cap.center }
 
     cap = try smallest_cap(outliers, farthest)
     outliers.push(farthest)

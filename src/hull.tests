@@ -50,6 +50,11 @@ test "sightings all around the globe enclose the whole of it" {
   expect area(each("0,0\n0,180", "90,0\n-20,0\n-20,120\n-20,-120")).is_near(earth_km2, 10.0)
 }
 
+test "at a hemisphere's rim, another sighting doesn't turn the whole Earth into half" {
+  around = "0.000057,110\n0.000059,-110\n0.000055,40"
+  expect area(each(around, "{around}\n0.000055,30")).is_near(earth_km2, 10.0)
+}
+
 test "sightings just clear of a hemisphere's rim have an outline" (
   longitudes: List<sighting.Longitude>,
 ) {
