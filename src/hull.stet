@@ -12,29 +12,32 @@ pub data Point { x: F64, y: F64 }
 pub type Hull =
   // The corners run counterclockwise. There are fewer than three if the sightings are in line.
   // There's a point for each sighting, in order.
-  | outline(corners: List<Point>, points: List<Point>)
+  | outline(corners: List<Point>, points: List<Point>, steradians: F64)
   // No half of the Earth holds all of the sightings, so only the whole of it encloses them.
   | whole_earth
 
 pub fn Hull.of(sightings: [Sighting]) -> Hull {
-  if sightings.is_empty() { return :outline([], []) }
+  if sightings.is_empty() { return :outline([], [], 0.0) }
 
   places = sightings.map(seen => Vector.toward(seen))
   center = hemisphere_center(places) else return :whole_earth
   points = project(places, center)
-  :outline(convex_corners(points), points)
+  corners = convex_corners(points)
+
+  // The area is measured on the globe. On the plane its rounding would change with the center, by
+  // enough for another sighting to take a km² off a very long range.
+  var total = 0.0
+  for at, corner in corners {
+    total += solid_angle(center, places[corner], places[corners[(at + 1) % corners.size]])
+  }
+
+  // Rounding can leave a line's area just below 0.
+  :outline(corners.map(corner => points[corner]), points, total.abs())
 }
 
 pub fn Hull.km2(self) -> F64 {
   steradians = match self {
-    :outline(corners, _) => {
-      var total = 0.0
-      for at, corner in corners {
-        total += solid_angle(corner, corners[(at + 1) % corners.size])
-      }
-
-      total.abs()  // Rounding can leave a line's area just below 0.
-    }
+    :outline(_, _, enclosed) => enclosed
     :whole_earth => 4.0 * pi
   }
 
@@ -138,21 +141,22 @@ fn project(places: [Vector], center: Vector) -> List<Point> {
   })
 }
 
-// This is Andrew's monotone chain.
-fn convex_corners(points: [Point]) -> List<Point> {
-  by_x = points.sorted_by(point => (point.x, point.y))
-  lower_chain(by_x) + lower_chain(by_x.reversed())
+// Returns the positions of the points that are corners. This is Andrew's monotone chain.
+fn convex_corners(points: [Point]) -> List<Int> {
+  var by_x = List.filled_by(points.size, at => (points[at], at))
+  by_x.sort_by(((point, _)) => (point.x, point.y))
+  (lower_chain(by_x) + lower_chain(by_x.reversed())).map(((_, at)) => at)
 }
 
 // Leaves off the last point, which begins the other chain.
-fn lower_chain(points: [Point]) -> List<Point> {
-  var chain = List<Point>()
-  for point in points {
-    while chain.size >= 2 and turn(chain[chain.size - 2], chain[chain.size - 1], point) <= 0.0 {
+fn lower_chain(points: [(Point, Int)]) -> List<(Point, Int)> {
+  var chain = List<(Point, Int)>()
+  for (point, at) in points {
+    while chain.size >= 2 and turn(chain[chain.size - 2].0, chain[chain.size - 1].0, point) <= 0.0 {
       _ = chain.pop()
     }
 
-    chain.push(point)
+    chain.push((point, at))
   }
 
   _ = chain.pop()
@@ -165,10 +169,10 @@ fn turn(a: Point, b: Point, c: Point) -> F64 {
   (b.x - a.x) * (c.y - b.y) - (b.y - a.y) * (c.x - b.x)
 }
 
-// Returns the area of the triangle between an edge and the plane's origin, on a globe of radius 1,
-// by Van Oosterom and Strackee's formula. It's negative if the edge runs clockwise. Measuring from
-// the origin keeps it accurate when two corners are at nearly opposite ends of the Earth.
-fn solid_angle(from: Point, to: Point) -> F64 {
-  (a, b) = (Vector { x: from.x, y: from.y, z: 1.0 }, Vector { x: to.x, y: to.y, z: 1.0 })
-  2.0 * a.cross(b).z.atan2(a.length() * b.length() + a.length() + b.length() + a.dot(b))
+// Returns the area of the triangle between an edge and the center, on a globe of radius 1, by Van
+// Oosterom and Strackee's formula. It's negative if the edge runs clockwise. Writing it with the
+// sum of the corners keeps it accurate when they're at nearly opposite ends of the Earth.
+fn solid_angle(center: Vector, from: Vector, to: Vector) -> F64 {
+  sum = from.plus(to)
+  2.0 * center.dot(from.cross(sum)).atan2(sum.dot(sum) / 2.0 + sum.dot(center))
 }

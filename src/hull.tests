@@ -90,11 +90,21 @@ test "a small range has the area that it would on a flat map" (offsets: List<(Of
 }
 
 test "another sighting never shrinks the range" (sightings: List<Sighting>, another: Sighting) {
-  // Between places within a kilometer of opposite, the last bit of an F64 swings the edge enough to
-  // move the area by a fraction of a km².
-  places = (sightings + [another]).map(seen => Vector.toward(seen))
-  has_opposites =
-    places.any(one => places.any(other => one.plus(other).length() * earth_radius_km < 1.0))
-  rounding = if has_opposites { 0.5 } else { 0.01 }
+  rounding = 0.001
   expect Hull.of(sightings + [another]).km2() >= Hull.of(sightings).km2() - rounding
+}
+
+test "a sliver that's added to a very long range doesn't take a km² off it" {
+  (lines, another) = each(
+    (
+      "0.000023,179.999768\n0.000076,0.000145\n0.000173,179.999815\n0.00013,0.000059",
+      "0.000061,179.999873",
+    ),
+    (
+      "0.000039,179.998801\n-0.000629,-0.000606\n0.000059,0.000499\n0.000088,179.999544\n0.000092,179.998257",
+      "-0.000123,0.000126",
+    ),
+  )
+
+  expect area("{lines}\n{another}").floor() >= area(lines).floor()
 }

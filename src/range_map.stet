@@ -11,7 +11,7 @@ const least_extent = 0.0003
 
 pub fn show(enclosing: Hull, selected: Size) {
   match enclosing {
-    :outline(corners, points) =>
+    :outline(corners, points, _) =>
       ui.canvas((edit frame) => draw(edit frame, corners, points, selected))
     :whole_earth =>
       ui.text("The sightings circle the globe, so the range is the whole Earth.", width: :fill)
