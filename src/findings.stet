@@ -1,7 +1,8 @@
 // Everything that follows from an assessment. It's worked out once after each change.
 import ./assessment { Assessment }
-import ./criteria { Category, Criterion }
+import ./criteria { Category, Criterion, category_for }
 import ./estimates { Estimates }
+import ./facts { Amount, Estimate, Fact, Figures }
 import ./hull { Hull }
 import ./survey { Survey }
 import ./unknowns { Unknown }
@@ -17,6 +18,31 @@ pub data Findings {
 }
 
 pub fn Findings.of(entered: Assessment) -> Findings {
+  // Each figure reaches its own fact, and a blank stays blank.
+  claim result.estimates.population == entered.population
+  claim result.estimates.decline == entered.decline
+  claim result.estimates.range == Survey.of(entered.sightings, entered.is_survey_complete).range
+  claim result.estimates.squares == Survey.of(entered.sightings, entered.is_survey_complete).squares
+
+  // The result is what the assessor's own criteria make of those.
+  claim result.best == verdict.best_category(entered.criteria, result.estimates)
+  claim result.span == verdict.plausible_span(entered.criteria, result.estimates)
+  claim result.met == verdict.criteria_met(entered.criteria, result.estimates)
+  claim result.unknowns == unknowns.ranked(entered.criteria, result.estimates)
+
+  // With nothing entered for a fact, the span covers whatever its figure turns out to be.
+  claim every figures: Figures {
+    if result.estimates.allows(figures) {
+      every fact: Fact {
+        every amount: Amount {
+          if is_blank(entered, fact) and amount <= fact.most {
+            result.span.has(category_for(entered.criteria, figures.with_amount(fact, amount)))
+          }
+        }
+      }
+    }
+  }
+
   seen = Survey.of(entered.sightings, entered.is_survey_complete)
   known = Estimates {
     population: entered.population,
@@ -32,5 +58,13 @@ pub fn Findings.of(entered: Assessment) -> Findings {
     span: verdict.plausible_span(entered.criteria, known),
     met: verdict.criteria_met(entered.criteria, known),
     unknowns: unknowns.ranked(entered.criteria, known),
+  }
+}
+
+spec fn is_blank(entered: Assessment, fact: Fact) -> Bool {
+  match fact {
+    :population => entered.population == Estimate {}
+    :decline => entered.decline == Estimate {}
+    :range | :squares => entered.sightings.is_empty()
   }
 }
