@@ -110,6 +110,12 @@ pub fn Estimate.of_parts(low: Amount?, best: Amount?, high: Amount?) -> Estimate
   Estimate { low, best, high }
 }
 
+// To narrow is to raise a low figure, lower a high one, or fill in a blank.
+pub spec fn Estimate.narrows(self, before: Estimate) -> Bool {
+  (if before.low is some(low) { @low is some(new) and new >= low } else { true })
+    and (if before.high is some(high) { @high is some(new) and new <= high } else { true })
+}
+
 pub fn Estimate.fits(self, fact: Fact) -> Bool {
   is_in_order(@low, fact.most) and is_in_order(@best, fact.most) and is_in_order(@high, fact.most)
 }

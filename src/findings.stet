@@ -1,9 +1,11 @@
 // Everything that follows from an assessment. It's worked out once after each change.
-import ./assessment { Assessment }
+import ./assessment { Assessment, Typed }
 import ./criteria { Category, Criterion, category_for }
 import ./estimates { Estimates }
 import ./facts { Amount, Estimate, Fact, Figures }
+import ./grid
 import ./hull { Hull }
+import ./sighting { Sighting }
 import ./survey { Survey }
 import ./unknowns { Unknown }
 import ./verdict { Span }
@@ -66,5 +68,35 @@ spec fn is_blank(entered: Assessment, fact: Fact) -> Bool {
     :population => entered.population == Estimate {}
     :decline => entered.decline == Estimate {}
     :range | :squares => entered.sightings.is_empty()
+  }
+}
+
+// An assessor narrows an estimate in three ways: by typing, by marking the survey as complete, and
+// by adding sightings to one that isn't.
+
+pub proof fn narrowing_a_figure_never_widens(before: Assessment, typed: Typed, estimate: Estimate) {
+  require estimate.fits(typed.fact), estimate.narrows(before.estimate(typed))
+
+  claim never_widens(before, before.with_estimate(typed, estimate))
+}
+
+pub proof fn completing_the_survey_never_widens(before: Assessment) {
+  claim never_widens(before, Assessment { ..before, is_survey_complete: true })
+}
+
+pub proof fn adding_sightings_never_widens(before: Assessment, sightings: List<Sighting>) {
+  require not before.is_survey_complete, before.sightings.is_prefix_of(sightings)
+
+  // The area is measured with floats, and it's only tested that more sightings don't shrink it.
+  require Hull.of(sightings).whole_km2() >= Hull.of(before.sightings).whole_km2()
+
+  claim never_widens(before, Assessment { ..before, sightings })
+
+  grid.more_sightings_lose_no_square(before.sightings, sightings)
+}
+
+spec fn never_widens(before: Assessment, after: Assessment) -> Bool {
+  if Findings.of(before) returns was {
+    if Findings.of(after) returns now { now.span.is_within(was.span) }
   }
 }

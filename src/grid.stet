@@ -56,3 +56,11 @@ pub proof fn a_repeat_adds_no_square(
     if occupied(with_repeat) returns after { after.size == before.size }
   }
 }
+
+pub proof fn more_sightings_lose_no_square(sightings: [Sighting], more: [Sighting]) {
+  require sightings.is_prefix_of(more)
+
+  claim if occupied(sightings) returns before {
+    if occupied(more) returns after { after.size >= before.size }
+  }
+}

@@ -126,25 +126,11 @@ pub proof fn best_is_in_span(rules: [Criterion], estimates: Estimates) {
   }
 }
 
-// To narrow is to raise a low figure, lower a high one, or fill in a blank.
-spec fn is_narrower(after: Estimates, before: Estimates) -> Bool {
-  every fact: Fact {
-    (if before.get(fact).low is some(low) {
-      after.get(fact).low is some(new) and new >= low
-    } else {
-      true
-    })
-      and (if before.get(fact).high is some(high) {
-        after.get(fact).high is some(new) and new <= high
-      } else {
-        true
-      })
-  }
-}
+pub spec fn Span.is_within(self, other: Span) -> Bool { other.has(@mildest) and other.has(@worst) }
 
 pub proof fn narrowing_never_widens(rules: [Criterion], before: Estimates, after: Estimates) {
-  require is_narrower(after, before)
+  require after.population.narrows(before.population), after.decline.narrows(before.decline)
+  require after.range.narrows(before.range), after.squares.narrows(before.squares)
 
-  claim plausible_span(rules, before).has(plausible_span(rules, after).mildest)
-  claim plausible_span(rules, before).has(plausible_span(rules, after).worst)
+  claim plausible_span(rules, after).is_within(plausible_span(rules, before))
 }
