@@ -1,7 +1,7 @@
 // The state of the interface, and what the assessor can do to it. It knows nothing of the screen.
 import ./assessment { Assessment, Typed }
 import ./criteria { Criterion }
-import ./facts { Estimate, Part }
+import ./facts { Estimate, Fact, Part }
 import ./findings { Findings }
 import ./sighting { Sighting }
 
@@ -47,6 +47,8 @@ pub type App {
   pub selected_sighting: Size = 0,
   pub selected_criterion: Size = 0,
 }
+  // The result that's shown and saved is never out of date.
+  claim identical(@findings.value, Findings.of(@assessment))
 
 pub type FormRow = species | population | decline | survey
 
@@ -56,6 +58,9 @@ pub fn App.new(assessment: Assessment) -> App {
 
 // Every change to the assessment goes through here.
 fn App.change(edit self, take changed: Assessment) {
+  claim @assessment.value == old changed
+  claim @assessment == old @assessment or @has_unsaved_changes()
+
   current = Frozen.of(changed)
   if current == @assessment { return }
 
@@ -78,6 +83,8 @@ pub fn App.can_undo(self) -> Bool { not @past.is_empty() }
 
 // Goes back to the page where the change was made, so that the assessor sees what was undone.
 pub fn App.undo(edit self) {
+  claim @assessment == old @assessment or @has_unsaved_changes()
+
   version = @past.pop_back() else return
   @page = version.page
   @make_current(version.assessment)
@@ -99,6 +106,12 @@ pub fn App.open(edit self, field: Field) { @prompt = Prompt { field, text: @text
 
 // Enters the prompt's text. If that's refused, the prompt stays open and says why.
 pub fn App.submit(edit self) {
+  claim if old @prompt is some(typed) and @prompt is none {
+    is_entered(old @assessment, typed.field, typed.text, @assessment)
+  } else {
+    @assessment == old @assessment
+  }
+
   prompt = @prompt else return
   @enter(prompt.field, prompt.text) catch refusal {
     @prompt = Prompt { ..prompt, problem: refusal.message }
@@ -110,6 +123,9 @@ pub fn App.submit(edit self) {
 }
 
 fn App.enter(edit self, field: Field, text: Str) {
+  claim if fails { @assessment == old @assessment }
+  claim if succeeds { is_entered(old @assessment, field, text, @assessment) }
+
   match field {
     :species => @change(Assessment { ..@assessment, species: text.trim() })
     :figure(typed, part) => {
@@ -139,6 +155,33 @@ fn App.enter(edit self, field: Field, text: Str) {
   }
 }
 
+// The text went into this field, and nothing else changed.
+spec fn is_entered(before: Assessment, field: Field, text: Str, after: Assessment) -> Bool {
+  match field {
+    :species => after == Assessment { ..before, species: after.species }
+    :figure(:population, part) => after == Assessment { ..before, population: after.population }
+      and Fact.population.parse_part(text) returns amount
+      and after.population.replaces(before.population, part, amount)
+    :figure(:decline, part) => after == Assessment { ..before, decline: after.decline }
+      and Fact.decline.parse_part(text) returns amount
+      and after.decline.replaces(before.decline, part, amount)
+    :new_sightings => after == Assessment { ..before, sightings: after.sightings }
+      and sighting.parse_lines(text) returns added
+      and after.sightings == before.sightings + added
+    :sighting(at) => after == Assessment { ..before, sightings: after.sightings }
+      and Sighting.parse(text) returns seen
+      and at < before.sightings.size
+      and after.sightings == before.sightings.with_item_at(at, seen)
+    :new_criterion => after == Assessment { ..before, criteria: after.criteria }
+      and Criterion.parse(text) returns rule
+      and after.criteria == before.criteria + [rule]
+    :criterion(at) => after == Assessment { ..before, criteria: after.criteria }
+      and Criterion.parse(text) returns rule
+      and at < before.criteria.size
+      and after.criteria == before.criteria.with_item_at(at, rule)
+  }
+}
+
 // If a line is refused, the text is left in a prompt to be corrected.
 pub fn App.paste_sightings(edit self, text: Str) {
   @prompt = Prompt { field: :new_sightings, text: text.replace("\r\n", "\n").replace("\r", "\n") }
@@ -146,27 +189,41 @@ pub fn App.paste_sightings(edit self, text: Str) {
 }
 
 pub fn App.remove_sighting(edit self, at: Size) {
+  claim @assessment.sightings == (old @assessment.sightings).without(at)
+  claim @assessment.value == Assessment { ..old @assessment, sightings: @assessment.sightings }
+
   var sightings = @assessment.sightings
   _ = sightings.remove(at)
   @change(Assessment { ..@assessment, sightings })
 }
 
 pub fn App.remove_criterion(edit self, at: Size) {
+  claim @assessment.criteria == (old @assessment.criteria).without(at)
+  claim @assessment.value == Assessment { ..old @assessment, criteria: @assessment.criteria }
+
   var rules = @assessment.criteria
   _ = rules.remove(at)
   @change(Assessment { ..@assessment, criteria: rules })
 }
 
 pub fn App.toggle_survey_complete(edit self) {
+  claim @assessment.value
+    == Assessment { ..old @assessment, is_survey_complete: not old @assessment.is_survey_complete }
+
   @change(Assessment { ..@assessment, is_survey_complete: not @assessment.is_survey_complete })
 }
 
 pub fn App.clear_figure(edit self, typed: Typed, part: Part) {
+  claim @assessment.estimate(typed).replaces((old @assessment).estimate(typed), part, none)
+
   @enter(:figure(typed, part), "") catch _ { panic("a blank is never out of order") }
 }
 
 // Sets the low and the high figure to the best one, for a fact that's known exactly.
 pub fn App.make_exact(edit self, typed: Typed) {
+  claim @assessment.estimate(typed).narrows((old @assessment).estimate(typed))
+  claim @assessment.estimate(typed).best == (old @assessment).estimate(typed).best
+
   best = @assessment.estimate(typed).best else return
   @change(@assessment.with_estimate(typed, Estimate { low: best, best, high: best }))
 }

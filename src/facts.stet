@@ -103,6 +103,16 @@ fn is_in_order(lower: Amount?, upper: Amount?) -> Bool {
 }
 
 pub fn Estimate.of_parts(low: Amount?, best: Amount?, high: Amount?) -> Estimate {
+  claim if succeeds {
+    result.low == low and result.best == best and result.high == high
+  }
+
+  // Only figures that are out of order are refused.
+  claim fails
+    == ((low is some(a) and best is some(b) and a > b)
+      or (best is some(c) and high is some(d) and c > d)
+      or (low is some(e) and high is some(f) and e > f))
+
   if not (is_in_order(low, best) and is_in_order(best, high) and is_in_order(low, high)) {
     fail Refusal { message: "Low, best and high must be in that order. Change the others first." }
   }
@@ -131,11 +141,21 @@ pub fn Estimate.get(self, part: Part) -> Amount? {
 pub fn Estimate.blanks(self) -> List<Part> { Part.all.filter(part => @get(part) is none) }
 
 pub fn Estimate.with_part(self, part: Part, amount: Amount?) -> Estimate {
+  claim if succeeds { result.replaces(self, part, amount) }
+  claim if amount is none { succeeds }
+
   match part {
     :low => Estimate.of_parts(amount, @best, @high)
     :best => Estimate.of_parts(@low, amount, @high)
     :high => Estimate.of_parts(@low, @best, amount)
   }
+}
+
+// This is `before` with one part changed, and the others as they were.
+pub spec fn Estimate.replaces(self, before: Estimate, part: Part, amount: Amount?) -> Bool {
+  @low == (if part is :low { amount } else { before.low })
+    and @best == (if part is :best { amount } else { before.best })
+    and @high == (if part is :high { amount } else { before.high })
 }
 
 pub fn Fact.format_part(self, amount: Amount?) -> Text {
@@ -144,5 +164,8 @@ pub fn Fact.format_part(self, amount: Amount?) -> Text {
 
 // Reads one part of an estimate, which is none if it's blank.
 pub fn Fact.parse_part(self, typed: Str) -> Amount? {
+  claim if typed.is_blank() { succeeds and result is none }
+  claim if succeeds and not typed.is_blank() { result == @parse(typed.trim()) }
+
   if typed.is_blank() { none } else { @parse(typed.trim()) }
 }
