@@ -63,6 +63,11 @@ pub fn Estimates.extreme(self, end: End) -> Figures {
 // Returns the best figures, with each blank one at this end of its estimate.
 pub fn Estimates.best_or(self, end: End) -> Figures {
   claim @allows_at_best(result)
+  claim every other: Figures {
+    if @allows_at_best(other) {
+      if end is :mild { result.is_no_worse(other) } else { other.is_no_worse(result) }
+    }
+  }
 
   Figures.of(fact => @get(fact).best else @bound(fact, end))
 }

@@ -47,6 +47,13 @@ pub fn Figures.with_amount(self, fact: Fact, amount: Amount) -> Figures {
   Figures.of(other => if other == fact { amount } else { @get(other) })
 }
 
+pub spec fn Figures.is_no_worse(self, other: Figures) -> Bool {
+  @population >= other.population
+    and @decline <= other.decline
+    and @range >= other.range
+    and @squares >= other.squares
+}
+
 // Why something that was typed or read can't be used, in words for the assessor.
 pub data Refusal { message: Text }
 

@@ -1,5 +1,5 @@
 // The uncertain facts that could change the category, and which of them matters most.
-import ./criteria { Condition, Criterion, category_for }
+import ./criteria { Category, Condition, Criterion, category_for }
 import ./estimates { Estimates }
 import ./facts { Amount, Fact, Figures, Part }
 import ./verdict { Span }
@@ -19,6 +19,68 @@ spec fn never_matters(rules: [Criterion], estimates: Estimates, fact: Fact) -> B
   }
 }
 
+// As this fact moves within its estimate and the rest stay as in `others`, the category stays in
+// `swing`, and reaches both of its ends.
+spec fn swings(
+  rules: [Criterion],
+  estimates: Estimates,
+  fact: Fact,
+  others: Figures,
+  swing: Span,
+) -> Bool {
+  (every amount: Amount {
+    if estimates.allows(others.with_amount(fact, amount)) {
+      swing.has(category_for(rules, others.with_amount(fact, amount)))
+    }
+  })
+    and can_give(rules, estimates, fact, others, swing.mildest)
+    and can_give(rules, estimates, fact, others, swing.worst)
+}
+
+spec fn can_give(
+  rules: [Criterion],
+  estimates: Estimates,
+  fact: Fact,
+  others: Figures,
+  category: Category,
+) -> Bool {
+  any amount: Amount {
+    estimates.allows(others.with_amount(fact, amount))
+      and category_for(rules, others.with_amount(fact, amount)) == category
+  }
+}
+
+// What's said of a fact that acts alone happens with the others at their best estimates. What's
+// said of any other doesn't happen there, but does for some figures, and no figures make it swing
+// further.
+spec fn is_described(rules: [Criterion], estimates: Estimates, unknown: Unknown) -> Bool {
+  at_best = estimates.best_or(:mild)
+  if unknown.swing.mildest.severity() >= unknown.swing.worst.severity() { return false }
+  if unknown.acts_alone {
+    return swings(rules, estimates, unknown.fact, at_best, unknown.swing)
+  }
+
+  usual = category_for(rules, at_best)
+  swings(rules, estimates, unknown.fact, at_best, Span { mildest: usual, worst: usual })
+    and (any others: Figures {
+      estimates.allows(others) and swings(rules, estimates, unknown.fact, others, unknown.swing)
+    })
+    and every others: Figures {
+      every swing: Span {
+        if estimates.allows(others) and swings(rules, estimates, unknown.fact, others, swing) {
+          not is_greater(swing, unknown.swing)
+        }
+      }
+    }
+}
+
+// It crosses more categories, or as many and reaches a more severe one.
+spec fn is_greater(swing: Span, other: Span) -> Bool {
+  steps = swing.worst.severity() - swing.mildest.severity()
+  other_steps = other.worst.severity() - other.mildest.severity()
+  steps > other_steps or (steps == other_steps and swing.worst.severity() > other.worst.severity())
+}
+
 // Returns every fact that could change the category, with the one that matters most first.
 pub fn ranked(rules: [Criterion], estimates: Estimates) -> List<Unknown> {
   // Learning a fact that's left out can't change the category, whatever the others really are.
@@ -28,6 +90,8 @@ pub fn ranked(rules: [Criterion], estimates: Estimates) -> List<Unknown> {
 
   // Each fact that's listed really can change it.
   claim every unknown in result { not never_matters(rules, estimates, unknown.fact) }
+
+  claim every unknown in result { is_described(rules, estimates, unknown) }
 
   var found = List<Unknown>()
   for fact in Fact.all {
@@ -48,6 +112,7 @@ pub fn ranked(rules: [Criterion], estimates: Estimates) -> List<Unknown> {
 // Returns none if this fact can't change the category, wherever the others lie in their estimates.
 fn examine(rules: [Criterion], estimates: Estimates, fact: Fact) -> Unknown? {
   claim if result is some(unknown) { unknown.fact == fact }
+  claim if result is some(unknown) { is_described(rules, estimates, unknown) }
   claim (result is none) == never_matters(rules, estimates, fact)
 
   alone = swing_at(rules, estimates, fact, estimates.best_or(:mild))
@@ -56,7 +121,11 @@ fn examine(rules: [Criterion], estimates: Estimates, fact: Fact) -> Unknown? {
   // If the fact ever tips a criterion, it does so where the other facts only just meet that
   // criterion, since that's where the fewest other criteria are met to hide the change.
   var widest = alone
-  for rule in rules {
+  for at, rule in rules {
+    invariant every done in rules[..at] {
+      not is_greater(swing_at(rules, estimates, fact, just_meeting(done, estimates)), widest)
+    }
+
     swing = swing_at(rules, estimates, fact, just_meeting(rule, estimates))
     if (swing.steps(), swing.worst.severity()) > (widest.steps(), widest.worst.severity()) {
       widest = swing
@@ -64,6 +133,7 @@ fn examine(rules: [Criterion], estimates: Estimates, fact: Fact) -> Unknown? {
   }
 
   proof if widest.steps() <= 0 { no_swing_means_no_change(rules, estimates, fact) }
+  proof if widest.steps() > 0 { nothing_swings_further(rules, estimates, fact, widest) }
   if widest.steps() > 0 { Unknown { fact, swing: widest, acts_alone: false } } else { none }
 }
 
@@ -76,8 +146,44 @@ proof fn no_swing_means_no_change(rules: [Criterion], estimates: Estimates, fact
   claim never_matters(rules, estimates, fact)
 }
 
+proof fn nothing_swings_further(
+  rules: [Criterion],
+  estimates: Estimates,
+  fact: Fact,
+  widest: Span,
+) {
+  require widest.steps() > 0
+  require every rule in rules {
+    not is_greater(swing_at(rules, estimates, fact, just_meeting(rule, estimates)), widest)
+  }
+
+  claim every others: Figures {
+    every swing: Span {
+      if estimates.allows(others) and swings(rules, estimates, fact, others, swing) {
+        not is_greater(swing, widest)
+      }
+    }
+  }
+
+  prove every others: Figures {
+    every swing: Span {
+      if estimates.allows(others) and swings(rules, estimates, fact, others, swing) {
+        swing == swing_at(rules, estimates, fact, others)
+      }
+    }
+  }
+
+  prove every others: Figures {
+    if estimates.allows(others) {
+      not is_greater(swing_at(rules, estimates, fact, others), widest)
+    }
+  }
+}
+
 // Returns the categories at the two ends of one fact's estimate, with the rest as in `others`.
 fn swing_at(rules: [Criterion], estimates: Estimates, fact: Fact, others: Figures) -> Span {
+  claim if estimates.allows(others) { swings(rules, estimates, fact, others, result) }
+
   Span {
     mildest: category_for(rules, others.with_amount(fact, estimates.bound(fact, :mild))),
     worst: category_for(rules, others.with_amount(fact, estimates.bound(fact, :severe))),
@@ -90,7 +196,7 @@ fn just_meeting(rule: Criterion, estimates: Estimates) -> Figures {
   claim estimates.allows(result)
   claim every other: Figures {
     if estimates.allows(other) and rule.is_met(other) {
-      rule.is_met(result) and is_no_worse(result, other)
+      rule.is_met(result) and result.is_no_worse(other)
     }
   }
 
@@ -103,13 +209,6 @@ fn just_meeting(rule: Criterion, estimates: Estimates) -> Figures {
   }
 
   figures
-}
-
-spec fn is_no_worse(figures: Figures, other: Figures) -> Bool {
-  figures.population >= other.population
-    and figures.decline <= other.decline
-    and figures.range >= other.range
-    and figures.squares >= other.squares
 }
 
 // Some figure has to meet the condition, or the step past its threshold could leave the range.
