@@ -1,7 +1,7 @@
 // The uncertain facts that could change the category, and which of them matters most.
 import ./criteria { Category, Condition, Criterion, category_for }
 import ./estimates { Estimates }
-import ./facts { Amount, Fact, Figures, Part }
+import ./facts { Amount, Estimate, Fact, Figures, Part }
 import ./verdict { Span }
 
 // The category moves across `swing` as this fact goes from one end of its estimate to the other.
@@ -81,6 +81,22 @@ spec fn is_greater(swing: Span, other: Span) -> Bool {
   steps > other_steps or (steps == other_steps and swing.worst.severity() > other.worst.severity())
 }
 
+// The order in NOTES.md. Of two different facts, one always comes first.
+spec fn matters_more(estimates: Estimates, one: Unknown, other: Unknown) -> Bool {
+  if one.acts_alone != other.acts_alone { return one.acts_alone }
+  if one.swing != other.swing { return is_greater(one.swing, other.swing) }
+
+  (blanks, other_blanks) =
+    (blanks_in(estimates.get(one.fact)), blanks_in(estimates.get(other.fact)))
+  if blanks != other_blanks { blanks > other_blanks } else { Int(one.fact) < Int(other.fact) }
+}
+
+spec fn blanks_in(estimate: Estimate) -> Int {
+  (if estimate.low is none { 1 } else { 0 })
+    + (if estimate.best is none { 1 } else { 0 })
+    + (if estimate.high is none { 1 } else { 0 })
+}
+
 // Returns every fact that could change the category, with the one that matters most first.
 pub fn ranked(rules: [Criterion], estimates: Estimates) -> List<Unknown> {
   // Learning a fact that's left out can't change the category, whatever the others really are.
@@ -92,6 +108,12 @@ pub fn ranked(rules: [Criterion], estimates: Estimates) -> List<Unknown> {
   claim every unknown in result { not never_matters(rules, estimates, unknown.fact) }
 
   claim every unknown in result { is_described(rules, estimates, unknown) }
+  claim every later in 0..result.size {
+    every earlier in 0..later {
+      result[earlier].fact != result[later].fact
+        and matters_more(estimates, result[earlier], result[later])
+    }
+  }
 
   var found = List<Unknown>()
   for fact in Fact.all {

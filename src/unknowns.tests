@@ -1,5 +1,3 @@
-import ./facts { Estimate }
-
 fn exactly(amount: Amount) -> Estimate { Estimate { low: amount, best: amount, high: amount } }
 
 fn listed(estimates: Estimates) -> List<Text> {
@@ -76,26 +74,44 @@ fn possible(estimate: Estimate) -> List<Amount> {
   amounts
 }
 
+// Returns the categories that this fact can give, with the rest as in `others`.
+fn tried_swing(rules: [Criterion], estimates: Estimates, fact: Fact, others: Figures) -> Span {
+  categories = possible(estimates.get(fact))
+    .map(amount => category_for(rules, others.with_amount(fact, amount)))
+    .sorted_by(category => Int(category))
+  Span { mildest: categories[0], worst: categories[categories.size - 1] }
+}
+
+fn reach(swing: Span) -> (Int, Int) { (Int(swing.worst) - Int(swing.mildest), Int(swing.worst)) }
+
 // Tries every way that things could be, and every other figure for this fact.
-fn can_change_category(rules: [Criterion], estimates: Estimates, fact: Fact) -> Bool {
+fn tried_unknown(rules: [Criterion], estimates: Estimates, fact: Fact) -> Unknown? {
+  at_best = Figures {
+    population: estimates.population.best else estimates.population.high else beyond,
+    decline: estimates.decline.best else estimates.decline.low else 0,
+    range: estimates.range.best else estimates.range.high else beyond,
+    squares: estimates.squares.best else estimates.squares.high else beyond,
+  }
+
+  var swing = tried_swing(rules, estimates, fact, at_best)
+  if swing.mildest != swing.worst { return Unknown { fact, swing, acts_alone: true } }
+
   for population in possible(estimates.population) {
     for decline in possible(estimates.decline) {
       for range in possible(estimates.range) {
         for squares in possible(estimates.squares) {
-          figures = Figures { population, decline, range, squares }
-          category = category_for(rules, figures)
-          for other in possible(estimates.get(fact)) {
-            if category_for(rules, figures.with_amount(fact, other)) != category { return true }
-          }
+          tried =
+            tried_swing(rules, estimates, fact, Figures { population, decline, range, squares })
+          if reach(tried) > reach(swing) { swing = tried }
         }
       }
     }
   }
 
-  false
+  if swing.mildest != swing.worst { Unknown { fact, swing, acts_alone: false } } else { none }
 }
 
-test "the list is what trying every figure finds" (
+test "the list, its categories and its order are what trying every figure finds" (
   small_rules: [SmallCriterion; 4],
   small: [SmallEstimate; 4],
 ) {
@@ -107,8 +123,15 @@ test "the list is what trying every figure finds" (
     squares: small[3].full(),
   }
 
-  found = ranked(rules, estimates).map(unknown => unknown.fact)
-  for fact in Fact.all {
-    expect found.has(fact) == can_change_category(rules, estimates, fact)
+  // Take whichever matters most of those that are left, until none is.
+  var left = Fact.all.filter_map(fact => tried_unknown(rules, estimates, fact))
+  var expected = List<Unknown>()
+  while left.find_max_by(one => {
+    blanks = small[Int(one.fact)].is_given.count(is_given => not is_given)
+    (one.acts_alone, reach(one.swing), blanks, -Int(one.fact))
+  }) is some(at) {
+    expected.push(left.remove(at))
   }
+
+  expect ranked(rules, estimates) == expected
 }
