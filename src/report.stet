@@ -11,7 +11,30 @@ pub data Report {
   unknowns: List<Text>,  // The one that matters most comes first.
 }
 
+// There's a line for each criterion that's met and for each unknown, in order, and no other line.
+pub spec fn Report.tells(self, found: Findings) -> Bool {
+  @best_category.starts_with(if found.best is some(best) { best.title } else { "Data Deficient" })
+    and @plausible_span == found.span.text()
+    and @criteria_met.size == found.met.size
+    and @unknowns.size == found.unknowns.size
+    and (every at, rule in found.met { cites(@criteria_met[at], rule) })
+    and every at, unknown in found.unknowns { describes(@unknowns[at], unknown) }
+}
+
+pub spec fn cites(line: Str, rule: Criterion) -> Bool { line.starts_with("{rule.text()} (") }
+
+spec fn describes(line: Str, unknown: Unknown) -> Bool {
+  line.starts_with(unknown.fact.title)
+    and if unknown.acts_alone {
+      line.ends_with(" could give {unknown.swing.text()} by itself")
+    } else {
+      line.ends_with(" could give {unknown.swing.text()} together with other unknowns")
+    }
+}
+
 pub fn Report.of(found: Findings) -> Report {
+  claim result.tells(found)
+
   Report {
     best_category: headline(found),
     plausible_span: found.span.text(),
@@ -22,6 +45,8 @@ pub fn Report.of(found: Findings) -> Report {
 
 // Quotes a criterion that's met, and the figures that meet it.
 fn citation(found: Findings, rule: Criterion) -> Text {
+  claim cites(result, rule)
+
   used = Fact.all.filter(fact => rule.conditions.any(condition => condition.fact == fact))
   "{rule.text()} ({used.map(fact => evidence(found, fact)).join("; ")})"
 }
@@ -49,6 +74,8 @@ pub fn headline(found: Findings) -> Text {
 }
 
 pub fn unknown_text(found: Findings, unknown: Unknown) -> Text {
+  claim describes(result, unknown)
+
   how = if unknown.acts_alone { "by itself" } else { "together with other unknowns" }
   "{unknown.fact.title} ({gap(found, unknown)}) could give {unknown.swing.text()} {how}"
 }

@@ -15,6 +15,8 @@ pub fn Span.has(self, category: Category) -> Bool {
 pub fn Span.steps(self) -> Int { @worst.severity() - @mildest.severity() }
 
 pub fn Span.text(self) -> Text {
+  claim result.starts_with(@mildest.code) and result.ends_with(@worst.code)
+
   if @mildest == @worst { @worst.code } else { "{@mildest.code} to {@worst.code}" }
 }
 
