@@ -5,7 +5,7 @@
 import json { Json }
 import ./assessment { Assessment }
 import ./criteria { Criterion }
-import ./facts { Estimate, Fact, Refusal }
+import ./facts { Amount, Estimate, Fact, Refusal }
 import ./findings { Findings }
 import ./report { Report }
 import ./sighting { Sighting }
@@ -25,7 +25,39 @@ data Saved {
 
 Saved is Json { is_saved = true }
 
+// These contents are JSON that has what was entered, and the report that follows from it.
+pub spec fn records(contents: [u8], entered: Assessment) -> Bool {
+  any saved: Saved {
+    json.means_as_saved(contents, saved)
+      and has_entries(saved, entered)
+      and saved.report.tells(Findings.of(entered))
+  }
+}
+
+spec fn has_entries(saved: Saved, entered: Assessment) -> Bool {
+  saved.species == entered.species
+    and has_estimate(saved.population, :population, entered.population)
+    and has_estimate(saved.decline_percent, :decline, entered.decline)
+    and saved.is_survey_complete == entered.is_survey_complete
+    and saved.criteria.size == entered.criteria.size
+    and saved.sightings.size == entered.sightings.size
+    and (every at, rule in entered.criteria { saved.criteria[at] == rule.text() })
+    and every at, seen in entered.sightings { saved.sightings[at] == seen.text() }
+}
+
+spec fn has_estimate(saved: SavedEstimate, fact: Fact, estimate: Estimate) -> Bool {
+  has_figure(saved.low, fact, estimate.low)
+    and has_figure(saved.best, fact, estimate.best)
+    and has_figure(saved.high, fact, estimate.high)
+}
+
+spec fn has_figure(saved: Str, fact: Fact, figure: Amount?) -> Bool {
+  if figure is some(amount) { saved == fact.format(amount) } else { saved == "" }
+}
+
 pub fn encode(entered: Assessment, found: Findings) -> Text {
+  claim if identical(found, Findings.of(entered)) { records(result, entered) }
+
   saved = Saved {
     species: entered.species,
     report: Report.of(found),
@@ -47,7 +79,33 @@ fn write_estimate(fact: Fact, estimate: Estimate) -> SavedEstimate {
   }
 }
 
+// Each entry was read from its own place in the file, and none was added or left out.
+spec fn is_read_from(entered: Assessment, saved: Saved) -> Bool {
+  entered.species == saved.species
+    and is_estimate_read_from(entered.population, :population, saved.population)
+    and is_estimate_read_from(entered.decline, :decline, saved.decline_percent)
+    and entered.is_survey_complete == saved.is_survey_complete
+    and entered.criteria.size == saved.criteria.size
+    and entered.sightings.size == saved.sightings.size
+    and (every at, line in saved.criteria {
+      Criterion.parse(line) returns rule and entered.criteria[at] == rule
+    })
+    and every at, line in saved.sightings {
+      Sighting.parse(line) returns seen and entered.sightings[at] == seen
+    }
+}
+
+spec fn is_estimate_read_from(estimate: Estimate, fact: Fact, saved: SavedEstimate) -> Bool {
+  (fact.parse_part(saved.low) returns low and estimate.low == low)
+    and (fact.parse_part(saved.best) returns best and estimate.best == best)
+    and (fact.parse_part(saved.high) returns high and estimate.high == high)
+}
+
 pub fn decode(contents: [u8]) -> Assessment {
+  claim if succeeds {
+    json.decode_saved<Saved>(contents) returns saved and is_read_from(result, saved)
+  }
+
   saved = json.decode_saved<Saved>(contents) catch e { fail Refusal { message: "{e}" } }
   Assessment {
     species: saved.species,
@@ -70,6 +128,11 @@ fn read_estimate(fact: Fact, saved: SavedEstimate) -> Estimate {
 }
 
 fn read_each<T: Owned>(noun: Str, lines: [Text], parse: fn(Str) -> T fails Refusal) -> List<T> {
+  claim if succeeds {
+    result.size == lines.size
+      and every at, line in lines { parse(line) returns item and identical(result[at], item) }
+  }
+
   var items = List<T>()
   for at, line in lines {
     items.push(parse(line) catch refusal {

@@ -75,3 +75,67 @@ test "a mistake in an edited file is refused, and named" {
 
   expect false
 }
+
+// Small figures make thresholds and bounds collide.
+type Small = Int where 0 <= it <= 3
+data SmallCriterion { category: Small, fact: Fact, threshold: Small, needs_decline: Bool }
+
+fn SmallCriterion.line(self, code: Str) -> Text {
+  sign = if @fact is :decline { ">=" } else { "<" }
+  also = if @needs_decline { " and decline > 1" } else { "" }
+  "{code} {["NT", "VU", "EN", "CR"][@category]} {@fact.name} {sign} {@threshold}{also}"
+}
+
+test "the file cites just the criteria that the best figures meet, and the headline the worst" (
+  small_rules: [SmallCriterion; 5],
+  population: Small,
+  decline: Small,
+  more_squares: Small,
+) {
+  squares = more_squares + 1
+  lines = List.filled_by(5, at => small_rules[at].line("R{at}"))
+  entered = Assessment {
+    population: Estimate { best: population },
+    decline: Estimate { best: decline * 100 },
+    sightings: List.filled_by(squares, east => Sighting.parse("0, {east}")),
+    criteria: lines.map(line => Criterion.parse(line)),
+  }
+
+  var expected = List<Text>(), worst_codes = List<Text>()
+  for category in reverse 0..4 {
+    is_worst = expected.is_empty()
+    for at, rule in small_rules {
+      holds = match rule.fact {
+        :population => population < rule.threshold
+        :decline => decline >= rule.threshold
+        :range => squares * 4 < rule.threshold
+        :squares => squares < rule.threshold
+      }
+
+      if rule.category == category and holds and (decline > 1 or not rule.needs_decline) {
+        expected.push(lines[at])
+        if is_worst { worst_codes.push("R{at}") }
+      }
+    }
+  }
+
+  contents = encoded(entered)
+  written = json.decode_saved<Saved>(contents).report
+  expect written.criteria_met.map(line => "{line.cut_text(" (").0}") == expected
+  expect (written.best_category.cut_text(" under ").1 else "") == worst_codes.join(", ")
+  expect decode(contents) == entered
+}
+
+test "the file lists every unknown, in order, with what it could do" {
+  entered = Assessment {
+    population: Estimate { low: 1200, best: 3000, high: 20_000 },
+    sightings: [Sighting.parse("0, 0"), Sighting.parse("0, 2"), Sighting.parse("1, 1")],
+  }
+
+  expect json.decode_saved<Saved>(encoded(entered)).report.unknowns == [
+    "Decline (unknown) could give LC to CR by itself",
+    "Population (1,200 to 20,000) could give LC to NT by itself",
+    "Occupied squares (no high figure) could give LC to EN together with other unknowns",
+    "Enclosing range (no high figure) could give LC to VU together with other unknowns",
+  ]
+}

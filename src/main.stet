@@ -23,6 +23,9 @@ const time_to_stop = 5s
 
 const save_delay = 500ms
 
+// Nothing is written but by `save`, so its claims cover every file that the program leaves.
+claim never uses files except [storage.read, save]
+
 type Failure { message: LogLine }
 
 type State { app: App, ownership: Ownership }
@@ -48,6 +51,13 @@ fn open(path: Path) -> State {
 fn encode(app: App) -> Text { file_format.encode(app.assessment, app.findings) }
 
 fn save(path: Path, edit state: State) {
+  claim before storage.save(_, _, contents) {
+    file_format.records(contents, old state.app.assessment)
+  }
+
+  claim never uses files except [storage.save]
+  claim if succeeds { storage.save returned _ } else { state.app.saving == old state.app.saving }
+
   storage.save(path, edit state.ownership, encode(state.app))
   state.app.saving = :saved
 }
