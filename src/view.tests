@@ -1,10 +1,15 @@
 // A Session runs the view with no terminal.
+import arrays
 import ./assessment { Assessment }
+import ./criteria { Criterion }
 import ./facts { Estimate }
 import ./findings { Findings }
+import ./report { Report }
 
 const down = "\x1b[B"
+const up = "\x1b[A"
 const left = "\x1b[D"
+const right = "\x1b[C"
 const escape = "\x1b"
 const clear_line = "\x15"
 
@@ -149,7 +154,7 @@ const some_keys: List<Text> = [
   "\t",
   "\r",
   down,
-  "\x1b[A",
+  up,
   left,
   escape,
   clear_line,
@@ -177,4 +182,122 @@ test "whatever is typed, on a screen of any size, the result is up to date" (
     _ = session.render((edit provider) => with ui.View = edit provider { show(edit app) })
     expect app.findings == Frozen.of(Findings.of(app.assessment))
   }
+}
+
+test "undo goes back 100 changes, and no further" {
+  var keys: List<Text> = [down]
+  for number in 1..=101 { keys.push("{number}\r{left}") }
+  expect entered(keys + ["u".repeat(99)]).population == Estimate { low: 2 }
+  expect entered(keys + ["u".repeat(each(100, 101))]).population == Estimate { low: 1 }
+}
+
+type Digit = Int where 0 <= it <= 9
+type Index = Int where 0 <= it <= 2
+
+type Step =
+  | type_figure(is_decline: Bool, part: Index, amount: Digit?)
+  | make_exact(is_decline: Bool)
+  | switch_survey
+  | add_sighting(east: Index)
+  | delete_first_sighting
+  | undo
+
+type Steps = List<Step> where it.size <= 20
+
+// What the assessor has entered. The sightings are on the equator, a degree or more apart.
+data Sheet {
+  figures: [[Int?; 3]; 2] = [[none; 3]; 2],
+  places: List<Index> = [],
+  is_complete: Bool = false,
+}
+
+// Returns the keys that put the cursor on this row and column of the form, from anywhere.
+fn go_to(row: Int, column: Int) -> Text {
+  "f{up.repeat(3)}{down.repeat(row)}{left.repeat(2)}{right.repeat(column)}"
+}
+
+fn Step.keys(self) -> Text {
+  match self {
+    :type_figure(is_decline, part, amount) => go_to(if is_decline { 2 } else { 1 }, part)
+      + if amount is some(n) { "{n}\r" } else { "d" }
+    :make_exact(is_decline) => go_to(if is_decline { 2 } else { 1 }, 0) + "="
+    :switch_survey => go_to(3, 0) + " "
+    :add_sighting(east) => "sa0,{east}\r"
+    :delete_first_sighting => "s{up.repeat(20)}d"
+    :undo => "u"
+  }
+}
+
+fn Sheet.after(self, step: Step) -> Sheet {
+  var next = self
+  match step {
+    :type_figure(is_decline, part, amount) => {
+      edit row = next.figures[if is_decline { 1 } else { 0 }]
+      row[part] = amount
+      if not row.filter_map(figure => figure).is_sorted() { return self }
+    }
+    :make_exact(is_decline) => {
+      edit row = next.figures[if is_decline { 1 } else { 0 }]
+      if row[1] is some(best) { row = [best; 3] }
+    }
+    :switch_survey => next.is_complete = not @is_complete
+    :add_sighting(east) => next.places.push(east)
+    :delete_first_sighting => if not @places.is_empty() { _ = next.places.remove(0) }
+    :undo => {}
+  }
+
+  next
+}
+
+// Returns the figures of the four facts, in the form's order.
+fn Sheet.rows(self) -> [[Int?; 3]; 4] {
+  squares = Set.of(@places).size
+  seen: [[Int?; 3]; 2] = arrays.map([4 * squares, squares], amount => {
+    if squares == 0 {
+      [none; 3]
+    } else {
+      [amount, amount, if @is_complete { amount } else { none }]
+    }
+  })
+
+  [@figures[0], @figures[1], seen[0], seen[1]]
+}
+
+// The screen's words, with one space between them and no frames.
+fn words_on(frame: Str) -> Text { frame.replace("│", " ").words().list().join(" ") }
+
+test "the form shows what was entered, and the result that would be saved" (steps: Steps) {
+  rules = ["A CR population < 3", "B EN decline > 4 and squares < 2", "C VU range < 12"]
+  var app = App.new(Assessment { criteria: rules.map(line => Criterion.parse(line)) })
+  var session = ui.Session.new((80, 24)), sheet = Sheet {}, past = List<Sheet>()
+  for step in steps {
+    next = if step is :undo { past.pop() else sheet } else { sheet.after(step) }
+    if step is not :undo and next != sheet { past.push(sheet) }
+    sheet = next
+
+    // Escape closes the prompt of a figure that was refused.
+    for keys in [step.keys(), escape, "f"] { session.send_keys(keys) }
+    frame = session.render((edit provider) => with ui.View = edit provider { show(edit app) })
+    shown = words_on(frame.text())
+    for at, title in ["Population", "Decline", "Enclosing range", "Occupied squares"] {
+      cells = sheet.rows()[at].map(figure => figure.map(amount => "{amount}") else "unknown")
+      expect shown.contains("{title} {cells.join(" ")} ")
+    }
+
+    expect shown.contains(if sheet.is_complete { "[x] It lives only" } else { "[ ] It may also" })
+
+    written = Report.of(app.findings)
+    advice = written.unknowns.first() else "No unknown could change the category"
+    expect shown.contains(
+      "Best category {written.best_category} Plausible span {written.plausible_span} "
+    )
+    expect shown.contains("Matters most {advice} ╰")
+  }
+}
+
+test "each criterion's status is shown beside it" {
+  lines = [31, 30, 20, 10].map(limit => "aX{limit} EN population < {limit}\r")
+  shown = words_on(screen([down, "10\r20\r30\rc", "d".repeat(20)] + lines))
+  expect shown.contains("< 31 certainly met X30 EN population < 30 met X20")
+  expect shown.contains("< 20 could be met X10 EN population < 10 ruled out")
 }
