@@ -50,15 +50,36 @@ test "an assessment is saved as it changes, and opens where it was left" with sc
   })
 }
 
+test "each change is in the file within a second, and so is its undoing" with scenarios {
+  on_a_machine(() => {
+    running = start()
+    for (keys, population, category) in [
+      ("{down}\x1b[C900\r", Estimate { best: 900 }, "Vulnerable (VU) under D"),
+      ("\x1b[D40\r", Estimate { best: 40 }, "Critically Endangered (CR) under D"),
+      ("u", Estimate { best: 900 }, "Vulnerable (VU) under D"),
+      ("u", Estimate {}, "Data Deficient (DD)"),
+    ] {
+      running.type_text(keys)
+      wait(900ms)
+      expect saved().population == population
+      expect read_file("frog.json") is some(text) and text.contains("\"{category}\"")
+    }
+  })
+}
+
 test "however it's ended, the last change is saved and the terminal is put back" with scenarios {
   on_a_machine(() => {
     running = start()
     press(running, "\rFrog\r", "Saving")
-    match each(0..3) {
+    match each(0..4) {
       0 => expect quit(running) == 0
       1 => {
         running.type_text("\x03")
         expect running.wait_for_exit(10s) == 130
+      }
+      2 => {
+        running.signal(:hup)
+        expect running.wait_for_exit(10s) == 129
       }
       else => {
         running.signal(:term)
