@@ -10,6 +10,17 @@ test "one place is one square, however it's written" {
   expect squares_in(each("10, 180\n10, -180", "90, 0\n90, 120", "-90, -100\n-90, 100")) == 1
 }
 
+test "a walk from pole to pole crosses every row in turn" {
+  // Each step is 0.01°, or about 1.1 km.
+  var walked = List<Int>()
+  for step in -9000..=9000 {
+    walked.push(square_of(Sighting.parse("{F64(step) / 100.0}, 0")).row)
+  }
+
+  walked.dedup()
+  expect walked == List.filled_by(10_008, row => row)
+}
+
 test "the squares of every row are about 4 km²" {
   for row in 0..rows {
     (south, north) = (pi * F64(row) / F64(rows), pi * F64(row + 1) / F64(rows))

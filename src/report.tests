@@ -42,3 +42,14 @@ test "a blank is never cited as a figure" {
   expect Report.of(Findings.of(entered)).criteria_met
     == ["X VU decline >= 0 and population < 10 (population at most 9; whatever the decline)"]
 }
+
+test "with no best figure, the bound that's cited is the one that meets the criterion" {
+  entered = Assessment {
+    population: Estimate { low: 5, high: 9 },
+    decline: Estimate { low: 20_00, high: 40_00 },
+    criteria: [Criterion.parse("X VU decline > 1 and population < 10")],
+  }
+
+  expect Report.of(Findings.of(entered)).criteria_met
+    == ["X VU decline > 1 and population < 10 (population at most 9; decline at least 20%)"]
+}

@@ -301,3 +301,33 @@ test "each criterion's status is shown beside it" {
   expect shown.contains("< 31 certainly met X30 EN population < 30 met X20")
   expect shown.contains("< 20 could be met X10 EN population < 10 ruled out")
 }
+
+test "the scale marks nothing beyond either end of the span" {
+  expect screen([down, "300\r900\r1200\r", go_to(2, 1), "0\r="])
+    .contains("NT to VU     lc  ══NT═══[VU]═  en    cr")
+}
+
+test "the report page has every line of the saved report" {
+  (app, text) = after_typing([down, "200\r900\r1200\rr"])
+  written = Report.of(app.findings)
+  expect written.unknowns.size == 4 and written.criteria_met.size == 2
+  expect words_on(text).contains("• {written.unknowns.join(" • ")} Criteria met")
+  expect words_on(text).contains("Criteria met • {written.criteria_met.join(" • ")}")
+}
+
+test "the row that's selected is the one that's edited or deleted" {
+  expect sighting_texts(["s", pasted("1,1\r2,2\r3,3"), up, "\r.5\r"]) == ["1, 1", "2, 2.5", "3, 3"]
+
+  standard = criteria.standard()
+  expect entered(["c", down, "d"]).criteria == standard[..1] + standard[2..]
+  expect entered(["c", down, "\r.5\r"]).criteria
+    == standard[..1] + [Criterion.parse("A2 EN decline >= 50.5")] + standard[2..]
+}
+
+test "a figure is opened for editing as it stands, and a blank one as a blank" {
+  keys: List<Text> = [down, "1000\r2000\r3000\r", go_to(2, 0), "1.5\r", right, "3\r"]
+  opened = [(1, 0), (1, 1), (1, 2), (2, 0), (2, 1), (2, 2)].map(
+    ((row, column)) => after_typing(keys + [go_to(row, column), "\r"]).0.prompt?.text else "closed"
+  )
+  expect opened == ["1,000", "2,000", "3,000", "1.5", "", "3"]
+}
