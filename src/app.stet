@@ -59,6 +59,7 @@ pub fn App.new(assessment: Assessment) -> App {
 // Every change to the assessment goes through here.
 fn App.change(edit self, take changed: Assessment) {
   claim @assessment.value == old changed
+  claim @assessment == old @assessment or @past.items().last()?.assessment == old @assessment
   claim @assessment == old @assessment or @has_unsaved_changes()
 
   current = Frozen.of(changed)
@@ -83,6 +84,7 @@ pub fn App.can_undo(self) -> Bool { not @past.is_empty() }
 
 // Goes back to the page where the change was made, so that the assessor sees what was undone.
 pub fn App.undo(edit self) {
+  claim @assessment == ((old @past).items().last()?.assessment else old @assessment)
   claim @assessment == old @assessment or @has_unsaved_changes()
 
   version = @past.pop_back() else return
@@ -215,6 +217,7 @@ pub fn App.toggle_survey_complete(edit self) {
 
 pub fn App.clear_figure(edit self, typed: Typed, part: Part) {
   claim @assessment.estimate(typed).replaces((old @assessment).estimate(typed), part, none)
+  claim is_entered(old @assessment, :figure(typed, part), "", @assessment)
 
   @enter(:figure(typed, part), "") catch _ { panic("a blank is never out of order") }
 }
@@ -222,7 +225,12 @@ pub fn App.clear_figure(edit self, typed: Typed, part: Part) {
 // Sets the low and the high figure to the best one, for a fact that's known exactly.
 pub fn App.make_exact(edit self, typed: Typed) {
   claim @assessment.estimate(typed).narrows((old @assessment).estimate(typed))
-  claim @assessment.estimate(typed).best == (old @assessment).estimate(typed).best
+  claim if (old @assessment).estimate(typed).best is some(best) {
+    @assessment.value
+      == (old @assessment).with_estimate(typed, Estimate { low: best, best, high: best })
+  } else {
+    @assessment == old @assessment
+  }
 
   best = @assessment.estimate(typed).best else return
   @change(@assessment.with_estimate(typed, Estimate { low: best, best, high: best }))

@@ -107,6 +107,7 @@ pub fn ranked(rules: [Criterion], estimates: Estimates) -> List<Unknown> {
   // Each fact that's listed really can change it.
   claim every unknown in result { not never_matters(rules, estimates, unknown.fact) }
 
+  // What's said of each is true, and they're in order, with no fact listed twice.
   claim every unknown in result { is_described(rules, estimates, unknown) }
   claim every later in 0..result.size {
     every earlier in 0..later {
@@ -168,6 +169,7 @@ proof fn no_swing_means_no_change(rules: [Criterion], estimates: Estimates, fact
   claim never_matters(rules, estimates, fact)
 }
 
+// The widest swing of those sets of figures is the widest of all.
 proof fn nothing_swings_further(
   rules: [Criterion],
   estimates: Estimates,
