@@ -13,7 +13,8 @@
 1. A blank is unknown, never zero. It neither meets a criterion nor rules one out.
 2. The most severe category that any criterion supports wins.
 3. The plausible span holds every category that my figures allow, and the best category too.
-4. Narrowing an estimate never widens the plausible span.
+4. Narrowing an estimate never widens the plausible span. That includes marking the survey as
+   complete, and adding a sighting to one that isn't.
 5. Repeated sightings in one grid square count as one square.
 6. My saved assessment cites the criteria met, and lists every unknown that could change the
    category.
@@ -35,8 +36,8 @@
   nothing, and stays in a prompt to be corrected.
 - The grid is fixed: rows 2 km tall from the South Pole, each cut into squares from longitude 180.
 - The range is the convex hull on a sphere, sea included, rounded down to whole km². It's never
-  less than the area of the occupied squares. If no hemisphere holds every sighting, it's the whole
-  Earth.
+  less than the area of the occupied squares. If no hemisphere holds every sighting with about 6 m
+  to spare, it's the whole Earth.
 - A survey that's marked as complete stays so when sightings change.
 - Undo goes back 100 changes, within one run.
 - A change is saved within about half a second, and on the way out. A new file is created only by a

@@ -44,26 +44,64 @@ A criterion is a code, a category (NT, VU, EN or CR), and conditions that all ha
 
 ## What's proved
 
-For any criteria, and any estimates of the four facts:
+**The result,** for any criteria and any estimates of the four facts:
 
 - The most severe category of any criterion that's met wins.
 - The span holds the category of every set of figures within the estimates, where a blank rules
   nothing out. Both of its ends could really happen, and the best category lies in it.
-- Raising a low figure, lowering a high one or filling in a blank never widens the span.
-- A criterion counts as met exactly if it holds whatever the blank best figures turn out to be. The
-  best category is Least Concern only if no way of filling them in would meet a criterion.
-- A fact is listed as an unknown exactly if it could change the category. This takes the four facts
-  to vary independently.
+- A criterion counts as met exactly if it holds whatever the blank best figures turn out to be. It's
+  "certainly met" if every plausible set of figures meets it, "ruled out" if none does, and "could be
+  met" if it's none of those three.
+- The best category is Least Concern only if no way of filling in the blank best figures would meet
+  a criterion.
 
-For any sightings, another in a square that's already occupied adds no square, and with none at all,
-the range and the squares are unknown.
+**The unknowns:**
+
+- A fact is listed exactly if it could change the category, and they come in the order that NOTES.md
+  gives.
+- It's said to act "by itself" exactly if it changes the category with the other facts at their best
+  estimates, and the categories quoted are the mildest and the worst that it gives there. For one
+  that needs other unknowns, they're the widest swing that it has for any plausible figures.
+
+All of that takes the four facts to vary independently.
+
+**From the form to the file:**
+
+- A figure that's accepted goes into its own field and changes no other, and one that's refused
+  changes nothing. A blank is entered, assessed and saved as a blank, and read back as one.
+- The result always follows from what's entered now, with each figure reaching its own fact.
+- The low and the best figure of the squares are the number of different squares with a sighting,
+  so a repeat changes no figure of the squares. Those of the range are its measured area, or 4 km²
+  for each square if that's more. The high figures are the same if the survey is complete, and blank
+  if it isn't. With no sightings, all are blank.
+- The program writes files in one place. What it gives that place to write is JSON with everything
+  that was entered, the best category and the span, a line for each criterion met, the most severe
+  first, and a line for each unknown, in order. Each entry is read back from its own place.
+
+**Narrowing never widens the span,** whether you raise a low figure, lower a high one, fill in a
+blank or mark the survey as complete. Nor does adding sightings to a survey that isn't complete,
+provided that the measured area doesn't fall.
+
+### Where the proofs stop
+
+- That the measured area doesn't fall is only tested, to within 0.001 km². It's worked out with
+  floats, so a sighting on the very edge of a range that's within rounding of a whole km² could
+  still take 1 km² off it.
+- They take as given which square a sighting is in, and how a number, a sighting or a criterion is
+  read from text and written as text.
+- They begin once a key has chosen a field, and end before the screen is drawn or the disk written.
+- They say nothing of a call that panics. A few conditions are checked as the program runs, such as
+  that a selected row exists. If one fails while a key is handled, that key is undone.
 
 ## What's only tested
 
-Which square a sighting is in, the area of the range, the order of the unknowns and the categories
-quoted for each, reading what's typed, passing it to the rules, the report's words, and the screen.
-So is saving, on a simulated disk with crashes, a full disk and two assessors on one file. A script
-runs the built program on 100,000 sightings.
+- The grid, the area of the range, and reading and writing text, which includes that a saved
+  assessment reads back the same, and that valid input is accepted.
+- The codes after "under", the figures that a citation quotes, and the words for what's missing.
+- The keys and the screen. Generated edits are compared with a plain sheet of figures.
+- That a change is saved, and that nobody else's is overwritten, on a simulated disk with crashes, a
+  full disk, outside edits and two assessors on one file.
+- A script runs the built program on 100,000 sightings.
 
 ## The code
 
