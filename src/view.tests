@@ -1,5 +1,4 @@
 // A Session runs the view with no terminal.
-import arrays
 import ./assessment { Assessment }
 import ./criteria { Criterion }
 import ./facts { Estimate }
@@ -252,15 +251,12 @@ fn Sheet.after(self, step: Step) -> Sheet {
 // Returns the figures of the four facts, in the form's order.
 fn Sheet.rows(self) -> [[Int?; 3]; 4] {
   squares = Set.of(@places).size
-  seen: [[Int?; 3]; 2] = arrays.map([4 * squares, squares], amount => {
-    if squares == 0 {
-      [none; 3]
-    } else {
-      [amount, amount, if @is_complete { amount } else { none }]
-    }
-  })
+  [@figures[0], @figures[1], @seen(4 * squares), @seen(squares)]
+}
 
-  [@figures[0], @figures[1], seen[0], seen[1]]
+fn Sheet.seen(self, amount: Int) -> [Int?; 3] {
+  if @places.is_empty() { return [none; 3] }
+  [amount, amount, if @is_complete { amount } else { none }]
 }
 
 // The screen's words, with one space between them and no frames.
