@@ -24,7 +24,7 @@ const time_to_stop = 5s
 const save_delay = 500ms
 
 // Nothing is written but by `save`, so its claims cover every file that the program leaves.
-claim never uses files except [storage.read, save]
+claim never uses files except [files.read, save]
 
 type Failure { message: LogLine }
 
