@@ -40,6 +40,17 @@ test "a figure that's refused stays in the prompt, with the reason" {
   expect app.prompt?.text == "100" and text.contains("must be in that order")
 }
 
+test "a decline that's typed as .5 is half a percent" {
+  expect entered([down, down, ".5\r"]).decline == Estimate { low: 50 }
+}
+
+test "a sign or a word before a number is refused along with it" {
+  typed = each("-35", "−35", "<25", "about 30")
+  (app, text) = after_typing([down, "900\r", down, "{typed}\r"])
+  expect app.assessment.value == Assessment { population: Estimate { low: 900 } }
+  expect app.prompt?.text == typed and text.contains("A decline is 0 to 100")
+}
+
 test "Escape leaves a figure as it was" {
   expect entered([down, down, "12.5\r", left, "7", escape]).decline == Estimate { low: 12_50 }
 }
