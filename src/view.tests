@@ -338,3 +338,23 @@ test "a figure is opened for editing as it stands, and a blank one as a blank" {
   )
   expect opened == ["1,000", "2,000", "3,000", "1.5", "", "3"]
 }
+
+// The keys that mean something else while the cursor is on a figure.
+const figure_commands = "fscrudq= "
+
+type Printable = u8 where '!' <= it <= '~'
+
+test "typing over a figure does the same as typing into its empty prompt" (
+  is_decline: Bool,
+  part: Index,
+  first: Printable,
+  digits: (Digit, Digit),
+) {
+  if figure_commands.has(first) { return }
+
+  before = "{down}50\r{go_to(if is_decline { 2 } else { 1 }, part)}"
+  typed = "{Char(first)}{digits.0}{digits.1}\r"
+  (direct, _) = after_typing([before, typed])
+  (prompted, _) = after_typing([before, "\r{clear_line}", typed])
+  expect direct.assessment == prompted.assessment and direct.prompt == prompted.prompt
+}
