@@ -26,6 +26,8 @@
 - Low, best and high have to be in order, and a figure that would break that is refused.
 - A population is a whole number. A decline is 0 to 100% with up to two decimals, and a population
   that's stable or growing has a decline of 0.
+- On a figure, any character that isn't a command or a space begins a new one. So `.5` is half a
+  percent, and `-35` or `<250` is refused whole.
 - A criterion can't ask for a large population or range, or a small decline. So a worse figure never
   gives a milder category.
 - Unknowns that change the category with the other facts at their best estimates come first. (A

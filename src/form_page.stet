@@ -1,7 +1,7 @@
 // The form: the species, and a low, best and high figure for each fact.
 import extra/term_ui as ui
 import extra/tui { Style }
-import ./app { App, Field, FormRow, Prompt }
+import ./app { App, FormRow, Prompt }
 import ./assessment { Typed }
 import ./facts { Estimate, Fact, Part }
 
@@ -87,20 +87,30 @@ fn handle_keys(edit app: App) {
 }
 
 fn handle_figure_keys(edit app: App, typed: Typed) {
-  field = Field.figure(typed, app.part)
   if ui.is_pressed(:left) { app.move_across(-1) }
   if ui.is_pressed(:right) { app.move_across(1) }
-  if ui.is_pressed(:enter, help: "edit") { app.open(field) }
-
-  // As in a spreadsheet, typing a number replaces the one under the cursor.
-  for digit in "0123456789".chars {
-    if ui.is_pressed(:char(digit)) { app.prompt = Prompt { field, text: "{digit}" } }
-  }
-
+  if ui.is_pressed(:enter, help: "edit") { app.open(:figure(typed, app.part)) }
   if ui.is_pressed(:char('d'), help: "blank") or ui.is_pressed(:delete) {
     app.clear_figure(typed, app.part)
   }
 
   has_best = app.assessment.estimate(typed).best is not none
-  if has_best and ui.is_pressed(:char('='), help: "best is exact") { app.make_exact(typed) }
+  if ui.is_pressed(:char('='), help: if has_best { "best is exact" } else { "" }) {
+    app.make_exact(typed)
+  }
+}
+
+// As in a spreadsheet, typing replaces the figure under the cursor. Any character begins the new
+// text, since passing one over would change what the rest means, as in .5 or -35.
+//
+// Call this after every shortcut, because it takes all the characters that are left.
+pub fn handle_typing(edit app: App) {
+  typed = typed_fact(app.row) else return
+  ui.on_event(event => {
+    :key(:char(first), :plain) = event else return false
+    if first.is_space() { return false }
+
+    app.prompt = Prompt { field: :figure(typed, app.part), text: "{first}" }
+    true
+  })
 }

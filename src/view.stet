@@ -31,10 +31,11 @@ pub fn show(edit app: App) {
   })
 
   result_panel.show(app.findings)
-  if app.can_undo() and ui.is_pressed(:char('u'), help: "undo") { app.undo() }
+  if ui.is_pressed(:char('u'), help: if app.can_undo() { "undo" } else { "" }) { app.undo() }
   if ui.is_pressed(:tab, help: "next page") { app.turn_page(1) }
   if ui.is_pressed(:tab, mods: :shift) { app.turn_page(-1) }
   if ui.is_pressed(:char('q'), help: "quit") { ui.quit() }
+  if app.page is :form { form_page.handle_typing(edit app) }
   ui.key_help()
   prompt_dialog(edit app)
 }

@@ -342,6 +342,16 @@ test "a figure is opened for editing as it stands, and a blank one as a blank" {
 // The keys that mean something else while the cursor is on a figure.
 const figure_commands = "fscrudq= "
 
+test "a command doesn't begin a figure, even if it has nothing to do" {
+  command = each(figure_commands.char_list())
+  (app, _) = after_typing([down, "{command}"])
+  expect app.prompt is none and app.assessment.value == Assessment {}
+}
+
+test "a figure isn't typed from another page" {
+  expect after_typing([down, each("s", "c", "r"), "-5"]).0.prompt is none
+}
+
 type Printable = u8 where '!' <= it <= '~'
 
 test "typing over a figure does the same as typing into its empty prompt" (
