@@ -52,8 +52,15 @@ fn large_paste() -> Text {
   "\x1b[200~{lines}{lines}\x1b[201~"
 }
 
+// Pastes one place 800,000 times. That's over the 16 MiB at which term_ui cuts a paste by default,
+// and the blank lines put such a cut inside a longitude, where it would make a second square.
+fn longest_paste() -> Text {
+  "\x1b[200~{"\r".repeat(11)}{"-18.123456, 48.694321\r".repeat(800_000)}\x1b[201~"
+}
+
 fn main() {
   summary = "100,000 sightings in 50,000 squares"
   session([("\x1b[B1200\r", "1,200"), ("s", "no sightings yet"), (large_paste(), summary)])
   session([("", "1,200"), ("s", summary), ("d", "99,999 sightings in 50,000 squares")])
+  session([("s", "99,999 sightings"), (longest_paste(), "899,999 sightings in 50,001 squares")])
 }
