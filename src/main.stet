@@ -72,8 +72,9 @@ fn autosave(path: Path, edit state: State) {
 fn run(path: Path) -> ui.Ending {
   var state = open(path)
 
-  // The mouse is left to the terminal, so that the report can be selected and copied.
-  options = ui.Options { uses_mouse: false }
+  // The mouse is left to the terminal, so that the report can be selected and copied. A paste has
+  // to arrive whole, since a sighting that's cut short can still read as a place.
+  options = ui.Options { uses_mouse: false, max_paste_bytes: system.no_limit }
   (ending, received) = terminal.full_screen(time_to_stop, screen => with ScreenIo = screen.io() {
     ui.run(edit state, options, (edit draft, edit provider) => with ui.View = edit provider {
       view.show(edit draft.app)

@@ -59,8 +59,13 @@ fn longest_paste() -> Text {
 }
 
 fn main() {
+  session([
+    ("s", "no sightings yet"),
+    (longest_paste(), "800,000 sightings in 1 square "),
+    ("u", "no sightings yet"),
+  ])
+
   summary = "100,000 sightings in 50,000 squares"
   session([("\x1b[B1200\r", "1,200"), ("s", "no sightings yet"), (large_paste(), summary)])
   session([("", "1,200"), ("s", summary), ("d", "99,999 sightings in 50,000 squares")])
-  session([("s", "99,999 sightings"), (longest_paste(), "899,999 sightings in 50,001 squares")])
 }
