@@ -8,6 +8,18 @@
   and the high one is unknown until the assessor marks the survey as complete.
 - **What is the best category when blanks leave it open?** If no criterion is met, but one could be
   once a blank best estimate is filled in, it's Data Deficient and not Least Concern.
+- **Is one km² of rounding acceptable?** It's the one known exception to rule 4. With the criterion
+  `X VU range < 14183388` and the sightings `0, 0`, `0, 45.058734` and `47.47125, 22.546955`, adding
+  `0, 3` widens the span from LC to "LC to VU". That takes an area within about 0.00000001 km² of a
+  threshold, so we accept it. Ruling it out needs exact geometry in place of floats.
+- **Should more squares imply a larger range?** We vary each fact separately. So with
+  `X EN squares < 100`, `Y VU range < 200` and one sighting, the squares are said to give "VU to EN
+  by itself", though 100 squares would cover 400 km² and give LC. The span, LC to EN, is right.
+- **Where should work go that can't be saved?** It's printed on the way out, so it's lost if the
+  terminal is closed while "Not saved" is showing. A rescue file would keep it, but the program may
+  now write only the file that it's given.
+- **Does the form need room for 10 billion or more?** It cuts such a figure off with "…". Enter
+  shows all of it, and it's assessed and saved in full.
 
 ## Rules that must always hold
 1. A blank is unknown, never zero. It neither meets a criterion nor rules one out.

@@ -60,10 +60,12 @@ A criterion is a code, a category (NT, VU, EN or CR), and conditions that all ha
 - A fact is listed exactly if it could change the category, and they come in the order that NOTES.md
   gives.
 - It's said to act "by itself" exactly if it changes the category with the other facts at their best
-  estimates, and the categories quoted are the mildest and the worst that it gives there. For one
-  that needs other unknowns, they're the widest swing that it has for any plausible figures.
+  estimates, or at their mildest where those are blank. The categories quoted are the mildest and
+  the worst that it gives there. For one that needs other unknowns, they're the widest swing that it
+  has for any plausible figures.
 
-All of that takes the four facts to vary independently.
+All of that takes the four facts to vary independently, though more squares can force a larger
+range.
 
 **From the form to the file:**
 
@@ -85,11 +87,12 @@ provided that the measured area doesn't fall.
 ### Where the proofs stop
 
 - That the measured area doesn't fall is only tested, to within 0.001 km². It's worked out with
-  floats, so a sighting on the very edge of a range that's within rounding of a whole km² could
-  still take 1 km² off it.
+  floats, so a sighting on the very edge of a range that's within rounding of a whole km² can
+  take 1 km² off it. NOTES.md has an example.
 - They take as given which square a sighting is in, and how a number, a sighting or a criterion is
   read from text and written as text.
-- They begin once a key has chosen a field, and end before the screen is drawn or the disk written.
+- They begin once the keys or a paste have chosen a field and given it its text, and end before the
+  screen is drawn or the disk written.
 - They say nothing of a call that panics. A few conditions are checked as the program runs, such as
   that a selected row exists. If one fails while a key is handled, that key is undone.
 
@@ -98,10 +101,11 @@ provided that the measured area doesn't fall.
 - The grid, the area of the range, and reading and writing text, which includes that a saved
   assessment reads back the same, and that valid input is accepted.
 - The codes after "under", the figures that a citation quotes, and the words for what's missing.
-- The keys and the screen. Generated edits are compared with a plain sheet of figures.
+- The keys and the screen. Generated edits are compared with a plain sheet of figures, and typing
+  over a figure with typing into its prompt.
 - That a change is saved, and that nobody else's is overwritten, on a simulated disk with crashes, a
   full disk, outside edits and two assessors on one file.
-- A script runs the built program on 100,000 sightings.
+- A script runs the built program on 100,000 sightings, and on a paste of 800,000.
 
 ## The code
 
