@@ -168,3 +168,25 @@ test "it says so if there's no terminal" with scenarios {
     expect result.exit_code == 1 and result.stderr.contains("can't use the terminal")
   })
 }
+
+test "Orchid can be typed at once, and no criterion is lost" with scenarios {
+  on_a_machine(() => {
+    running = start()
+    running.type_text("Orchid\r")
+    wait(1s)
+    expect saved().criteria.size == 20 and saved().species == "Orchid"
+  })
+}
+
+test "Orchid typed over a saved name changes nothing else in the file" with scenarios {
+  on_a_machine(() => {
+    before = encode(App.new(Assessment { species: "Frog", decline: Estimate { best: 90_00 } }))
+    write_file("frog.json", before)
+    running = start()
+    expect screen(running).contains("q quit") and not screen(running).contains("Esc cancels")
+
+    running.type_text("Orchid\r")
+    wait(1s)
+    expect read_file("frog.json") == before.replace("Frog", "Orchid")
+  })
+}
