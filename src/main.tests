@@ -190,3 +190,18 @@ test "Orchid typed over a saved name changes nothing else in the file" with scen
     expect read_file("frog.json") == before.replace("Frog", "Orchid")
   })
 }
+
+type Printable = u8 where ' ' <= it <= '~'
+
+test "any name typed into a new form changes the name and nothing else" (letters: [Printable; 6])
+    with scenarios {
+  // Each name is also tried with a command at its start.
+  name = each("", "f", "s", "c", "r", "u", "q") + letters.map(letter => "{Char(letter)}").join("")
+  on_a_machine(() => {
+    running = start()
+    running.type_text("{name}\r")
+    wait(1s)
+    expect read_file("frog.json")
+      == if name.is_blank() { none } else { encode(App.new(Assessment { species: name.trim() })) }
+  })
+}

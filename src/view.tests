@@ -368,3 +368,19 @@ test "typing over a figure does the same as typing into its empty prompt" (
   (prompted, _) = after_typing([before, "\r{clear_line}", typed])
   expect direct.assessment == prompted.assessment and direct.prompt == prompted.prompt
 }
+
+// The keys that mean something else while the cursor is on the name.
+const name_commands = "fscruq "
+
+test "typing over the name does the same as typing into its empty prompt" (
+  first: Printable,
+  rest: [Printable; 5],
+) {
+  if name_commands.has(first) { return }
+
+  before = "\rFrog\r{go_to(0, 0)}"
+  typed = "{Char(first)}{rest.map(letter => "{Char(letter)}").join("")}\r"
+  (direct, _) = after_typing([before, typed])
+  (prompted, _) = after_typing([before, "\r{clear_line}", typed])
+  expect direct.assessment == prompted.assessment and direct.prompt == prompted.prompt
+}
