@@ -31,6 +31,7 @@
 6. My saved assessment cites the criteria met, and lists every unknown that could change the
    category.
 7. I get back what I saved, and nobody else's file or changes are overwritten.
+8. Typing a name into a new form changes the name and nothing else.
 
 ## Other rules
 - A blank low or high figure is unbounded, so a best figure alone doesn't narrow the span.
@@ -38,8 +39,10 @@
 - Low, best and high have to be in order, and a figure that would break that is refused.
 - A population is a whole number. A decline is 0 to 100% with up to two decimals, and a population
   that's stable or growing has a decline of 0.
-- On a figure, any character that isn't a command or a space begins a new one. So `.5` is half a
-  percent, and `-35` or `<250` is refused whole.
+- A new assessment, whose file doesn't exist yet, opens in the Species prompt. Esc closes it, and
+  leaves the cursor on Species.
+- On the name or a figure, any character that isn't a command or a space begins a new one. So `.5`
+  is half a percent, and `-35` or `<250` is refused whole. `d` and `=` aren't commands on the name.
 - A criterion can't ask for a large population or range, or a small decline. So a worse figure never
   gives a milder category.
 - Unknowns that change the category with the other facts at their best estimates come first. (A

@@ -22,8 +22,8 @@ an official category.
     stet build
     tmp/main frog.json
 
-It needs a terminal of 80 by 24 or more. To get the result above, press Down, and type 200, 900 and
-1200 with Enter after each.
+It needs a terminal of 80 by 24 or more. To get the result above, type a name, 200, 900 and 1200,
+with Enter after each, pressing Down before the 200.
 
 The assessment is saved in that file as it changes, or in assessment.json if you name none. The file
 is JSON, and begins with a report that cites the criteria met and lists the unknowns.
@@ -31,7 +31,7 @@ is JSON, and begins with a report that cites the criteria met and lists the unkn
 | Page | Keys |
 |-|-|
 | Any | `f`, `s`, `c` and `r` choose a page, as does Tab. `u` undoes a change, and `q` quits. |
-| Figures | The arrows move. Type a number, or press Enter to edit. `d` blanks a figure, `=` sets low and high to the best one, and Space marks the survey as complete. |
+| Figures | The arrows move. Type a name or a number, or press Enter to edit. `d` blanks a figure, `=` sets low and high to the best one, and Space marks the survey as complete. |
 | Sightings | `a` adds one, such as `-18.93, 48.41` (latitude first). Enter edits, and `d` deletes. You can paste a list, with one on each line. |
 | Criteria | `a` adds one, Enter edits, and `d` deletes. |
 | Report | Up and Down scroll. |

@@ -56,6 +56,13 @@ pub fn App.new(assessment: Assessment) -> App {
   App { assessment: Frozen.of(assessment), findings: Frozen.of(Findings.of(assessment)) }
 }
 
+// A new assessment begins in the name's prompt, where no letter is a command.
+pub fn App.blank() -> App {
+  var app = App.new(Assessment {})
+  app.open(:species)
+  app
+}
+
 // Every change to the assessment goes through here.
 fn App.change(edit self, take changed: Assessment) {
   claim @assessment.value == old changed

@@ -1,7 +1,7 @@
 // The form: the species, and a low, best and high figure for each fact.
 import extra/term_ui as ui
 import extra/tui { Style }
-import ./app { App, FormRow, Prompt }
+import ./app { App, Field, FormRow, Prompt }
 import ./assessment { Typed }
 import ./facts { Estimate, Fact, Part }
 
@@ -100,17 +100,23 @@ fn handle_figure_keys(edit app: App, typed: Typed) {
   }
 }
 
-// As in a spreadsheet, typing replaces the figure under the cursor. Any character begins the new
-// text, since passing one over would change what the rest means, as in .5 or -35.
+// As in a spreadsheet, typing replaces the name or the figure under the cursor. Any character
+// begins the new text, since passing one over would change what the rest means, as in .5 or -35.
 //
 // Call this after every shortcut, because it takes all the characters that are left.
 pub fn handle_typing(edit app: App) {
-  typed = typed_fact(app.row) else return
+  field: Field = match app.row {
+    :species => :species
+    :population => :figure(:population, app.part)
+    :decline => :figure(:decline, app.part)
+    :survey => return
+  }
+
   ui.on_event(event => {
     :key(:char(first), :plain) = event else return false
     if first.is_space() { return false }
 
-    app.prompt = Prompt { field: :figure(typed, app.part), text: "{first}" }
+    app.prompt = Prompt { field, text: "{first}" }
     true
   })
 }

@@ -35,7 +35,7 @@ fn open(path: Path) -> State {
     fail Failure { message: "can't open the assessment: {e}" }
   }
 
-  bytes = contents else return State { app: App.new(Assessment {}), ownership }
+  bytes = contents else return State { app: App.blank(), ownership }
   entered = file_format.decode(bytes) catch refusal {
     fail Failure {
       message: "that file isn't a valid assessment: {system.unquoted_line(refusal.message)}",

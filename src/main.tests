@@ -7,6 +7,7 @@ import server/scenarios {
 import ./facts { Estimate }
 
 const down = "\x1b[B"
+const escape = "\x1b"
 const leave_full_screen = "\x1b[?1049l"
 
 fn screen(running: HostProcess) -> Text {
@@ -43,7 +44,7 @@ fn on_a_machine(story: fn()) { scenarios.run(main, autostart: false, story) }
 test "an assessment is saved as it changes, and opens where it was left" with scenarios {
   on_a_machine(() => {
     first = start()
-    press(first, "{down}200\r900\rsa1,2\r", "Saved")
+    press(first, "\r{down}200\r900\rsa1,2\r", "Saved")
     first.signal(:kill)
     expect saved().population == Estimate { low: 200, best: 900 } and saved().sightings.size == 1
     expect screen(start()).contains("Vulnerable (VU) under D")
@@ -54,7 +55,7 @@ test "each change is in the file within a second, and so is its undoing" with sc
   on_a_machine(() => {
     running = start()
     for (keys, population, category) in [
-      ("{down}\x1b[C900\r", Estimate { best: 900 }, "Vulnerable (VU) under D"),
+      ("\r{down}\x1b[C900\r", Estimate { best: 900 }, "Vulnerable (VU) under D"),
       ("\x1b[D40\r", Estimate { best: 40 }, "Critically Endangered (CR) under D"),
       ("u", Estimate { best: 900 }, "Vulnerable (VU) under D"),
       ("u", Estimate {}, "Data Deficient (DD)"),
@@ -70,7 +71,7 @@ test "each change is in the file within a second, and so is its undoing" with sc
 test "however it's ended, the last change is saved and the terminal is put back" with scenarios {
   on_a_machine(() => {
     running = start()
-    press(running, "\rFrog\r", "Saving")
+    press(running, "Frog\r", "Saving")
     match each(0..4) {
       0 => expect quit(running) == 0
       1 => {
@@ -95,9 +96,11 @@ test "however it's ended, the last change is saved and the terminal is put back"
 test "the file is assessment.json unless one is named, and only a change creates it"
     with scenarios {
   on_a_machine(() => {
-    expect quit(start("")) == 0 and read_file("assessment.json") is none
+    untouched = start("")
+    press(untouched, escape, "q quit")
+    expect quit(untouched) == 0 and read_file("assessment.json") is none
     running = start("")
-    press(running, "\rFrog\r", "Saved")
+    press(running, "Frog\r", "Saved")
     expect read_file("assessment.json") is some(text) and text.contains("Frog")
   })
 }
@@ -125,7 +128,7 @@ test "of two assessors who change one file at once, one is told, and neither los
   on_a_machine(() => {
     runs = [start(), start()]
     names = ["Frog", "Toad"]
-    for at, running in runs { running.type_text("\r{names[at]}\r") }
+    for at, running in runs { running.type_text("{names[at]}\r") }
     wait(5s)
 
     winner = names.find(saved().species) else panic("neither was saved")
@@ -141,7 +144,7 @@ test "a full disk is reported, and the save is tried again" with scenarios {
   on_a_machine(() => {
     running = start()
     main_host().edit_disk(disk => disk.free_bytes = 0)
-    press(running, "\rFrog\r", "Not saved")
+    press(running, "Frog\r", "Not saved")
     main_host().edit_disk(disk => disk.free_bytes = 1 << 20)
     press(running, "", "Saved")
     expect saved().species == "Frog"

@@ -60,7 +60,7 @@ fn longest_paste() -> Text {
 
 fn main() {
   session([
-    ("s", "no sightings yet"),
+    ("\rs", "no sightings yet"),
     (longest_paste(), "800,000 sightings in 1 square "),
     ("u", "no sightings yet"),
   ])
