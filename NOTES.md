@@ -43,6 +43,8 @@
   leaves the cursor on Species.
 - On the name or a figure, any character that isn't a command or a space begins a new one. So `.5`
   is half a percent, and `-35` or `<250` is refused whole. `d` and `=` aren't commands on the name.
+- Accepting the name moves the cursor to the population's low figure, and accepting a figure moves
+  it to the next one that's typed. It stays on the last, which is the decline's high figure.
 - A criterion can't ask for a large population or range, or a small decline. So a worse figure never
   gives a milder category.
 - Unknowns that change the category with the other facts at their best estimates come first. (A

@@ -23,7 +23,7 @@ an official category.
     tmp/main frog.json
 
 It needs a terminal of 80 by 24 or more. To get the result above, type a name, 200, 900 and 1200,
-with Enter after each, pressing Down before the 200.
+with Enter after each.
 
 The assessment is saved in that file as it changes, or in assessment.json if you name none. The file
 is JSON, and begins with a report that cites the criteria met and lists the unknowns.

@@ -128,7 +128,17 @@ pub fn App.submit(edit self) {
   }
 
   @prompt = none
-  if prompt.field is :figure(_, _) { @move_across(1) }
+  @move_past(prompt.field)
+}
+
+// The name and the figures are typed in the form's order, and the cursor stays on the last one.
+fn App.move_past(edit self, field: Field) {
+  match field {
+    :species => (@row, @part) = (:population, :low)
+    :figure(:population, :high) => (@row, @part) = (:decline, :low)
+    :figure(_, _) => @move_across(1)
+    :new_sightings | :sighting(_) | :new_criterion | :criterion(_) => {}
+  }
 }
 
 fn App.enter(edit self, field: Field, text: Str) {

@@ -44,7 +44,7 @@ fn on_a_machine(story: fn()) { scenarios.run(main, autostart: false, story) }
 test "an assessment is saved as it changes, and opens where it was left" with scenarios {
   on_a_machine(() => {
     first = start()
-    press(first, "\r{down}200\r900\rsa1,2\r", "Saved")
+    press(first, "\r200\r900\rsa1,2\r", "Saved")
     first.signal(:kill)
     expect saved().population == Estimate { low: 200, best: 900 } and saved().sightings.size == 1
     expect screen(start()).contains("Vulnerable (VU) under D")
@@ -55,7 +55,7 @@ test "each change is in the file within a second, and so is its undoing" with sc
   on_a_machine(() => {
     running = start()
     for (keys, population, category) in [
-      ("\r{down}\x1b[C900\r", Estimate { best: 900 }, "Vulnerable (VU) under D"),
+      ("\r\x1b[C900\r", Estimate { best: 900 }, "Vulnerable (VU) under D"),
       ("\x1b[D40\r", Estimate { best: 40 }, "Critically Endangered (CR) under D"),
       ("u", Estimate { best: 900 }, "Vulnerable (VU) under D"),
       ("u", Estimate {}, "Data Deficient (DD)"),

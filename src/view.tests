@@ -12,9 +12,10 @@ const right = "\x1b[C"
 const escape = "\x1b"
 const clear_line = "\x15"
 
-// Types each group of keys into a new assessment, and returns the state and the screen's text.
-fn after_typing(groups: [Text]) -> (App, Text) {
-  var app = App.new(Assessment {}), session = ui.Session.new((80, 24))
+// Types each group of keys, and returns the state and the screen's text. By default it starts as a
+// saved assessment with nothing entered does.
+fn after_typing(groups: [Text], take start: App = App.new(Assessment {})) -> (App, Text) {
+  var app = start, session = ui.Session.new((80, 24))
   for keys in groups { session.send_keys(keys) }
   frame = session.render((edit provider) => with ui.View = edit provider { show(edit app) })
   (app, frame.text())
@@ -383,4 +384,43 @@ test "typing over the name does the same as typing into its empty prompt" (
   (direct, _) = after_typing([before, typed])
   (prompted, _) = after_typing([before, "\r{clear_line}", typed])
   expect direct.assessment == prompted.assessment and direct.prompt == prompted.prompt
+}
+
+test "a new form is filled in with no key but Enter between its entries" {
+  (app, text) = after_typing(["Orchid\r200\r900\r1200\r85\r90\r95\r"], App.blank())
+  expect app.assessment.value == Assessment {
+    species: "Orchid",
+    population: Estimate { low: 200, best: 900, high: 1200 },
+    decline: Estimate { low: 85_00, best: 90_00, high: 95_00 },
+  }
+
+  expect app.assessment.criteria.size == 20 and app.findings.span.text() == "CR"
+  expect text.contains("Critically Endangered (CR) under A2 ")
+  expect app.row is :decline and app.part is :high
+}
+
+test "a new form's name may begin with a command" {
+  (app, _) = after_typing(["curlew sandpiper\r"], App.blank())
+  expect app.assessment.value == Assessment { species: "curlew sandpiper" }
+  expect app.page is :form and app.row is :population and app.part is :low
+}
+
+test "Escape closes a new form's prompt, and leaves the cursor on Species" {
+  (app, _) = after_typing(["Frog", escape], App.blank())
+  expect app.prompt is none and app.row is :species and app.saving is :no_file
+}
+
+test "the name is followed by the low population, whichever column the cursor came from" {
+  (app, _) = after_typing([go_to(1, each(0..3)), up, "Frog\r"])
+  expect app.row is :population and app.part is :low
+}
+
+test "a high figure that's refused or canceled keeps the cursor" {
+  (app, _) = after_typing([down, "200\r900\r", each("5\r", "1200"), escape])
+  expect app.row is :population and app.part is :high
+}
+
+test "a command or a space doesn't begin a name" {
+  (app, _) = after_typing(["{each(name_commands.char_list())}"])
+  expect app.prompt is none and app.assessment.value == Assessment {}
 }
