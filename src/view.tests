@@ -424,3 +424,27 @@ test "a command or a space doesn't begin a name" {
   (app, _) = after_typing(["{each(name_commands.char_list())}"])
   expect app.prompt is none and app.assessment.value == Assessment {}
 }
+
+// Returns the line of the screen that says what was deleted, blanked, made exact or undone.
+fn notice_on(frame: Str) -> Text? {
+  frame.lines()
+    .map(line => "{line.trim()}")
+    .first_where(
+      line => ["Deleted ", "Blanked ", "Made ", "Und"].any(verb => line.starts_with(verb))
+    )
+}
+
+test "the u of a word typed on a figure says what it undid, until the next change" {
+  keys: List<Text> = ["Frog\r200\r900\r1200\r10\r35\r"]
+  expect after_typing(keys, App.blank()).1.contains("Endangered (EN) under C1")
+  expect after_typing(keys + ["unknown"], App.blank()).0.prompt?.text == "nknown"
+
+  later: List<Text> = ["unknown", escape, "r"]
+  for count in 1..=3 {
+    (_, text) = after_typing(keys + later[..count], App.blank())
+    expect notice_on(text) == "Undid the decline's best figure, 35: back to unknown"
+  }
+
+  (_, text) = after_typing(keys + ["unknown", escape, "rf", left, "35\r"], App.blank())
+  expect notice_on(text) is none and text.contains("Endangered (EN) under C1")
+}
