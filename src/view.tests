@@ -1,14 +1,16 @@
 // A Session runs the view with no terminal.
-import ./assessment { Assessment }
+import ./assessment { Assessment, Typed }
 import ./criteria { Criterion }
-import ./facts { Estimate }
+import ./facts { Estimate, Part }
 import ./findings { Findings }
 import ./report { Report }
+import ./sighting
 
 const down = "\x1b[B"
 const up = "\x1b[A"
 const left = "\x1b[D"
 const right = "\x1b[C"
+const delete = "\x1b[3~"
 const escape = "\x1b"
 const clear_line = "\x15"
 
@@ -57,7 +59,7 @@ test "Escape leaves a figure as it was" {
 }
 
 test "a figure that's erased is unknown again" {
-  erase: Text = each("d", "\x1b[3~", "\r{clear_line}\r")
+  erase: Text = each("d", delete, "\r{clear_line}\r")
   expect entered([down, "200\r", left, erase]).population == Estimate {}
 }
 
@@ -447,4 +449,105 @@ test "the u of a word typed on a figure says what it undid, until the next chang
 
   (_, text) = after_typing(keys + ["unknown", escape, "rf", left, "35\r"], App.blank())
   expect notice_on(text) is none and text.contains("Endangered (EN) under C1")
+}
+
+// Every way to change an assessment but undo. Each works from anywhere, and makes one change at
+// most.
+fn changing_keys() -> List<Text> {
+  erase = "\r{clear_line}\r"
+  var all: List<Text> = [go_to(0, 0) + "Toad\r", go_to(0, 0) + erase, go_to(3, 0) + " "]
+  all.extend(["sd", "s{up}{delete}", "sa1,2\r", "s\r5\r", "s{pasted("1,2\r7,8\r1,2")}"])
+  all.extend(["cd", "c{down}{delete}", "caX EN squares < 2\r", "c\r5\r"])
+  for row in 1..=2 {
+    all.push(go_to(row, 0) + "=")
+    for column in 0..3 {
+      for keys in ["d", erase, "45\r"] { all.push(go_to(row, column) + keys) }
+    }
+  }
+
+  all
+}
+
+// Returns all that's entered, each as the words that would name it and give its value.
+fn entries(held: Assessment) -> List<List<Text>> {
+  var all = List<List<Text>>()
+  if not held.species.is_empty() { all.push(["name", held.species]) }
+  for typed in Typed.all {
+    for part in Part.all {
+      if held.estimate(typed).get(part) is some(amount) {
+        all.push([typed.name, part.name, typed.fact.format(amount)])
+      }
+    }
+  }
+
+  for seen in held.sightings { all.push(["sighting", seen.text()]) }
+  for rule in held.criteria { all.push(["criterion", rule.text()]) }
+  all
+}
+
+fn entries_lost(before: Assessment, after: Assessment) -> List<List<Text>> {
+  var lost = entries(before)
+  for entry in entries(after) {
+    if lost.find(entry) is some(at) { _ = lost.remove(at) }
+  }
+
+  lost
+}
+
+// Checks that the notice tells of this change, or that there's none if nothing went.
+fn expect_told(notice: Text?, keys: Str, before: Assessment, after: Assessment) {
+  went = entries_lost(before, after)
+  came = entries_lost(after, before)
+  if keys != "u" and not keys.ends_with("=") and went.size <= came.size {
+    expect notice is none
+    return
+  }
+
+  expect notice is not none
+  told = notice else return
+  expect told.starts_with("Und") == (keys == "u")
+  if went.size > 2 {
+    expect told.contains(" {went.size} sightings")
+  } else {
+    expect went.all(entry => entry.all(word => told.contains(word)))
+  }
+
+  if keys == "u" and not came.is_empty() {
+    expect told.contains("back") and came.all(entry => entry.all(word => told.contains(word)))
+  }
+
+  if before.is_survey_complete != after.is_survey_complete {
+    expect told.contains("survey") and told.contains("not complete") == before.is_survey_complete
+  }
+}
+
+// Each is a place in `changing_keys`, and how many times u is pressed after it.
+type Changes = List<(u8, Index)> where it.size <= 8
+
+test "no key deletes, blanks or undoes anything without the screen saying what it was" (
+  changes: Changes,
+) {
+  var app = App.new(Assessment {
+    species: "Frog",
+    population: Estimate { low: 20, best: 90, high: 1200 },
+    decline: Estimate { low: 10_50, best: 35_00, high: 60_00 },
+    sightings: sighting.parse_lines("1,2\n3,4\n1,2"),
+    criteria: criteria.standard()[..3],
+  })
+
+  var session = ui.Session.new((80, 24)), notice: Text? = none
+  choices = changing_keys()
+  for (choice, undo_count) in changes {
+    for keys in [choices[choice % choices.size]] + List.filled(undo_count, "u") {
+      before = app.assessment
+      for group in [keys, escape] { session.send_keys(group) }
+      frame = session.render((edit provider) => with ui.View = edit provider { show(edit app) })
+      if app.assessment == before {
+        expect notice_on(frame.text()) == notice
+      } else {
+        notice = notice_on(frame.text())
+        expect_told(notice, keys, before, app.assessment)
+      }
+    }
+  }
 }
