@@ -32,6 +32,7 @@
    category.
 7. I get back what I saved, and nobody else's file or changes are overwritten.
 8. Typing a name into a new form changes the name and nothing else.
+9. No key deletes, blanks or undoes anything without the screen saying what it was.
 
 ## Other rules
 - A blank low or high figure is unbounded, so a best figure alone doesn't narrow the span.
@@ -58,6 +59,11 @@
   less than the area of the occupied squares. If no hemisphere holds every sighting with about 6 m
   to spare, it's the whole Earth.
 - A survey that's marked as complete stays so when sightings change.
+- Deleting, blanking, `=` and undo each put up a notice with the action and the values that went,
+  or the number of sightings if undo removes several. Undo also says what came back, or how it left
+  the survey's mark. Accepting an empty prompt over the name or a figure counts as blanking it.
+- A notice stays, on every page and while a prompt is open, until the assessment next changes. It
+  hides nothing, is cut with "…" if it's longer than a line, and isn't saved.
 - Undo goes back 100 changes, within one run.
 - A change is saved within about half a second, and on the way out. A new file is created only by a
   change.

@@ -36,6 +36,12 @@ is JSON, and begins with a report that cites the criteria met and lists the unkn
 | Criteria | `a` adds one, Enter edits, and `d` deletes. |
 | Report | Up and Down scroll. |
 
+Outside a prompt, the form can't tell a command from the start of a word. Typing `unknown` on a
+figure undoes the last change by its `u`, and `curlew` on Species turns to the criteria and runs on
+as commands. So press Enter before you type a word. (A new assessment opens in the Species prompt,
+where any name is safe.) Whenever a key deletes, blanks or undoes something, or `=` replaces
+figures, a notice at the top says what went, and stays until the next change.
+
 A criterion is a code, a category (NT, VU, EN or CR), and conditions that all have to hold:
 
     C1 EN population < 2500 and decline >= 20
@@ -116,4 +122,4 @@ provided that the measured area doesn't fall.
 | sighting, grid, hull, survey | Coordinates, squares and the enclosing range |
 | assessment, findings, report | What was entered, what follows from it, and that in words |
 | file_format, storage, main | The saved file, and starting and stopping |
-| app, view, *_page, result_panel, range_map | The interface |
+| app, notice, view, *_page, result_panel, range_map | The interface |

@@ -3,6 +3,7 @@ import ./assessment { Assessment, Typed }
 import ./criteria { Criterion }
 import ./facts { Estimate, Fact, Part }
 import ./findings { Findings }
+import ./notice
 import ./sighting { Sighting }
 
 // Something that a line of text can be entered into.
@@ -38,6 +39,8 @@ pub type App {
   pub readonly assessment: Frozen<Assessment>,
   pub readonly findings: Frozen<Findings>,
   past: Deque<Version> = Deque(),
+  // What the last change took away, if it was a deletion, a blanking, = or an undo.
+  pub readonly notice: Text? = none,
   pub saving: Saving = :no_file,
   pub page: Page = :form,
   pub prompt: Prompt? = none,
@@ -68,12 +71,18 @@ fn App.change(edit self, take changed: Assessment) {
   claim @assessment.value == old changed
   claim @assessment == old @assessment or @past.items().last()?.assessment == old @assessment
   claim @assessment == old @assessment or @has_unsaved_changes()
+  claim if @assessment == old @assessment {
+    @notice == old @notice
+  } else {
+    (@notice is not none) == notice.is_loss(old @assessment, @assessment)
+  }
 
   current = Frozen.of(changed)
   if current == @assessment { return }
 
   @past.push_back(Version { assessment: @assessment, page: @page })
   if @past.size > max_undo_steps { _ = @past.pop_front() }
+  @notice = notice.of_loss(@assessment, current)
   @make_current(current)
 }
 
@@ -93,9 +102,11 @@ pub fn App.can_undo(self) -> Bool { not @past.is_empty() }
 pub fn App.undo(edit self) {
   claim @assessment == ((old @past).items().last()?.assessment else old @assessment)
   claim @assessment == old @assessment or @has_unsaved_changes()
+  claim if (old @past).is_empty() { @notice == old @notice } else { @notice is not none }
 
   version = @past.pop_back() else return
   @page = version.page
+  @notice = notice.of_undo(@assessment, version.assessment)
   @make_current(version.assessment)
 }
 
@@ -249,8 +260,15 @@ pub fn App.make_exact(edit self, typed: Typed) {
     @assessment == old @assessment
   }
 
-  best = @assessment.estimate(typed).best else return
-  @change(@assessment.with_estimate(typed, Estimate { low: best, best, high: best }))
+  claim if @assessment == old @assessment { @notice == old @notice } else { @notice is not none }
+
+  before = @assessment.estimate(typed)
+  best = before.best else return
+  exact = Estimate { low: best, best, high: best }
+  if before == exact { return }
+
+  @change(@assessment.with_estimate(typed, exact))
+  @notice = notice.of_making_exact(typed.fact, before)
 }
 
 pub fn App.turn_page(edit self, pages: Int) {

@@ -208,3 +208,13 @@ test "any name typed into a new form changes the name and nothing else" (letters
       == if name.is_blank() { none } else { encode(App.new(Assessment { species: name.trim() })) }
   })
 }
+
+test "a notice outlasts the save, and isn't saved" with scenarios {
+  on_a_machine(() => {
+    running = start()
+    press(running, "Frog\rcd", "Saved")
+    expect screen(running).contains("Deleted the criterion A2 CR decline >= 80")
+    expect quit(running) == 0 and read_file("frog.json") == encode(App.new(saved()))
+    expect not screen(start()).contains("Deleted")
+  })
+}

@@ -20,7 +20,14 @@ const criterion_hint = """
 
 pub fn show(edit app: App) {
   page_titles(edit app)
-  ui.separator()
+
+  // A notice takes the separator's row, which no prompt covers, so it hides and moves nothing.
+  if app.notice is some(line) {
+    ui.label(" {line}", style: Style { color: :yellow, bold: true })
+  } else {
+    ui.separator()
+  }
+
   if app.saving is :failed(reason) { ui.text("Not saved: {reason}", style: ui.theme().error) }
 
   ui.column(height: :fill, padding: (1, 0), () => match app.page {

@@ -551,3 +551,37 @@ test "no key deletes, blanks or undoes anything without the screen saying what i
     }
   }
 }
+
+test "a criterion or a sighting that's deleted is named, and so is its coming back" {
+  expect notice_on(screen(["cd"])) == "Deleted the criterion A2 CR decline >= 80"
+  expect notice_on(screen(["cdu"])) == "Undo brought back the criterion A2 CR decline >= 80"
+
+  keys: List<Text> = ["s", pasted("1,2\r-18.93, 48.41\r3,4")]
+  expect notice_on(screen(keys + [up, "d"])) == "Deleted the sighting -18.93, 48.41"
+  expect notice_on(screen(keys + ["u"])) == "Undid adding 3 sightings"
+}
+
+test "blanking a figure and = give the figures that went" {
+  keys: List<Text> = [down, "200\r900\r1200\r", go_to(1, 2)]
+  expect notice_on(screen(keys + [each("d", "dd")]))
+    == "Blanked the population's high figure, 1,200"
+  expect entered(keys + ["dd="]).population == Estimate { low: 900, best: 900, high: 900 }
+  expect notice_on(screen(keys + [each("dd=", "dd==")]))
+    == "Made the population exactly 900: low was 200, high was unknown"
+  expect notice_on(screen(keys + ["dd=u"]))
+    == "Undid the population's low and high, 900: back to 200 and unknown"
+}
+
+test "a long notice is cut, and changes no other line of any page or prompt" {
+  var app = after_typing(["{"Frog".repeat(30)}\r", up, "u"]).0, plain = App.new(Assessment {})
+  app.saving = :failed("the disk is full")
+  plain.saving = app.saving
+
+  // The last two are the tallest prompts.
+  keys = each("f", "s", "c", "r", "\r", "c\r x\r", "s{pasted("x\r".repeat(9))}")
+  lines = after_typing([keys], app).1.lines().map(line => "{line}")
+  usual = after_typing([keys], plain).1.lines().map(line => "{line}")
+  expect lines[1].starts_with(" Undid the name FrogFrog") and lines[1].ends_with("…")
+  expect lines[2] == "Not saved: the disk is full"
+  expect lines[0] == usual[0] and lines[2..] == usual[2..]
+}

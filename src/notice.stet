@@ -1,0 +1,116 @@
+// A line that tells the assessor what a key took away. The form can't tell a command from the first
+// letter of a word, so they may not have meant to press it.
+//
+// Each is worked out from the assessment before and after one change. The action comes first, and
+// then what went, since a long line is cut at its end.
+import ./assessment { Assessment, Typed }
+import ./criteria { Criterion }
+import ./facts { Amount, Estimate, Fact, Part }
+import ./sighting { Sighting }
+
+// Returns what a change deleted or blanked, or none if it did neither.
+pub fn of_loss(before: Assessment, after: Assessment) -> Text? {
+  claim (result is not none) == is_loss(before, after)
+
+  if after.criteria.size < before.criteria.size {
+    at = first_difference(before.criteria, after.criteria)
+    return "Deleted the criterion {before.criteria[at].text()}"
+  }
+
+  if after.sightings.size < before.sightings.size {
+    at = first_difference(before.sightings, after.sightings)
+    return "Deleted the sighting {before.sightings[at].text()}"
+  }
+
+  if after.species.is_empty() and not before.species.is_empty() {
+    return "Blanked the name {before.species}"
+  }
+
+  of_blanking(:population, before.population, after.population)
+    else of_blanking(:decline, before.decline, after.decline)
+}
+
+// Something that was entered has been deleted or blanked.
+pub spec fn is_loss(before: Assessment, after: Assessment) -> Bool {
+  after.criteria.size < before.criteria.size
+    or after.sightings.size < before.sightings.size
+    or (before.species != "" and after.species == "")
+    or any typed: Typed {
+      any part: Part {
+        before.estimate(typed).get(part) is not none and after.estimate(typed).get(part) is none
+      }
+    }
+}
+
+fn of_blanking(fact: Fact, before: Estimate, after: Estimate) -> Text? {
+  part = try Part.all.first_where(part => before.get(part) is not none and after.get(part) is none)
+  "Blanked the {fact.name}'s {part.name} figure, {figure(fact, before.get(part))}"
+}
+
+pub fn of_making_exact(fact: Fact, before: Estimate) -> Text {
+  were = "low was {figure(fact, before.low)}, high was {figure(fact, before.high)}"
+  "Made the {fact.name} exactly {figure(fact, before.best)}: {were}"
+}
+
+pub fn of_undo(before: Assessment, after: Assessment) -> Text {
+  if before.species != after.species {
+    if before.species.is_empty() { return "Undo brought back the name {after.species}" }
+    earlier = if after.species.is_empty() { "unknown" } else { after.species }
+    return "Undid the name {before.species}: back to {earlier}"
+  }
+
+  for typed in Typed.all {
+    if before.estimate(typed) != after.estimate(typed) {
+      return undone_figures(typed.fact, before.estimate(typed), after.estimate(typed))
+    }
+  }
+
+  if before.is_survey_complete != after.is_survey_complete {
+    mark = if after.is_survey_complete { "complete" } else { "not complete" }
+    return "Undo switched the survey's mark back to {mark}"
+  }
+
+  if before.criteria != after.criteria {
+    undone_items("criterion", before.criteria, after.criteria, Criterion.text)
+  } else if before.sightings.size - 1 > after.sightings.size {
+    "Undid adding {(before.sightings.size - after.sightings.size).with_commas()} sightings"
+  } else {
+    undone_items("sighting", before.sightings, after.sightings, Sighting.text)
+  }
+}
+
+fn undone_figures(fact: Fact, before: Estimate, after: Estimate) -> Text {
+  // Only = changes two figures at once, and it leaves them equal.
+  [part] = Part.all.filter(part => before.get(part) != after.get(part)) else {
+    earlier = "{figure(fact, after.low)} and {figure(fact, after.high)}"
+    return "Undid the {fact.name}'s low and high, {figure(fact, before.low)}: back to {earlier}"
+  }
+
+  subject = "the {fact.name}'s {part.name} figure"
+  earlier = figure(fact, after.get(part))
+  went = before.get(part) else return "Undo brought back {subject}, {earlier}"
+  "Undid {subject}, {fact.format(went)}: back to {earlier}"
+}
+
+// The lists differ by one item, which had been added, deleted or edited.
+fn undone_items<T: Equal>(noun: Str, before: [T], after: [T], text: fn(T) -> Text) -> Text {
+  at = first_difference(before, after)
+  if before.size > after.size {
+    "Undid adding the {noun} {text(before[at])}"
+  } else if before.size < after.size {
+    "Undo brought back the {noun} {text(after[at])}"
+  } else {
+    "Undid the {noun} {text(before[at])}: back to {text(after[at])}"
+  }
+}
+
+// Returns how many items the lists begin with in common.
+fn first_difference<T: Equal>(one: [T], other: [T]) -> Size {
+  var at = 0
+  while at < one.size and at < other.size and one[at] == other[at] { at += 1 }
+  at
+}
+
+fn figure(fact: Fact, amount: Amount?) -> Text {
+  if amount is some(known) { fact.format(known) } else { "unknown" }
+}
