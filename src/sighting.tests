@@ -4,6 +4,10 @@ test "coordinates are read as maps and spreadsheets write them" {
     "-18.93 48.41",
     " -18.93\t+48.41 ",
     "-18.93;48.41",
+    "-18.93,48.41",
+    "-18.93 ; 48.41",
+    "-18.93   48.41",
+    "-18.93\t48.41",
     "-18.9300001,48.40999999",
   )
   expect Sighting.parse(line) == Sighting { latitude: -18.93, longitude: 48.41 }
@@ -38,4 +42,9 @@ test "a bad line is named" {
   expect parse_lines("1,2\r\n\r\n3,400") fails Refusal {
     message: "Line 3: A longitude is -180 to 180.",
   }
+}
+
+test "a blank column isn't passed over" {
+  line = each("7,,48.41", "7,-18.93,", ",7,48", "7\t\t48.41")
+  expect Sighting.parse(line) fails Refusal { .. }
 }

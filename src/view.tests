@@ -585,3 +585,10 @@ test "a long notice is cut, and changes no other line of any page or prompt" {
   expect lines[2] == "Not saved: the disk is full"
   expect lines[0] == usual[0] and lines[2..] == usual[2..]
 }
+
+test "a pasted record whose latitude is missing is refused, and adds nothing" {
+  places = "-18.93, 48.41\r-18.80, 48.50\r-19.00, 48.60"
+  (app, text) = after_typing(["s", pasted("{places}\r7,,48.41")])
+  expect app.assessment.sightings.is_empty() and text.contains("Line 4: Write latitude, longitude")
+  expect screen(["s", pasted(places)]).contains("in 3 squares (12 km²), range 181 km²")
+}
