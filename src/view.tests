@@ -1,10 +1,12 @@
 // A Session runs the view with no terminal.
+import json
 import ./assessment { Assessment, Typed }
 import ./criteria { Criterion }
 import ./facts { Estimate, Part }
 import ./findings { Findings }
 import ./report { Report }
 import ./sighting
+import ./file_format
 
 const down = "\x1b[B"
 const up = "\x1b[A"
@@ -591,4 +593,47 @@ test "a pasted record whose latitude is missing is refused, and adds nothing" {
   (app, text) = after_typing(["s", pasted("{places}\r7,,48.41")])
   expect app.assessment.sightings.is_empty() and text.contains("Line 4: Write latitude, longitude")
   expect screen(["s", pasted(places)]).contains("in 3 squares (12 km²), range 181 km²")
+}
+
+table Cell    | text: Str {
+  empty       | ""
+  spaces      | "  "
+  number      | "7"
+  padded      | " 7  "
+  two_numbers | "7 7"
+}
+
+table Separator | text: Str {
+  comma         | ","
+  semicolon     | ";"
+  tab           | "\t"
+}
+
+type LaterCells = List<(Separator, Cell)> where it.size <= 3
+
+test "a sighting is only made from exactly two columns of one number each, however it comes" (
+  first: Cell,
+  later: LaterCells,
+) {
+  line = first.text + later.map(((separator, cell)) => separator.text + cell.text).join("")
+  is_place = match later {
+    [] => first is :two_numbers
+    [(_, second)] => first is :number | :padded and second is :number | :padded
+    else => false
+  }
+
+  // The Tab key doesn't type a tab, so a line with one has to be pasted into the prompt.
+  typed = if line.has('\t') { pasted(line) } else { line }
+  added: List<Text> = if is_place { ["7, 7"] } else { [] }
+  expect sighting_texts(["sa", typed, "\r"]) == added
+  expect sighting_texts(["sa1,2\r\r{clear_line}", typed, "\r"]) == [added.first() else "1, 2"]
+
+  // A blank line is skipped in a list, and any other bad one refuses it all.
+  listed = sighting_texts(["s", pasted("1,2\r{line}\r")])
+  expect if is_place or line.is_blank() { listed == ["1, 2"] + added } else { listed.is_empty() }
+
+  (app, _) = after_typing(["sa1,2\r"])
+  file = file_format.encode(app.assessment, app.findings).replace(`"1, 2"`, json.encode(line))
+  opened = file_format.decode(file).sightings.map(seen => seen.text()) catch _ { [] }
+  expect opened == added
 }
