@@ -33,6 +33,7 @@
 7. I get back what I saved, and nobody else's file or changes are overwritten.
 8. Typing a name into a new form changes the name and nothing else.
 9. No key deletes, blanks or undoes anything without the screen saying what it was.
+10. A sighting is only ever made from a line with exactly two columns, neither of them blank.
 
 ## Other rules
 - A blank low or high figure is unbounded, so a best figure alone doesn't narrow the span.
@@ -52,8 +53,13 @@
   blank best estimate is taken at its mild end for this.) Next, they go by how many categories they
   cross, how severe a one they reach, and how many of their figures are blank. Ties keep the form's
   order.
+- Each comma, semicolon or tab separates two columns, and a line with none of those is split at its
+  spaces. A sighting's two columns each hold one number, perhaps with spaces around it. Any other
+  line is refused, whether it's typed, edited, pasted or in a file.
+- A prompt's text is read as it's shown. The Tab key types nothing there, though a tab can be
+  pasted, and a line break that's pasted into a prompt of one line becomes a space.
 - Coordinates are decimal degrees, rounded to six places. A pasted list with one bad line adds
-  nothing, and stays in a prompt to be corrected.
+  nothing, and stays in a prompt to be corrected. Its blank lines are skipped.
 - The grid is fixed: rows 2 km tall from the South Pole, each cut into squares from longitude 180.
 - The range is the convex hull on a sphere, sea included, rounded down to whole km². It's never
   less than the area of the occupied squares. If no hemisphere holds every sighting with about 6 m

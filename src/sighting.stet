@@ -17,11 +17,9 @@ pub fn Sighting.text(self) -> Text {
   "{@latitude.text().without_trailing_zeros()}, {@longitude.text().without_trailing_zeros()}"
 }
 
-// Reads a latitude and a longitude, with a comma, a semicolon or spaces between them.
+// Reads a line of exactly two columns, the latitude and the longitude.
 pub fn Sighting.parse(line: Str) -> Sighting {
-  numbers = line.split_in(ascii_set(",; \t"))
-    .filter(word => not word.is_empty())
-    .map(word => parse_degrees(word))
+  numbers = columns(line).map(column => parse_degrees(column.trim_chars(" ")))
   [some(north), some(east)] = numbers else fail Refusal {
     message: "Write latitude, longitude in decimal degrees, as in -18.93, 48.41.",
   }
@@ -30,6 +28,12 @@ pub fn Sighting.parse(line: Str) -> Sighting {
     else fail Refusal { message: "The latitude comes first, and is -90 to 90." }
   longitude = Longitude.of(east) else fail Refusal { message: "A longitude is -180 to 180." }
   Sighting { latitude, longitude }
+}
+
+// A blank column is kept. Passing it over would take another column for the missing coordinate.
+fn columns(line: Str) -> List<Str> {
+  separated = line.split_in(ascii_set(",;\t"))
+  if separated.size > 1 { separated } else { line.split(' ').filter(word => not word.is_empty()) }
 }
 
 // Maps often give more decimals than are kept, so this rounds.
