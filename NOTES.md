@@ -1,32 +1,16 @@
 # Notes
 
 ## Open questions about the spec
-- **Which criteria?** The spec names none. A new assessment starts with a simplified set after the
-  IUCN Red List's A2, B1, B2, C1 and D. It has one decline figure, no count of locations, and Near
-  Threatened thresholds of our own, so it doesn't give an official Red List category.
-- **Do the sightings show the whole range?** We assume not. They give the low and the best figure,
-  and the high one is unknown until the assessor marks the survey as complete.
-- **What is the best category when blanks leave it open?** If no criterion is met, but one could be
-  once a blank best estimate is filled in, it's Data Deficient and not Least Concern.
-- **Is one km² of rounding acceptable?** It's the one known exception to rule 4. With the criterion
-  `X VU range < 14183388` and the sightings `0, 0`, `0, 45.058734` and `47.47125, 22.546955`, adding
-  `0, 3` widens the span from LC to "LC to VU". That takes an area within about 0.00000001 km² of a
-  threshold, so we accept it. Ruling it out needs exact geometry in place of floats.
-- **Should more squares imply a larger range?** We vary each fact separately. So with
-  `X EN squares < 100`, `Y VU range < 200` and one sighting, the squares are said to give "VU to EN
-  by itself", though 100 squares would cover 400 km² and give LC. The span, LC to EN, is right.
-- **Where should work go that can't be saved?** It's printed on the way out, so it's lost if the
-  terminal is closed while "Not saved" is showing. A rescue file would keep it, but the program may
-  now write only the file that it's given.
-- **Does the form need room for 10 billion or more?** It cuts such a figure off with "…". Enter
-  shows all of it, and it's assessed and saved in full.
+None.
 
 ## Rules that must always hold
 1. A blank is unknown, never zero. It neither meets a criterion nor rules one out.
 2. The most severe category that any criterion supports wins.
 3. The plausible span holds every category that my figures allow, and the best category too.
 4. Narrowing an estimate never widens the plausible span. That includes marking the survey as
-   complete, and adding a sighting to one that isn't.
+   complete, and adding a sighting to one that isn't. The one exception is rounding: a new sighting
+   can take 1 km² off a range that's within about 0.00000001 km² of a whole number, and that may
+   cross a threshold.
 5. Repeated sightings in one grid square count as one square.
 6. My saved assessment cites the criteria met, and lists every unknown that could change the
    category.
@@ -36,6 +20,13 @@
 10. A sighting is only ever made from a line with exactly two columns, neither of them blank.
 
 ## Other rules
+- A new assessment starts with a simplified set of criteria, after the IUCN Red List's A2, B1, B2,
+  C1 and D. It has one decline figure, no count of locations, and Near Threatened thresholds of our
+  own, so it doesn't give an official Red List category.
+- The sightings give the low and the best figure of the range and the squares. The high one is
+  unknown until the survey is marked as complete.
+- If no criterion is met, but one could be once a blank best estimate is filled in, the best
+  category is Data Deficient and not Least Concern.
 - A blank low or high figure is unbounded, so a best figure alone doesn't narrow the span.
 - Where a best figure is blank, a bound can still meet a criterion: at most 200 is fewer than 250.
 - Low, best and high have to be in order, and a figure that would break that is refused.
@@ -77,3 +68,15 @@
   overwritten. If the last save fails, the assessment is printed instead, and the exit code is 1.
 - A file that isn't a valid assessment is refused and left alone. In one that was edited by hand,
   the report is worked out afresh and saved.
+
+### Known limits, which the owner accepts
+- The range is worked out with floats, which gives rule 4 its exception. With the criterion
+  `X VU range < 14183388` and the sightings `0, 0`, `0, 45.058734` and `47.47125, 22.546955`, adding
+  `0, 3` widens the span from LC to "LC to VU".
+- Each fact varies separately, though more squares can force a larger range. So with
+  `X EN squares < 100`, `Y VU range < 200` and one sighting, the squares are said to give "VU to EN
+  by itself", though 100 squares would cover 400 km² and give LC. The span, LC to EN, is right.
+- Work that can't be saved is only printed on the way out, so it's lost if the terminal is closed
+  while "Not saved" is showing. The program writes no file but the one that it's given.
+- The form cuts off a figure of 10 billion or more with "…". Enter shows all of it, and it's
+  assessed and saved in full.
