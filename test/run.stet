@@ -62,10 +62,16 @@ fn main() {
   session([
     ("\rs", "no sightings yet"),
     (longest_paste(), "800,000 sightings in 1 square "),
-    ("u", "no sightings yet"),
+    ("u", "Undid adding 800,000 sightings"),
+    ("", "no sightings yet"),
   ])
 
   summary = "100,000 sightings in 50,000 squares"
   session([("\x1b[B1200\r", "1,200"), ("s", "no sightings yet"), (large_paste(), summary)])
-  session([("", "1,200"), ("s", summary), ("d", "99,999 sightings in 50,000 squares")])
+  session([
+    ("", "1,200"),
+    ("s", summary),
+    ("d", "99,999 sightings in 50,000 squares"),
+    ("", "Deleted the sighting 0, 0"),
+  ])
 }
