@@ -86,6 +86,10 @@ range.
   that was entered, the best category and the span, a line for each criterion met, the most severe
   first, and a line for each unknown, in order. Each entry is read back from its own place.
 
+**A notice is set** by every change that leaves fewer criteria or sightings or blanks the name or a
+figure, by every undo, and by `=` when it changes something. An entry, `=` or an undo that changes
+nothing leaves the notice as it was. What it says, and that it's on the screen, is only tested.
+
 **Narrowing never widens the span,** whether you raise a low figure, lower a high one, fill in a
 blank or mark the survey as complete. Nor does adding sightings to a survey that isn't complete,
 provided that the measured area doesn't fall.
@@ -108,7 +112,10 @@ provided that the measured area doesn't fall.
   assessment reads back the same, and that valid input is accepted.
 - The codes after "under", the figures that a citation quotes, and the words for what's missing.
 - The keys and the screen. Generated edits are compared with a plain sheet of figures, and typing
-  over a figure with typing into its prompt.
+  over the name or a figure with typing into its prompt. Generated names are typed into a new form,
+  and each notice is compared with what generated keys took away.
+- That a sighting needs exactly two columns, on generated lines that are typed, edited, pasted and
+  read from a file.
 - That a change is saved, and that nobody else's is overwritten, on a simulated disk with crashes, a
   full disk, outside edits and two assessors on one file.
 - A script runs the built program on 100,000 sightings, and on a paste of 800,000.

@@ -132,6 +132,8 @@ pub fn App.submit(edit self) {
     @assessment == old @assessment
   }
 
+  claim if @assessment == old @assessment { @notice == old @notice }
+
   prompt = @prompt else return
   @enter(prompt.field, prompt.text) catch refusal {
     @prompt = Prompt { ..prompt, problem: refusal.message }
@@ -154,6 +156,7 @@ fn App.move_past(edit self, field: Field) {
 
 fn App.enter(edit self, field: Field, text: Str) {
   claim if fails { @assessment == old @assessment }
+  claim if @assessment == old @assessment { @notice == old @notice }
   claim if succeeds { is_entered(old @assessment, field, text, @assessment) }
 
   match field {
