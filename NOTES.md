@@ -6,11 +6,12 @@ None.
 ## Rules that must always hold
 1. A blank is unknown, never zero. It neither meets a criterion nor rules one out.
 2. The most severe category that any criterion supports wins.
-3. The plausible span holds every category that my figures allow, and the best category too.
-4. Narrowing an estimate never widens the plausible span. That includes marking the survey as
-   complete, and adding a sighting to one that isn't. The one exception is rounding: a new sighting
-   can take 1 km² off a range that's within about 0.00000001 km² of a whole number, and that may
-   cross a threshold.
+3. The plausible span holds every category that my figures and the sightings together allow, and the
+   best category too.
+4. Narrowing an estimate of any of the five facts never widens the plausible span. That includes
+   marking the survey as complete, and adding a sighting to one that isn't. The one exception is
+   rounding: a new sighting can take 1 km² off a range that's within about 0.00000001 km² of a whole
+   number, and that may cross a threshold.
 5. Repeated sightings in one grid square count as one square.
 6. My saved assessment cites the criteria met, and lists every unknown that could change the
    category.
@@ -18,32 +19,50 @@ None.
 8. Typing a name into a new form changes the name and nothing else.
 9. No key deletes, blanks or undoes anything without the screen saying what it was.
 10. A sighting is only ever made from a line with exactly two columns, neither of them blank.
+11. The range and the squares that are used are never less than the sightings show, and never
+    outside my own low and high figures.
+12. Sightings and the survey's mark never alter a figure that I typed. The file keeps my own
+    figures, and never the ones used in their place.
+13. A refusal changes nothing, and isn't a step to undo.
 
 ## Other rules
 - A new assessment starts with a simplified set of criteria, after the IUCN Red List's A2, B1, B2,
-  C1 and D. It has one decline figure, no count of locations, and Near Threatened thresholds of our
-  own, so it doesn't give an official Red List category.
-- The sightings give the low and the best figure of the range and the squares. The high one is
-  unknown until the survey is marked as complete.
+  C1 and D. It has one decline figure, no test of severe fragmentation, and Near Threatened
+  thresholds of our own, so it doesn't give an official Red List category. B1 and B2 need at most 1
+  location for CR, 5 for EN, 10 for VU and 15 for NT.
+- Sightings never supply the locations. My range, squares and locations aren't checked against each
+  other.
+- The figures used for the range, and likewise for the squares, come from mine and the seen one.
+  - With no sightings, they're mine.
+  - With sightings and a complete survey, all three are the seen figure.
+  - With sightings and an incomplete survey, the high one is mine. The low and the best one are each
+    the larger of mine and the seen one. The seen figure stands in for my blank low, and for my
+    blank best unless it's below my low, when the best is unknown.
+- The result, the statuses, the citations and the unknowns follow the figures used. A citation adds
+  "estimated" to a range or squares that isn't the seen figure, even if it's a bound.
+- It's a contradiction if a seen figure is above my high one or, while the survey is complete, below
+  my low one. Whatever would cause one is refused whole. The refusal names the fact, my figure and
+  what the sightings would give, and it names the range if both facts clash.
+- A refusal outside a prompt takes the notice's place until the next key or paste.
 - If no criterion is met, but one could be once a blank best estimate is filled in, the best
   category is Data Deficient and not Least Concern.
 - A blank low or high figure is unbounded, so a best figure alone doesn't narrow the span.
 - Where a best figure is blank, a bound can still meet a criterion: at most 200 is fewer than 250.
 - Low, best and high have to be in order, and a figure that would break that is refused.
-- A population is a whole number. A decline is 0 to 100% with up to two decimals, and a population
-  that's stable or growing has a decline of 0.
+- A decline is 0 to 100% with up to two decimals, and a population that's stable or growing has a
+  decline of 0. Every other figure is a whole number, which may be 0.
 - A new assessment, whose file doesn't exist yet, opens in the Species prompt. Esc closes it, and
   leaves the cursor on Species.
 - On the name or a figure, any character that isn't a command or a space begins a new one. So `.5`
   is half a percent, and `-35` or `<250` is refused whole. `d` and `=` aren't commands on the name.
 - Accepting the name moves the cursor to the population's low figure, and accepting a figure moves
-  it to the next one that's typed. It stays on the last, which is the decline's high figure.
-- A criterion can't ask for a large population or range, or a small decline. So a worse figure never
-  gives a milder category.
+  it to the next one that's typed. It stays on the last, which is the locations' high figure.
+- A criterion can't ask for a small decline, or for a large figure of any other fact. So a worse
+  figure never gives a milder category.
 - Unknowns that change the category with the other facts at their best estimates come first. (A
   blank best estimate is taken at its mild end for this.) Next, they go by how many categories they
   cross, how severe a one they reach, and how many of their figures are blank. Ties keep the form's
-  order.
+  order, which has the locations last.
 - Each comma, semicolon or tab separates two columns, and a line with none of those is split at its
   spaces. A sighting's two columns each hold one number, perhaps with spaces around it. Any other
   line is refused, whether it's typed, edited, pasted or in a file.
@@ -66,8 +85,11 @@ None.
   change.
 - A save that fails is shown and tried again. A file that something else has changed isn't
   overwritten. If the last save fails, the assessment is printed instead, and the exit code is 1.
-- A file that isn't a valid assessment is refused and left alone. In one that was edited by hand,
-  the report is worked out afresh and saved.
+- A file that isn't a valid assessment, or has a contradiction, is refused and left alone. In one
+  that was edited by hand, the report is worked out afresh and saved.
+- A file from before the range, the squares and the locations were typed opens with those blank, and
+  keeps its own criteria. Opening it doesn't rewrite it, unless an edit by hand has left its report
+  wrong, which rule 6 doesn't allow.
 
 ### Known limits, which the owner accepts
 - The range is worked out with floats, which gives rule 4 its exception. With the criterion
