@@ -42,6 +42,8 @@ pub fn Condition.holds(self, figures: Figures) -> Bool {
     (:range, true) => figures.range <= @threshold
     (:squares, false) => figures.squares < @threshold
     (:squares, true) => figures.squares <= @threshold
+    (:locations, false) => figures.locations < @threshold
+    (:locations, true) => figures.locations <= @threshold
   }
 
   amount = figures.get(@fact)
@@ -114,8 +116,9 @@ pub fn Criterion.parse(line: Str) -> Criterion {
 fn Condition.parse(text: Str) -> Condition {
   at = text.find_in(ascii_set("<>"))
     else fail Refusal { message: "Each condition needs <, <=, > or >=, as in population < 250." }
-  fact = Fact.from_name(text[..at].trim())
-    else fail Refusal { message: "A condition is about population, decline, range or squares." }
+  fact = Fact.from_name(text[..at].trim()) else fail Refusal {
+    message: "A condition is about population, decline, range, squares or locations.",
+  }
 
   includes_threshold = text.get(at + 1) == '='
   sign = comparison(fact.is_worse_when_high, includes_threshold)

@@ -1,4 +1,10 @@
-const safe = Figures { population: 1_000_000, decline: 0, range: 1_000_000, squares: 10_000 }
+const safe = Figures {
+  population: 1_000_000,
+  decline: 0,
+  range: 1_000_000,
+  squares: 10_000,
+  locations: 100,
+}
 
 fn standard_code(figures: Figures) -> Text { category_for(standard(), figures).code }
 
@@ -63,6 +69,8 @@ test "a criterion that's refused says why" {
     ("D EN population <", "whole number"),
     ("D EN population < 5 and", "whole number"),
     ("D EN decline > 101", "0 to 100"),
+    ("X VU locations > 5", "write locations <"),
+    ("X VU locations <= 2.5", "whole number"),
   )
 
   _ = Criterion.parse(line) catch refusal {

@@ -6,6 +6,7 @@ pub data Estimates {
   decline: Estimate = Estimate {},
   range: Estimate = Estimate {},
   squares: Estimate = Estimate {},
+  locations: Estimate = Estimate {},
 } where decline.fits(:decline)
 
 pub fn Estimates.get(self, fact: Fact) -> Estimate {
@@ -14,6 +15,7 @@ pub fn Estimates.get(self, fact: Fact) -> Estimate {
     :decline => @decline
     :range => @range
     :squares => @squares
+    :locations => @locations
   }
 }
 
@@ -24,6 +26,7 @@ pub spec fn Estimates.allows(self, figures: Figures) -> Bool {
     and figures.decline <= 100_00
     and is_within(@range, figures.range)
     and is_within(@squares, figures.squares)
+    and is_within(@locations, figures.locations)
 }
 
 spec fn is_within(estimate: Estimate, amount: Int) -> Bool {
@@ -38,6 +41,7 @@ pub spec fn Estimates.allows_at_best(self, figures: Figures) -> Bool {
     and (@decline.best is none or @decline.best == figures.decline)
     and (@range.best is none or @range.best == figures.range)
     and (@squares.best is none or @squares.best == figures.squares)
+    and (@locations.best is none or @locations.best == figures.locations)
 }
 
 // The end of an estimate that's safest for the species, or the one that's most dangerous.

@@ -1,13 +1,16 @@
 // The facts that an assessment rests on, and uncertain estimates of them.
 
-// A figure in its fact's smallest unit: individuals, hundredths of a percent, km² or squares.
+// A figure in its fact's smallest unit: individuals, hundredths of a percent, km², squares or
+// areas.
 pub type Amount = Int where it >= 0
 
+// A location is an area that one threat could wipe out.
 pub table Fact | title: Str         | unit: Str            | most: Amount    | is_worse_when_high: Bool {
   population   | "Population"       | "mature individuals" | Int.max_value() | false
   decline      | "Decline"          | "% of population"    | 100_00          | true
   range        | "Enclosing range"  | "km²"                | Int.max_value() | false
   squares      | "Occupied squares" | "of 2 × 2 km"        | Int.max_value() | false
+  locations    | "Locations"        | "areas"              | Int.max_value() | false
 }
 
 // Returns whether `amount` is at least as safe for the species as `other`.
@@ -16,7 +19,13 @@ pub fn Fact.is_no_worse(self, amount: Amount, other: Amount) -> Bool {
 }
 
 // An exact figure for every fact: one way that things might really be.
-pub data Figures { population: Amount, decline: Amount, range: Amount, squares: Amount }
+pub data Figures {
+  population: Amount,
+  decline: Amount,
+  range: Amount,
+  squares: Amount,
+  locations: Amount,
+}
 
 pub fn Figures.of(amount: fn(Fact) -> Amount) -> Figures {
   Figures {
@@ -24,6 +33,7 @@ pub fn Figures.of(amount: fn(Fact) -> Amount) -> Figures {
     decline: amount(:decline),
     range: amount(:range),
     squares: amount(:squares),
+    locations: amount(:locations),
   }
 }
 
@@ -33,6 +43,7 @@ pub fn Figures.get(self, fact: Fact) -> Amount {
     :decline => @decline
     :range => @range
     :squares => @squares
+    :locations => @locations
   }
 }
 
@@ -42,6 +53,7 @@ pub fn Figures.with_amount(self, fact: Fact, amount: Amount) -> Figures {
     :decline => Figures { ..self, decline: amount }
     :range => Figures { ..self, range: amount }
     :squares => Figures { ..self, squares: amount }
+    :locations => Figures { ..self, locations: amount }
   }
 
   Figures.of(other => if other == fact { amount } else { @get(other) })
@@ -52,6 +64,7 @@ pub spec fn Figures.is_no_worse(self, other: Figures) -> Bool {
     and @decline <= other.decline
     and @range >= other.range
     and @squares >= other.squares
+    and @locations >= other.locations
 }
 
 // Why something that was typed or read can't be used, in words for the assessor.
@@ -69,7 +82,7 @@ pub fn Fact.format(self, amount: Amount) -> Text {
 
 pub fn Fact.with_unit(self, amount: Amount) -> Text {
   match self {
-    :population | :squares => @format(amount)
+    :population | :squares | :locations => @format(amount)
     :decline => "{@format(amount)}%"
     :range => "{@format(amount)} km²"
   }

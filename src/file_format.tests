@@ -110,6 +110,7 @@ test "the file cites just the criteria that the best figures meet, and the headl
         :decline => decline >= rule.threshold
         :range => squares * 4 < rule.threshold
         :squares => squares < rule.threshold
+        :locations => false
       }
 
       if rule.category == category and holds and (decline > 1 or not rule.needs_decline) {

@@ -68,6 +68,7 @@ spec fn is_blank(entered: Assessment, fact: Fact) -> Bool {
     :population => entered.population == Estimate {}
     :decline => entered.decline == Estimate {}
     :range | :squares => entered.sightings.is_empty()
+    :locations => true
   }
 }
 

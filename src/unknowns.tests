@@ -41,6 +41,11 @@ test "a fact that matters only for middling values of another is found" {
   expect listed(estimates) == ["decline LC to CR", "range LC to CR with others"]
 }
 
+test "the locations come last among tied unknowns" {
+  rules = ["locations", "squares", "range"].map(name => Criterion.parse("X VU {name} < 5"))
+  expect ranked(rules, Estimates {}).map(unknown => unknown.fact) == [:range, :squares, :locations]
+}
+
 // Small figures make thresholds and bounds collide. They stop short of `beyond`, which stands for
 // all that's larger.
 type Small = Int where 0 <= it <= 3
@@ -91,6 +96,7 @@ fn tried_unknown(rules: [Criterion], estimates: Estimates, fact: Fact) -> Unknow
     decline: estimates.decline.best else estimates.decline.low else 0,
     range: estimates.range.best else estimates.range.high else beyond,
     squares: estimates.squares.best else estimates.squares.high else beyond,
+    locations: estimates.locations.best else estimates.locations.high else beyond,
   }
 
   var swing = tried_swing(rules, estimates, fact, at_best)
@@ -100,9 +106,11 @@ fn tried_unknown(rules: [Criterion], estimates: Estimates, fact: Fact) -> Unknow
     for decline in possible(estimates.decline) {
       for range in possible(estimates.range) {
         for squares in possible(estimates.squares) {
-          tried =
-            tried_swing(rules, estimates, fact, Figures { population, decline, range, squares })
-          if reach(tried) > reach(swing) { swing = tried }
+          for locations in possible(estimates.locations) {
+            others = Figures { population, decline, range, squares, locations }
+            tried = tried_swing(rules, estimates, fact, others)
+            if reach(tried) > reach(swing) { swing = tried }
+          }
         }
       }
     }
@@ -113,7 +121,7 @@ fn tried_unknown(rules: [Criterion], estimates: Estimates, fact: Fact) -> Unknow
 
 test "the list, its categories and its order are what trying every figure finds" (
   small_rules: [SmallCriterion; 4],
-  small: [SmallEstimate; 4],
+  small: [SmallEstimate; 5],
 ) {
   rules = small_rules.map(rule => rule.full())
   estimates = Estimates {
@@ -121,6 +129,7 @@ test "the list, its categories and its order are what trying every figure finds"
     decline: small[1].full(),
     range: small[2].full(),
     squares: small[3].full(),
+    locations: small[4].full(),
   }
 
   // Take whichever matters most of those that are left, until none is.

@@ -133,6 +133,7 @@ pub spec fn Span.is_within(self, other: Span) -> Bool { other.has(@mildest) and 
 pub proof fn narrowing_never_widens(rules: [Criterion], before: Estimates, after: Estimates) {
   require after.population.narrows(before.population), after.decline.narrows(before.decline)
   require after.range.narrows(before.range), after.squares.narrows(before.squares)
+  require after.locations.narrows(before.locations)
 
   claim plausible_span(rules, after).is_within(plausible_span(rules, before))
 }

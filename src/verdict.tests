@@ -58,3 +58,12 @@ test "a blank best figure leaves a criterion open, unless a bound settles it" {
 
   expect status(Criterion.parse("D EN population < 20"), Estimates { population }) == expected
 }
+
+test "blank locations neither meet a criterion nor rule it out" {
+  rules = [Criterion.parse("D2 VU locations <= 5")]
+  expect best_category(rules, Estimates {}) is none
+  expect plausible_span(rules, Estimates {}).text() == "LC to VU"
+
+  few = Estimates { locations: Estimate { high: 5 } }
+  expect best_category(rules, few) == :vulnerable and plausible_span(rules, few).text() == "VU"
+}

@@ -14,8 +14,8 @@ const coordinates_hint = "Latitude, longitude in degrees, as in -18.93, 48.41."
 const criterion_hint = """
   A code, a category (NT, VU, EN or CR) and its conditions, as in
       C1 EN population < 2500 and decline >= 20
-  Use < or <= with population, range (km²) and squares (4 km² each),
-  and > or >= with decline (%).
+  Use < or <= with population, range (km²), squares (4 km² each) and
+  locations, and > or >= with decline (%).
   """
 
 pub fn show(edit app: App) {
