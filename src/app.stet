@@ -53,7 +53,7 @@ pub type App {
   // The result that's shown and saved is never out of date.
   claim identical(@findings.value, Findings.of(@assessment))
 
-pub type FormRow = species | population | decline | survey
+pub type FormRow = species | population | decline | locations | survey
 
 pub fn App.new(assessment: Assessment) -> App {
   App { assessment: Frozen.of(assessment), findings: Frozen.of(Findings.of(assessment)) }
@@ -149,6 +149,7 @@ fn App.move_past(edit self, field: Field) {
   match field {
     :species => (@row, @part) = (:population, :low)
     :figure(:population, :high) => (@row, @part) = (:decline, :low)
+    :figure(:decline, :high) => (@row, @part) = (:locations, :low)
     :figure(_, _) => @move_across(1)
     :new_sightings | :sighting(_) | :new_criterion | :criterion(_) => {}
   }
@@ -198,6 +199,9 @@ spec fn is_entered(before: Assessment, field: Field, text: Str, after: Assessmen
     :figure(:decline, part) => after == Assessment { ..before, decline: after.decline }
       and Fact.decline.parse_part(text) returns amount
       and after.decline.replaces(before.decline, part, amount)
+    :figure(:locations, part) => after == Assessment { ..before, locations: after.locations }
+      and Fact.locations.parse_part(text) returns amount
+      and after.locations.replaces(before.locations, part, amount)
     :new_sightings => after == Assessment { ..before, sightings: after.sightings }
       and sighting.parse_lines(text) returns added
       and after.sightings == before.sightings + added

@@ -7,12 +7,14 @@ import ./sighting { Sighting }
 pub table Typed | fact: Fact {
   population    | :population
   decline       | :decline
+  locations     | :locations
 }
 
 pub data Assessment {
   species: Text = "",
   population: Estimate = Estimate {},
   decline: Estimate = Estimate {},
+  locations: Estimate = Estimate {},
   sightings: List<Sighting> = [],
   is_survey_complete: Bool = false,
   criteria: List<Criterion> = criteria.standard(),
@@ -22,6 +24,7 @@ pub fn Assessment.estimate(self, typed: Typed) -> Estimate {
   match typed {
     :population => @population
     :decline => @decline
+    :locations => @locations
   }
 }
 
@@ -29,5 +32,6 @@ pub fn Assessment.with_estimate(self, typed: Typed, estimate: Estimate) -> Asses
   match typed {
     :population => Assessment { ..self, population: estimate }
     :decline => Assessment { ..self, decline: estimate }
+    :locations => Assessment { ..self, locations: estimate }
   }
 }

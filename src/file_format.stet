@@ -18,6 +18,7 @@ data Saved {
   report: Report,  // This is for people. It's worked out afresh when the file is opened.
   population: SavedEstimate,
   decline_percent: SavedEstimate,
+  locations: SavedEstimate?,  // An older file doesn't have this.
   is_survey_complete: Bool,
   criteria: List<Text>,
   sightings: List<Text>,
@@ -38,6 +39,8 @@ spec fn has_entries(saved: Saved, entered: Assessment) -> Bool {
   saved.species == entered.species
     and has_estimate(saved.population, :population, entered.population)
     and has_estimate(saved.decline_percent, :decline, entered.decline)
+    and (saved.locations is some(locations)
+      and has_estimate(locations, :locations, entered.locations))
     and saved.is_survey_complete == entered.is_survey_complete
     and saved.criteria.size == entered.criteria.size
     and saved.sightings.size == entered.sightings.size
@@ -63,6 +66,7 @@ pub fn encode(entered: Assessment, found: Findings) -> Text {
     report: Report.of(found),
     population: write_estimate(:population, entered.population),
     decline_percent: write_estimate(:decline, entered.decline),
+    locations: write_estimate(:locations, entered.locations),
     is_survey_complete: entered.is_survey_complete,
     criteria: entered.criteria.map(rule => rule.text()),
     sightings: entered.sightings.map(seen => seen.text()),
@@ -84,6 +88,7 @@ spec fn is_read_from(entered: Assessment, saved: Saved) -> Bool {
   entered.species == saved.species
     and is_estimate_read_from(entered.population, :population, saved.population)
     and is_estimate_read_from(entered.decline, :decline, saved.decline_percent)
+    and is_estimate_read_from(entered.locations, :locations, saved.locations)
     and entered.is_survey_complete == saved.is_survey_complete
     and entered.criteria.size == saved.criteria.size
     and entered.sightings.size == saved.sightings.size
@@ -95,7 +100,8 @@ spec fn is_read_from(entered: Assessment, saved: Saved) -> Bool {
     }
 }
 
-spec fn is_estimate_read_from(estimate: Estimate, fact: Fact, saved: SavedEstimate) -> Bool {
+spec fn is_estimate_read_from(estimate: Estimate, fact: Fact, entry: SavedEstimate?) -> Bool {
+  saved = entry else return estimate == Estimate {}
   (fact.parse_part(saved.low) returns low and estimate.low == low)
     and (fact.parse_part(saved.best) returns best and estimate.best == best)
     and (fact.parse_part(saved.high) returns high and estimate.high == high)
@@ -111,13 +117,24 @@ pub fn decode(contents: [u8]) -> Assessment {
     species: saved.species,
     population: read_estimate(:population, saved.population),
     decline: read_estimate(:decline, saved.decline_percent),
+    locations: read_estimate(:locations, saved.locations),
     is_survey_complete: saved.is_survey_complete,
     criteria: read_each("criterion", saved.criteria, Criterion.parse),
     sightings: read_each("sighting", saved.sightings, Sighting.parse),
   }
 }
 
-fn read_estimate(fact: Fact, saved: SavedEstimate) -> Estimate {
+// Returns whether the file that `entered` was read from can be left as it is. One that was edited
+// by hand has to be written again, and so does an older one, but only if its report is wrong.
+pub fn is_up_to_date(contents: [u8], entered: Assessment, found: Findings) -> Bool {
+  if encode(entered, found).bytes == contents { return true }
+
+  saved = json.decode_saved<Saved>(contents) catch _ { panic("it has been read once") }
+  saved.locations is none and saved.report == Report.of(found)
+}
+
+fn read_estimate(fact: Fact, entry: SavedEstimate?) -> Estimate {
+  saved = entry else return Estimate {}
   Estimate.of_parts(
     fact.parse_part(saved.low),
     fact.parse_part(saved.best),

@@ -5,6 +5,7 @@ fn example() -> Assessment {
     species: "Golden frog",
     population: Estimate { low: 200, best: 900, high: 1200 },
     decline: Estimate { low: 0 },
+    locations: Estimate { high: 12 },
     sightings: [Sighting.parse("-18.93, 48.41")],
     criteria: [Criterion.parse("D VU population < 1000")],
   }
@@ -32,6 +33,11 @@ const example_file = """
       "low": "0",
       "best": "",
       "high": ""
+    },
+    "locations": \{
+      "low": "",
+      "best": "",
+      "high": "12"
     },
     "is_survey_complete": false,
     "criteria": [
@@ -63,6 +69,7 @@ test "a mistake in an edited file is refused, and named" {
   (good, bad, reason) = each(
     (`"200"`, `"2000"`, "population: Low, best and high"),
     (`"low": "0"`, `"low": "101"`, "decline: A decline is 0 to 100"),
+    (`"12"`, `"2.5"`, "locations: Locations needs a whole number"),
     ("48.41", "481", "sighting 1: A longitude"),
     (`1,000"`, `x"`, "criterion 1: Population needs"),
     (`"species"`, `"notes": 1, "species"`, "isn't known to this version"),
@@ -91,12 +98,14 @@ test "the file cites just the criteria that the best figures meet, and the headl
   population: Small,
   decline: Small,
   more_squares: Small,
+  locations: Small,
 ) {
   squares = more_squares + 1
   lines = List.filled_by(5, at => small_rules[at].line("R{at}"))
   entered = Assessment {
     population: Estimate { best: population },
     decline: Estimate { best: decline * 100 },
+    locations: Estimate { best: locations },
     sightings: List.filled_by(squares, east => Sighting.parse("0, {east}")),
     criteria: lines.map(line => Criterion.parse(line)),
   }
@@ -110,7 +119,7 @@ test "the file cites just the criteria that the best figures meet, and the headl
         :decline => decline >= rule.threshold
         :range => squares * 4 < rule.threshold
         :squares => squares < rule.threshold
-        :locations => false
+        :locations => locations < rule.threshold
       }
 
       if rule.category == category and holds and (decline > 1 or not rule.needs_decline) {

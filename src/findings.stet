@@ -23,6 +23,7 @@ pub fn Findings.of(entered: Assessment) -> Findings {
   // Each figure reaches its own fact, and a blank stays blank.
   claim result.estimates.population == entered.population
   claim result.estimates.decline == entered.decline
+  claim result.estimates.locations == entered.locations
   claim result.estimates.range == Survey.of(entered.sightings, entered.is_survey_complete).range
   claim result.estimates.squares == Survey.of(entered.sightings, entered.is_survey_complete).squares
 
@@ -51,6 +52,7 @@ pub fn Findings.of(entered: Assessment) -> Findings {
     decline: entered.decline,
     range: seen.range,
     squares: seen.squares,
+    locations: entered.locations,
   }
 
   Findings {
@@ -68,7 +70,7 @@ spec fn is_blank(entered: Assessment, fact: Fact) -> Bool {
     :population => entered.population == Estimate {}
     :decline => entered.decline == Estimate {}
     :range | :squares => entered.sightings.is_empty()
-    :locations => true
+    :locations => entered.locations == Estimate {}
   }
 }
 

@@ -39,6 +39,7 @@ pub fn show(edit app: App) {
 table typed_fact(row: FormRow) -> Typed? {
   :population         => :population
   :decline            => :decline
+  :locations          => :locations
   :species or :survey => none
 }
 
@@ -80,6 +81,7 @@ fn handle_keys(edit app: App) {
     :species => if ui.is_pressed(:enter, help: "edit") { app.open(:species) }
     :population => handle_figure_keys(edit app, :population)
     :decline => handle_figure_keys(edit app, :decline)
+    :locations => handle_figure_keys(edit app, :locations)
     :survey => if ui.is_pressed(:enter, help: "switch") or ui.is_pressed(:char(' ')) {
       app.toggle_survey_complete()
     }
@@ -109,6 +111,7 @@ pub fn handle_typing(edit app: App) {
     :species => :species
     :population => :figure(:population, app.part)
     :decline => :figure(:decline, app.part)
+    :locations => :figure(:locations, app.part)
     :survey => return
   }
 

@@ -44,7 +44,12 @@ fn open(path: Path) -> State {
 
   // If the file was edited by hand, its report has to be brought up to date.
   var app = App.new(entered)
-  app.saving = if encode(app).bytes == bytes { :saved } else { :pending }
+  app.saving = if file_format.is_up_to_date(bytes, app.assessment, app.findings) {
+    :saved
+  } else {
+    :pending
+  }
+
   State { app, ownership }
 }
 

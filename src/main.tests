@@ -218,3 +218,42 @@ test "a notice outlasts the save, and isn't saved" with scenarios {
     expect not screen(start()).contains("Deleted")
   })
 }
+
+// The program saved this before the range, the squares and the locations could be typed.
+const older_file: [u8] = embed "samples/older.json"
+
+test "an older file keeps its criteria and its result, and opening it doesn't rewrite it"
+    with scenarios {
+  on_a_machine(() => {
+    // An editor may have changed its line endings.
+    contents = older_file.utf8_lossy().replace("\n", each("\n", "\r\n"))
+    write_file("frog.json", contents)
+    running = start()
+    expect screen(running).contains("Critically Endangered (CR) under B1, B2")
+    press(running, "r", "Criteria met")
+    expect not screen(running).contains("Locations")
+    wait(2s)
+    expect quit(running) == 0 and read_file("frog.json") == contents
+    expect saved().locations == Estimate {}
+  })
+}
+
+test "an older file takes the new figures once it's changed, and keeps its criteria"
+    with scenarios {
+  on_a_machine(() => {
+    write_file("frog.json", older_file)
+    running = start()
+    press(running, "{down.repeat(3)}40\r", "Saving")
+    expect quit(running) == 0
+    expect saved()
+      == Assessment { ..file_format.decode(older_file), locations: Estimate { low: 40 } }
+  })
+}
+
+test "the report follows an older file that was edited by hand" with scenarios {
+  on_a_machine(() => {
+    write_file("frog.json", older_file.replace(`"1"`, `"0"`))
+    expect quit(start()) == 0
+    expect read_file("frog.json") is some(text) and text.contains("Least Concern (LC)")
+  })
+}

@@ -28,6 +28,7 @@ pub fn of_loss(before: Assessment, after: Assessment) -> Text? {
 
   of_blanking(:population, before.population, after.population)
     else of_blanking(:decline, before.decline, after.decline)
+    else of_blanking(:locations, before.locations, after.locations)
 }
 
 // Something that was entered has been deleted or blanked.
@@ -44,7 +45,7 @@ pub spec fn is_loss(before: Assessment, after: Assessment) -> Bool {
 
 fn of_blanking(fact: Fact, before: Estimate, after: Estimate) -> Text? {
   part = try Part.all.first_where(part => before.get(part) is not none and after.get(part) is none)
-  "Blanked the {fact.name}'s {part.name} figure, {figure(fact, before.get(part))}"
+  "Blanked the {possessive(fact)} {part.name} figure, {figure(fact, before.get(part))}"
 }
 
 pub fn of_making_exact(fact: Fact, before: Estimate) -> Text {
@@ -83,10 +84,10 @@ fn undone_figures(fact: Fact, before: Estimate, after: Estimate) -> Text {
   // Only = changes two figures at once, and it leaves them equal.
   [part] = Part.all.filter(part => before.get(part) != after.get(part)) else {
     earlier = "{figure(fact, after.low)} and {figure(fact, after.high)}"
-    return "Undid the {fact.name}'s low and high, {figure(fact, before.low)}: back to {earlier}"
+    return "Undid the {possessive(fact)} low and high, {figure(fact, before.low)}: back to {earlier}"
   }
 
-  subject = "the {fact.name}'s {part.name} figure"
+  subject = "the {possessive(fact)} {part.name} figure"
   earlier = figure(fact, after.get(part))
   went = before.get(part) else return "Undo brought back {subject}, {earlier}"
   "Undid {subject}, {fact.format(went)}: back to {earlier}"
@@ -109,6 +110,10 @@ fn first_difference<T: Equal>(one: [T], other: [T]) -> Size {
   var at = 0
   while at < one.size and at < other.size and one[at] == other[at] { at += 1 }
   at
+}
+
+fn possessive(fact: Fact) -> Text {
+  if fact.name.ends_with("s") { "{fact.name}'" } else { "{fact.name}'s" }
 }
 
 fn figure(fact: Fact, amount: Amount?) -> Text {

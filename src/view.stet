@@ -4,6 +4,7 @@ import extra/term_ui as ui
 import extra/tui { Style }
 import ./app { App, Field, Page, Saving }
 import ./criteria_page
+import ./facts { Fact }
 import ./form_page
 import ./report_page
 import ./result_panel
@@ -75,12 +76,20 @@ fn wording(field: Field) -> (Text, Text) {
     :species => ("Species", "The name of the species that's being assessed.")
     :figure(typed, part) => (
       "{typed.fact.title}, {part.name} estimate",
-      "In {typed.fact.unit}. Leave it blank if it's unknown.",
+      "{figure_hint(typed.fact)} Leave it blank if it's unknown.",
     )
     :new_sightings => ("Add sightings", "{coordinates_hint} You can paste many lines.")
     :sighting(_) => ("Edit the sighting", coordinates_hint)
     :new_criterion => ("Add a criterion", criterion_hint)
     :criterion(_) => ("Edit the criterion", criterion_hint)
+  }
+}
+
+fn figure_hint(fact: Fact) -> Text {
+  match fact {
+    :population | :decline | :range => "In {fact.unit}."
+    :squares => "In squares {fact.unit}."
+    :locations => "Areas that one threat could wipe out."
   }
 }
 

@@ -111,7 +111,7 @@ test "marking the survey complete narrows the span" {
   keys: List<Text> = ["sa1,2\rf", down, down, "5\r"]
   expect screen(keys).contains("Critically Endangered (CR) under B1, B2")
   expect after_typing(keys).0.findings.span.text() == "LC to CR"
-  expect after_typing(keys + [down, " "]).0.findings.span.text() == "CR"
+  expect after_typing(keys + [go_to(4, 0), " "]).0.findings.span.text() == "CR"
 }
 
 test "editing the criteria changes the result" {
@@ -228,7 +228,7 @@ data Sheet {
 
 // Returns the keys that put the cursor on this row and column of the form, from anywhere.
 fn go_to(row: Int, column: Int) -> Text {
-  "f{up.repeat(3)}{down.repeat(row)}{left.repeat(2)}{right.repeat(column)}"
+  "f{up.repeat(4)}{down.repeat(row)}{left.repeat(2)}{right.repeat(column)}"
 }
 
 fn Step.keys(self) -> Text {
@@ -236,7 +236,7 @@ fn Step.keys(self) -> Text {
     :type_figure(is_decline, part, amount) => go_to(if is_decline { 2 } else { 1 }, part)
       + if amount is some(n) { "{n}\r" } else { "d" }
     :make_exact(is_decline) => go_to(if is_decline { 2 } else { 1 }, 0) + "="
-    :switch_survey => go_to(3, 0) + " "
+    :switch_survey => go_to(4, 0) + " "
     :add_sighting(east) => "sa0,{east}\r"
     :delete_first_sighting => "s{up.repeat(20)}d"
     :undo => "u"
@@ -400,7 +400,7 @@ test "a new form is filled in with no key but Enter between its entries" {
 
   expect app.assessment.criteria.size == 20 and app.findings.span.text() == "CR"
   expect text.contains("Critically Endangered (CR) under A2 ")
-  expect app.row is :decline and app.part is :high
+  expect app.row is :locations and app.part is :low
 }
 
 test "a new form's name may begin with a command" {
@@ -457,10 +457,10 @@ test "the u of a word typed on a figure says what it undid, until the next chang
 // most.
 fn changing_keys() -> List<Text> {
   erase = "\r{clear_line}\r"
-  var all: List<Text> = [go_to(0, 0) + "Toad\r", go_to(0, 0) + erase, go_to(3, 0) + " "]
+  var all: List<Text> = [go_to(0, 0) + "Toad\r", go_to(0, 0) + erase, go_to(4, 0) + " "]
   all.extend(["sd", "s{up}{delete}", "sa1,2\r", "s\r5\r", "s{pasted("1,2\r7,8\r1,2")}"])
   all.extend(["cd", "c{down}{delete}", "caX EN squares < 2\r", "c\r5\r"])
-  for row in 1..=2 {
+  for row in 1..=3 {
     all.push(go_to(row, 0) + "=")
     for column in 0..3 {
       for keys in ["d", erase, "45\r"] { all.push(go_to(row, column) + keys) }
@@ -533,6 +533,7 @@ test "no key deletes, blanks or undoes anything without the screen saying what i
     species: "Frog",
     population: Estimate { low: 20, best: 90, high: 1200 },
     decline: Estimate { low: 10_50, best: 35_00, high: 60_00 },
+    locations: Estimate { low: 4, best: 50, high: 80 },
     sightings: sighting.parse_lines("1,2\n3,4\n1,2"),
     criteria: criteria.standard()[..3],
   })
@@ -636,4 +637,19 @@ test "a sighting is only made from exactly two columns of one number each, howev
   file = file_format.encode(app.assessment, app.findings).replace(`"1, 2"`, json.encode(line))
   opened = file_format.decode(file).sightings.map(seen => seen.text()) catch _ { [] }
   expect opened == added
+}
+
+test "the locations are typed as whole numbers, and reach the criteria" {
+  start = App.new(Assessment { criteria: [Criterion.parse("D2 VU locations <= 5")] })
+  expect words_on(after_typing([], start).1)
+    .contains("Data Deficient (DD) Plausible span LC to VU ")
+
+  keys: List<Text> = [go_to(3, 2), "5\r"]
+  expect words_on(after_typing(keys, start).1)
+    .contains("Vulnerable (VU) under D2 Plausible span VU lc")
+  expect notice_on(after_typing(keys + ["d"], start).1) == "Blanked the locations' high figure, 5"
+
+  (app, text) = after_typing(keys + ["2.5\r"], start)
+  expect app.assessment.locations == Estimate { high: 5 }
+  expect app.prompt?.text == "2.5" and text.contains("Locations needs a whole number")
 }
