@@ -136,14 +136,14 @@ const standard_lines = """
   A2 EN decline >= 50
   A2 VU decline >= 30
   A2 NT decline >= 20
-  B1 CR range < 100 and decline > 0
-  B1 EN range < 5000 and decline > 0
-  B1 VU range < 20000 and decline > 0
-  B1 NT range < 30000 and decline > 0
-  B2 CR squares < 3 and decline > 0
-  B2 EN squares < 125 and decline > 0
-  B2 VU squares < 500 and decline > 0
-  B2 NT squares < 750 and decline > 0
+  B1 CR range < 100 and locations <= 1 and decline > 0
+  B1 EN range < 5000 and locations <= 5 and decline > 0
+  B1 VU range < 20000 and locations <= 10 and decline > 0
+  B1 NT range < 30000 and locations <= 15 and decline > 0
+  B2 CR squares < 3 and locations <= 1 and decline > 0
+  B2 EN squares < 125 and locations <= 5 and decline > 0
+  B2 VU squares < 500 and locations <= 10 and decline > 0
+  B2 NT squares < 750 and locations <= 15 and decline > 0
   C1 CR population < 250 and decline >= 25
   C1 EN population < 2500 and decline >= 20
   C1 VU population < 10000 and decline >= 10

@@ -34,10 +34,20 @@ test "each standard threshold falls on the right side" {
 }
 
 test "a criterion needs all of its conditions" {
-  expect standard_code(Figures { ..safe, range: 99 }) == "LC"
-  expect standard_code(Figures { ..safe, range: 99, decline: 1 }) == "CR"
-  expect standard_code(Figures { ..safe, squares: 3, decline: 1 }) == "EN"
+  expect standard_code(Figures { ..safe, range: 99, locations: 1 }) == "LC"
+  expect standard_code(Figures { ..safe, range: 99, decline: 1 }) == "LC"
+  expect standard_code(Figures { ..safe, locations: 1, decline: 1 }) == "LC"
+  expect standard_code(Figures { ..safe, range: 99, locations: 1, decline: 1 }) == "CR"
+  expect standard_code(Figures { ..safe, squares: 3, locations: 1, decline: 1 }) == "EN"
   expect standard_code(Figures { ..safe, population: 2499, decline: 20_00 }) == "EN"
+}
+
+test "B1 and B2 each need few enough locations" {
+  small =
+    each(Figures { ..safe, range: 99, decline: 1 }, Figures { ..safe, squares: 2, decline: 1 })
+  codes =
+    [1, 2, 5, 6, 10, 11, 15, 16].map(locations => standard_code(Figures { ..small, locations }))
+  expect codes == ["CR", "EN", "EN", "VU", "VU", "NT", "NT", "LC"]
 }
 
 test "the most severe category wins, in any order" {

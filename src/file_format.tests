@@ -145,6 +145,7 @@ test "the file lists every unknown, in order, with what it could do" {
   expect json.decode_saved<Saved>(encoded(entered)).report.unknowns == [
     "Decline (unknown) could give LC to CR by itself",
     "Population (1,200 to 20,000) could give LC to NT by itself",
+    "Locations (unknown) could give LC to EN together with other unknowns",
     "Occupied squares (no high figure) could give LC to EN together with other unknowns",
     "Enclosing range (no high figure) could give LC to VU together with other unknowns",
   ]

@@ -12,6 +12,7 @@ test "on a blank form everything matters, but the range only if there's a declin
     "decline LC to CR",
     "range LC to CR with others",
     "squares LC to CR with others",
+    "locations LC to CR with others",
   ]
 }
 
@@ -38,7 +39,8 @@ test "of two that move it as far, the one with more blanks comes first" {
 test "a fact that matters only for middling values of another is found" {
   // With no decline the range meets nothing, and with the worst one A2 gives CR anyway.
   estimates = Estimates { population: exactly(50_000), squares: exactly(900) }
-  expect listed(estimates) == ["decline LC to CR", "range LC to CR with others"]
+  expect listed(estimates)
+    == ["decline LC to CR", "range LC to CR with others", "locations LC to CR with others"]
 }
 
 test "the locations come last among tied unknowns" {

@@ -108,7 +108,7 @@ test "a pasted list with a bad line adds nothing, and stays to be corrected" {
 }
 
 test "marking the survey complete narrows the span" {
-  keys: List<Text> = ["sa1,2\rf", down, down, "5\r"]
+  keys: List<Text> = ["sa1,2\rf", down, down, "5\r", typing(3, [1; 3])]
   expect screen(keys).contains("Critically Endangered (CR) under B1, B2")
   expect after_typing(keys).0.findings.span.text() == "LC to CR"
   expect after_typing(keys + [go_to(4, 0), " "]).0.findings.span.text() == "CR"
@@ -322,7 +322,7 @@ test "the scale marks nothing beyond either end of the span" {
 test "the report page has every line of the saved report" {
   (app, text) = after_typing([down, "200\r900\r1200\rr"])
   written = Report.of(app.findings)
-  expect written.unknowns.size == 4 and written.criteria_met.size == 2
+  expect written.unknowns.size == 5 and written.criteria_met.size == 2
   expect words_on(text).contains("• {written.unknowns.join(" • ")} Criteria met")
   expect words_on(text).contains("Criteria met • {written.criteria_met.join(" • ")}")
 }
@@ -652,4 +652,28 @@ test "the locations are typed as whole numbers, and reach the criteria" {
   (app, text) = after_typing(keys + ["2.5\r"], start)
   expect app.assessment.locations == Estimate { high: 5 }
   expect app.prompt?.text == "2.5" and text.contains("Locations needs a whole number")
+}
+
+// Returns the keys that type these figures into a row of the form, from its low one on.
+fn typing(row: Int, figures: [Int]) -> Text {
+  go_to(row, 0) + figures.map(figure => "{figure}\r").join("")
+}
+
+test "one sighting of a common species isn't Critically Endangered until it has one location" {
+  keys: List<Text> = [typing(1, [1_000_000; 3]), typing(2, [1; 3]), "sa-18.93, 48.41\r"]
+  unknown = words_on(screen(keys))
+  expect unknown.contains("Data Deficient (DD) Plausible span LC to CR ")
+  expect unknown.contains("Matters most Locations (unknown) could give LC to CR by itself")
+
+  many = words_on(screen(keys + [typing(3, [20, 40, 60])]))
+  expect many.contains("Least Concern (LC) Plausible span LC ═[LC]═ nt")
+  expect many.contains("No unknown could change the category")
+
+  expect words_on(screen(keys + [typing(3, [1; 3])]))
+    .contains("Critically Endangered (CR) under B1, B2 Plausible span LC to CR ")
+}
+
+test "the longest standard criterion is shown whole" {
+  expect words_on(screen(["c"]))
+    .contains("range < 30,000 and locations <= 15 and decline > 0 could be met")
 }
