@@ -41,6 +41,8 @@ pub type App {
   past: Deque<Version> = Deque(),
   // What the last change took away, if it was a deletion, a blanking, = or an undo.
   pub readonly notice: Text? = none,
+  // Why the last key was refused, if that was outside a prompt.
+  pub refusal: Text? = none,
   pub saving: Saving = :no_file,
   pub page: Page = :form,
   pub prompt: Prompt? = none,
@@ -51,7 +53,7 @@ pub type App {
   pub selected_criterion: Size = 0,
 }
   // The result that's shown and saved is never out of date.
-  claim identical(@findings.value, Findings.of(@assessment))
+  claim Findings.of(@assessment) returns found and identical(@findings.value, found)
 
 pub type FormRow = species | population | decline | locations | survey
 
@@ -61,14 +63,16 @@ pub fn App.new(assessment: Assessment) -> App {
 
 // A new assessment begins in the name's prompt, where no letter is a command.
 pub fn App.blank() -> App {
-  var app = App.new(Assessment {})
+  var app = App.new(Assessment {}) catch _ { panic("a blank form has no contradiction") }
   app.open(:species)
   app
 }
 
-// Every change to the assessment goes through here.
+// Every change to the assessment goes through here, and one that would be a contradiction is
+// refused.
 fn App.change(edit self, take changed: Assessment) {
-  claim @assessment.value == old changed
+  claim fails == findings.has_contradiction(old changed)
+  claim if succeeds { @assessment.value == old changed } else { identical(self, old self) }
   claim @assessment == old @assessment or @past.items().last()?.assessment == old @assessment
   claim @assessment == old @assessment or @has_unsaved_changes()
   claim if @assessment == old @assessment {
@@ -80,14 +84,30 @@ fn App.change(edit self, take changed: Assessment) {
   current = Frozen.of(changed)
   if current == @assessment { return }
 
+  found = Findings.of(current)
   @past.push_back(Version { assessment: @assessment, page: @page })
   if @past.size > max_undo_steps { _ = @past.pop_front() }
   @notice = notice.of_loss(@assessment, current)
-  @make_current(current)
+  @make_current(current, found)
 }
 
-fn App.make_current(edit self, take current: Frozen<Assessment>) {
-  @findings = Frozen.of(Findings.of(current))
+// Makes a change that has no prompt in which to say why it was refused.
+fn App.attempt(edit self, take changed: Assessment) {
+  @refusal = none
+  @change(changed) catch refusal { @refusal = refusal.message }
+}
+
+// The change was made, unless it was a contradiction. Then nothing changed but the refusal.
+spec fn App.is_outcome(self, before: App, wanted: Assessment) -> Bool {
+  if findings.has_contradiction(wanted) {
+    @refusal is not none and identical(self, App { ..before, refusal: @refusal })
+  } else {
+    @assessment.value == wanted
+  }
+}
+
+fn App.make_current(edit self, take current: Frozen<Assessment>, take found: Findings) {
+  @findings = Frozen.of(found)
   @assessment = current
 
   // A failure stays on the screen until a save succeeds.
@@ -107,7 +127,8 @@ pub fn App.undo(edit self) {
   version = @past.pop_back() else return
   @page = version.page
   @notice = notice.of_undo(@assessment, version.assessment)
-  @make_current(version.assessment)
+  found = Findings.of(version.assessment) catch _ { panic("it was accepted before") }
+  @make_current(version.assessment, found)
 }
 
 // Returns what a field holds, as it would be typed.
@@ -168,8 +189,8 @@ fn App.enter(edit self, field: Field, text: Str) {
     }
     :new_sightings => {
       sightings = @assessment.sightings + sighting.parse_lines(text)
-      @selected_sighting = max(sightings.size - 1, 0)
       @change(Assessment { ..@assessment, sightings })
+      @selected_sighting = max(@assessment.sightings.size - 1, 0)
     }
     :sighting(at) => {
       var sightings = @assessment.sightings
@@ -226,12 +247,17 @@ pub fn App.paste_sightings(edit self, text: Str) {
 }
 
 pub fn App.remove_sighting(edit self, at: Size) {
-  claim @assessment.sightings == (old @assessment.sightings).without(at)
+  claim if @refusal is none {
+    @assessment.sightings == (old @assessment.sightings).without(at)
+  } else {
+    @assessment == old @assessment
+  }
+
   claim @assessment.value == Assessment { ..old @assessment, sightings: @assessment.sightings }
 
   var sightings = @assessment.sightings
   _ = sightings.remove(at)
-  @change(Assessment { ..@assessment, sightings })
+  @attempt(Assessment { ..@assessment, sightings })
 }
 
 pub fn App.remove_criterion(edit self, at: Size) {
@@ -240,29 +266,34 @@ pub fn App.remove_criterion(edit self, at: Size) {
 
   var rules = @assessment.criteria
   _ = rules.remove(at)
-  @change(Assessment { ..@assessment, criteria: rules })
+  @attempt(Assessment { ..@assessment, criteria: rules })
 }
 
 pub fn App.toggle_survey_complete(edit self) {
-  claim @assessment.value
-    == Assessment { ..old @assessment, is_survey_complete: not old @assessment.is_survey_complete }
+  claim @is_outcome(old self, Assessment {
+    ..old @assessment,
+    is_survey_complete: not old @assessment.is_survey_complete,
+  })
 
-  @change(Assessment { ..@assessment, is_survey_complete: not @assessment.is_survey_complete })
+  @attempt(Assessment { ..@assessment, is_survey_complete: not @assessment.is_survey_complete })
 }
 
 pub fn App.clear_figure(edit self, typed: Typed, part: Part) {
   claim @assessment.estimate(typed).replaces((old @assessment).estimate(typed), part, none)
   claim is_entered(old @assessment, :figure(typed, part), "", @assessment)
 
-  @enter(:figure(typed, part), "") catch _ { panic("a blank is never out of order") }
+  @enter(:figure(typed, part), "") catch _ { panic("a blank is never refused") }
 }
 
 // Sets the low and the high figure to the best one, for a fact that's known exactly.
 pub fn App.make_exact(edit self, typed: Typed) {
   claim @assessment.estimate(typed).narrows((old @assessment).estimate(typed))
   claim if (old @assessment).estimate(typed).best is some(best) {
-    @assessment.value
-      == (old @assessment).with_estimate(typed, Estimate { low: best, best, high: best })
+    @is_outcome(old self, (old @assessment).with_estimate(typed, Estimate {
+      low: best,
+      best,
+      high: best,
+    }))
   } else {
     @assessment == old @assessment
   }
@@ -274,8 +305,8 @@ pub fn App.make_exact(edit self, typed: Typed) {
   exact = Estimate { low: best, best, high: best }
   if before == exact { return }
 
-  @change(@assessment.with_estimate(typed, exact))
-  @notice = notice.of_making_exact(typed.fact, before)
+  @attempt(@assessment.with_estimate(typed, exact))
+  if @refusal is none { @notice = notice.of_making_exact(typed.fact, before) }
 }
 
 pub fn App.turn_page(edit self, pages: Int) {

@@ -14,6 +14,9 @@ pub data Assessment {
   species: Text = "",
   population: Estimate = Estimate {},
   decline: Estimate = Estimate {},
+  // These two are the assessor's own, whatever the sightings show.
+  range: Estimate = Estimate {},
+  squares: Estimate = Estimate {},
   locations: Estimate = Estimate {},
   sightings: List<Sighting> = [],
   is_survey_complete: Bool = false,

@@ -18,7 +18,10 @@ data Saved {
   report: Report,  // This is for people. It's worked out afresh when the file is opened.
   population: SavedEstimate,
   decline_percent: SavedEstimate,
-  locations: SavedEstimate?,  // An older file doesn't have this.
+  // An older file doesn't have these three. They're the assessor's own, and not the figures used.
+  range_km2: SavedEstimate?,
+  squares: SavedEstimate?,
+  locations: SavedEstimate?,
   is_survey_complete: Bool,
   criteria: List<Text>,
   sightings: List<Text>,
@@ -31,7 +34,8 @@ pub spec fn records(contents: [u8], entered: Assessment) -> Bool {
   any saved: Saved {
     json.means_as_saved(contents, saved)
       and has_entries(saved, entered)
-      and saved.report.tells(Findings.of(entered))
+      and Findings.of(entered) returns found
+      and saved.report.tells(found)
   }
 }
 
@@ -39,8 +43,9 @@ spec fn has_entries(saved: Saved, entered: Assessment) -> Bool {
   saved.species == entered.species
     and has_estimate(saved.population, :population, entered.population)
     and has_estimate(saved.decline_percent, :decline, entered.decline)
-    and (saved.locations is some(locations)
-      and has_estimate(locations, :locations, entered.locations))
+    and has_estimate(saved.range_km2, :range, entered.range)
+    and has_estimate(saved.squares, :squares, entered.squares)
+    and has_estimate(saved.locations, :locations, entered.locations)
     and saved.is_survey_complete == entered.is_survey_complete
     and saved.criteria.size == entered.criteria.size
     and saved.sightings.size == entered.sightings.size
@@ -48,7 +53,8 @@ spec fn has_entries(saved: Saved, entered: Assessment) -> Bool {
     and every at, seen in entered.sightings { saved.sightings[at] == seen.text() }
 }
 
-spec fn has_estimate(saved: SavedEstimate, fact: Fact, estimate: Estimate) -> Bool {
+spec fn has_estimate(entry: SavedEstimate?, fact: Fact, estimate: Estimate) -> Bool {
+  saved = entry else return false
   has_figure(saved.low, fact, estimate.low)
     and has_figure(saved.best, fact, estimate.best)
     and has_figure(saved.high, fact, estimate.high)
@@ -59,13 +65,17 @@ spec fn has_figure(saved: Str, fact: Fact, figure: Amount?) -> Bool {
 }
 
 pub fn encode(entered: Assessment, found: Findings) -> Text {
-  claim if identical(found, Findings.of(entered)) { records(result, entered) }
+  claim if Findings.of(entered) returns fresh and identical(found, fresh) {
+    records(result, entered)
+  }
 
   saved = Saved {
     species: entered.species,
     report: Report.of(found),
     population: write_estimate(:population, entered.population),
     decline_percent: write_estimate(:decline, entered.decline),
+    range_km2: write_estimate(:range, entered.range),
+    squares: write_estimate(:squares, entered.squares),
     locations: write_estimate(:locations, entered.locations),
     is_survey_complete: entered.is_survey_complete,
     criteria: entered.criteria.map(rule => rule.text()),
@@ -88,6 +98,8 @@ spec fn is_read_from(entered: Assessment, saved: Saved) -> Bool {
   entered.species == saved.species
     and is_estimate_read_from(entered.population, :population, saved.population)
     and is_estimate_read_from(entered.decline, :decline, saved.decline_percent)
+    and is_estimate_read_from(entered.range, :range, saved.range_km2)
+    and is_estimate_read_from(entered.squares, :squares, saved.squares)
     and is_estimate_read_from(entered.locations, :locations, saved.locations)
     and entered.is_survey_complete == saved.is_survey_complete
     and entered.criteria.size == saved.criteria.size
@@ -117,6 +129,8 @@ pub fn decode(contents: [u8]) -> Assessment {
     species: saved.species,
     population: read_estimate(:population, saved.population),
     decline: read_estimate(:decline, saved.decline_percent),
+    range: read_estimate(:range, saved.range_km2),
+    squares: read_estimate(:squares, saved.squares),
     locations: read_estimate(:locations, saved.locations),
     is_survey_complete: saved.is_survey_complete,
     criteria: read_each("criterion", saved.criteria, Criterion.parse),
@@ -130,7 +144,8 @@ pub fn is_up_to_date(contents: [u8], entered: Assessment, found: Findings) -> Bo
   if encode(entered, found).bytes == contents { return true }
 
   saved = json.decode_saved<Saved>(contents) catch _ { panic("it has been read once") }
-  saved.locations is none and saved.report == Report.of(found)
+  is_older = saved.range_km2 is none and saved.squares is none and saved.locations is none
+  is_older and saved.report == Report.of(found)
 }
 
 fn read_estimate(fact: Fact, entry: SavedEstimate?) -> Estimate {

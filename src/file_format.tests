@@ -5,6 +5,8 @@ fn example() -> Assessment {
     species: "Golden frog",
     population: Estimate { low: 200, best: 900, high: 1200 },
     decline: Estimate { low: 0 },
+    range: Estimate { low: 1, best: 3, high: 5000 },
+    squares: Estimate { high: 7 },
     locations: Estimate { high: 12 },
     sightings: [Sighting.parse("-18.93, 48.41")],
     criteria: [Criterion.parse("D VU population < 1000")],
@@ -34,6 +36,16 @@ const example_file = """
       "best": "",
       "high": ""
     },
+    "range_km2": \{
+      "low": "1",
+      "best": "3",
+      "high": "5,000"
+    },
+    "squares": \{
+      "low": "",
+      "best": "",
+      "high": "7"
+    },
     "locations": \{
       "low": "",
       "best": "",
@@ -62,13 +74,17 @@ test "an assessment reads back as it was saved" (generated: Assessment, has_crit
     criteria: if has_criteria { criteria.standard() } else { [] },
   }
 
-  expect decode(encoded(entered)) == entered
+  // Generated figures may contradict the sightings, and then have no report. It isn't read back.
+  found = Findings.of(entered) catch _ { Findings.of(Assessment {}) }
+  expect decode(encode(entered, found)) == entered
 }
 
 test "a mistake in an edited file is refused, and named" {
   (good, bad, reason) = each(
     (`"200"`, `"2000"`, "population: Low, best and high"),
     (`"low": "0"`, `"low": "101"`, "decline: A decline is 0 to 100"),
+    (`"5,000"`, `"2"`, "range: Low, best and high"),
+    (`"7"`, `"7.5"`, "squares: Occupied squares needs a whole number"),
     (`"12"`, `"2.5"`, "locations: Locations needs a whole number"),
     ("48.41", "481", "sighting 1: A longitude"),
     (`1,000"`, `x"`, "criterion 1: Population needs"),

@@ -2,6 +2,7 @@
 import ./assessment { Assessment, Typed }
 import ./criteria { Category, Criterion, category_for }
 import ./estimates { Estimates }
+import ./evidence
 import ./facts { Amount, Estimate, Fact, Figures }
 import ./grid
 import ./hull { Hull }
@@ -11,53 +12,76 @@ import ./unknowns { Unknown }
 import ./verdict { Span }
 
 pub data Findings {
-  estimates: Estimates,
-  hull: Hull,
+  estimates: Estimates,  // These are the figures used.
+  seen: Survey,
   best: Category?,  // This is none for Data Deficient.
   span: Span,
   met: List<Criterion>,
   unknowns: List<Unknown>,
 }
 
+// Refuses an assessment whose sightings contradict its figures. If both facts clash, it names the
+// range.
 pub fn Findings.of(entered: Assessment) -> Findings {
-  // Each figure reaches its own fact, and a blank stays blank.
-  claim result.estimates.population == entered.population
-  claim result.estimates.decline == entered.decline
-  claim result.estimates.locations == entered.locations
-  claim result.estimates.range == Survey.of(entered.sightings, entered.is_survey_complete).range
-  claim result.estimates.squares == Survey.of(entered.sightings, entered.is_survey_complete).squares
+  claim fails == has_contradiction(entered)
+
+  // Each figure reaches its own fact, and a blank stays blank unless the sightings fill it.
+  claim if succeeds {
+    result.estimates.population == entered.population
+      and result.estimates.decline == entered.decline
+      and result.estimates.locations == entered.locations
+  }
+
+  claim if succeeds {
+    identical(result.seen, Survey.of(entered.sightings))
+      and evidence.is_combined(
+        result.estimates.range, entered.range, result.seen.range, entered.is_survey_complete,
+      )
+      and evidence.is_combined(
+        result.estimates.squares, entered.squares, result.seen.squares, entered.is_survey_complete,
+      )
+  }
+
+  claim if succeeds {
+    respects(result.estimates.range, entered.range, result.seen.range)
+      and respects(result.estimates.squares, entered.squares, result.seen.squares)
+  }
 
   // The result is what the assessor's own criteria make of those.
-  claim result.best == verdict.best_category(entered.criteria, result.estimates)
-  claim result.span == verdict.plausible_span(entered.criteria, result.estimates)
-  claim result.met == verdict.criteria_met(entered.criteria, result.estimates)
-  claim result.unknowns == unknowns.ranked(entered.criteria, result.estimates)
+  claim if succeeds {
+    result.best == verdict.best_category(entered.criteria, result.estimates)
+      and result.span == verdict.plausible_span(entered.criteria, result.estimates)
+      and result.met == verdict.criteria_met(entered.criteria, result.estimates)
+      and result.unknowns == unknowns.ranked(entered.criteria, result.estimates)
+  }
 
   // With nothing entered for a fact, the span covers whatever its figure turns out to be.
-  claim every figures: Figures {
-    if result.estimates.allows(figures) {
-      every fact: Fact {
-        every amount: Amount {
-          if is_blank(entered, fact) and amount <= fact.most {
-            result.span.has(category_for(entered.criteria, figures.with_amount(fact, amount)))
+  claim if succeeds {
+    every figures: Figures {
+      if result.estimates.allows(figures) {
+        every fact: Fact {
+          every amount: Amount {
+            if is_blank(entered, fact) and amount <= fact.most {
+              result.span.has(category_for(entered.criteria, figures.with_amount(fact, amount)))
+            }
           }
         }
       }
     }
   }
 
-  seen = Survey.of(entered.sightings, entered.is_survey_complete)
+  seen = Survey.of(entered.sightings)
   known = Estimates {
     population: entered.population,
     decline: entered.decline,
-    range: seen.range,
-    squares: seen.squares,
+    range: evidence.combine(:range, entered.range, seen.range, entered.is_survey_complete),
+    squares: evidence.combine(:squares, entered.squares, seen.squares, entered.is_survey_complete),
     locations: entered.locations,
   }
 
   Findings {
     estimates: known,
-    hull: seen.hull,
+    seen,
     best: verdict.best_category(entered.criteria, known),
     span: verdict.plausible_span(entered.criteria, known),
     met: verdict.criteria_met(entered.criteria, known),
@@ -65,11 +89,23 @@ pub fn Findings.of(entered: Assessment) -> Findings {
   }
 }
 
+pub spec fn has_contradiction(entered: Assessment) -> Bool {
+  seen = Survey.of(entered.sightings)
+  evidence.contradicts(entered.range, seen.range, entered.is_survey_complete)
+    or evidence.contradicts(entered.squares, seen.squares, entered.is_survey_complete)
+}
+
+// No figure used is less than what was seen, or outside the assessor's own low and high ones.
+spec fn respects(used: Estimate, own: Estimate, seen: Amount?) -> Bool {
+  used.narrows(own) and used.narrows(Estimate { low: seen })
+}
+
 spec fn is_blank(entered: Assessment, fact: Fact) -> Bool {
   match fact {
     :population => entered.population == Estimate {}
     :decline => entered.decline == Estimate {}
-    :range | :squares => entered.sightings.is_empty()
+    :range => entered.range == Estimate {} and entered.sightings.is_empty()
+    :squares => entered.squares == Estimate {} and entered.sightings.is_empty()
     :locations => entered.locations == Estimate {}
   }
 }

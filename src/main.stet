@@ -36,14 +36,13 @@ fn open(path: Path) -> State {
   }
 
   bytes = contents else return State { app: App.blank(), ownership }
-  entered = file_format.decode(bytes) catch refusal {
+  var app = App.new(file_format.decode(bytes)) catch refusal {
     fail Failure {
       message: "that file isn't a valid assessment: {system.unquoted_line(refusal.message)}",
     }
   }
 
   // If the file was edited by hand, its report has to be brought up to date.
-  var app = App.new(entered)
   app.saving = if file_format.is_up_to_date(bytes, app.assessment, app.findings) {
     :saved
   } else {

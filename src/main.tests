@@ -5,9 +5,11 @@ import server/scenarios {
   HostProcess, becomes_true, main_host, read_file, run_command, start_command, wait, write_file,
 }
 import ./facts { Estimate }
+import ./sighting
 
 const down = "\x1b[B"
 const escape = "\x1b"
+const three_sightings = "-18.93, 48.41\r-18.80, 48.50\r-19.00, 48.60"
 const leave_full_screen = "\x1b[?1049l"
 
 fn screen(running: HostProcess) -> Text {
@@ -255,5 +257,27 @@ test "the report follows an older file that was edited by hand" with scenarios {
     write_file("frog.json", older_file.replace(`"1"`, `"0"`))
     expect quit(start()) == 0
     expect read_file("frog.json") is some(text) and text.contains("Least Concern (LC)")
+  })
+}
+
+test "a file that was edited into a contradiction is refused, and left alone" with scenarios {
+  (good, bad, reason) = each(
+    (`"5,000"`, `"180"`, "a range of 181 km², above your high figure of 180"),
+    (`"77"`, `"2"`, "3 squares, above your high figure of 2"),
+    ("false", "true", "3 squares, below your low figure of 4"),
+  )
+
+  entered = Assessment {
+    range: Estimate { high: 5000 },
+    squares: Estimate { high: 77, low: if bad == "true" { 4 } else { none } },
+    sightings: sighting.parse_lines(three_sightings),
+  }
+
+  on_a_machine(() => {
+    contents = encode(App.new(entered)).replace(good, bad)
+    write_file("frog.json", contents)
+    result = run_command("frog.json")
+    expect result.exit_code == 1 and result.stderr.contains("isn't a valid assessment")
+    expect result.stderr.contains(reason) and read_file("frog.json") == contents
   })
 }

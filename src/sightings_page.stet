@@ -12,7 +12,7 @@ const columns = [
 
 pub fn show(edit app: App) {
   if app.assessment.sightings.is_empty() {
-    ui.text("There are no sightings yet, so the range and the occupied squares are unknown.")
+    ui.text("There are no sightings yet, so no range or occupied squares have been seen.")
     ui.text("Press a to add one, or paste a list with a latitude and a longitude on each line.")
   } else {
     ui.label(summary(app))
@@ -21,7 +21,7 @@ pub fn show(edit app: App) {
 
       // The selected sighting may just have been deleted.
       if app.selected_sighting < app.assessment.sightings.size {
-        range_map.show(app.findings.hull, app.selected_sighting)
+        range_map.show(app.findings.seen.hull, app.selected_sighting)
       }
     })
   }
@@ -35,8 +35,8 @@ pub fn show(edit app: App) {
 }
 
 fn summary(app: App) -> Text {
-  range = app.findings.estimates.range.best else panic("there are sightings")
-  squares = app.findings.estimates.squares.best else panic("there are sightings")
+  range = app.findings.seen.range else panic("there are sightings")
+  squares = app.findings.seen.squares else panic("there are sightings")
   sightings = app.assessment.sightings.size.with_noun("sighting", "sightings")
   occupied =
     "{squares.with_noun("square", "squares")} ({(squares * grid.square_km2).with_commas()} km²)"

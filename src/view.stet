@@ -20,10 +20,18 @@ const criterion_hint = """
   """
 
 pub fn show(edit app: App) {
+  // A refusal lasts until the next key, which still does its usual job.
+  ui.intercept_keys(_ => {
+    app.refusal = none
+    false
+  })
+
   page_titles(edit app)
 
   // A notice takes the separator's row, which no prompt covers, so it hides and moves nothing.
-  if app.notice is some(line) {
+  if app.refusal is some(reason) {
+    ui.column(padding: (1, 0), () => ui.text("Refused. {reason}", style: ui.theme().error))
+  } else if app.notice is some(line) {
     ui.label(" {line}", style: Style { color: :yellow, bold: true })
   } else {
     ui.separator()

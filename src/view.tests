@@ -16,9 +16,13 @@ const delete = "\x1b[3~"
 const escape = "\x1b"
 const clear_line = "\x15"
 
+fn empty_form() -> App {
+  App.new(Assessment {}) catch e { panic("{e.message}") }
+}
+
 // Types each group of keys, and returns the state and the screen's text. By default it starts as a
 // saved assessment with nothing entered does.
-fn after_typing(groups: [Text], take start: App = App.new(Assessment {})) -> (App, Text) {
+fn after_typing(groups: [Text], take start: App = empty_form()) -> (App, Text) {
   var app = start, session = ui.Session.new((80, 24))
   for keys in groups { session.send_keys(keys) }
   frame = session.render((edit provider) => with ui.View = edit provider { show(edit app) })
@@ -676,4 +680,54 @@ test "one sighting of a common species isn't Critically Endangered until it has 
 test "the longest standard criterion is shown whole" {
   expect words_on(screen(["c"]))
     .contains("range < 30,000 and locations <= 15 and decline > 0 could be met")
+}
+
+// These give 181 km² and 3 squares.
+const three_sightings = "-18.93, 48.41\r-18.80, 48.50\r-19.00, 48.60"
+
+fn with_three_sightings(range: Estimate, squares: Estimate = Estimate {}) -> App {
+  App.new(Assessment { range, squares, sightings: sighting.parse_lines(three_sightings) })
+}
+
+test "a sighting in one square too many stays in its prompt, but a repeat is accepted" {
+  start = with_three_sightings(Estimate { high: 181 }, Estimate { high: 3 })
+  (app, text) = after_typing(["sa-18.93, 48.41\r", up, "a-18.90, 48.50\r"], start)
+  expect app.assessment.sightings.size == 4 and app.selected_sighting == 2
+  expect app.prompt?.text == "-18.90, 48.50"
+  expect words_on(text).contains("would give 4 squares, above your high figure of 3.")
+}
+
+test "a list or an edit that would pass the high range is refused whole" {
+  start = with_three_sightings(Estimate { low: 100, best: 150, high: 5000 })
+  (app, text) = after_typing(["s", pasted("-18.93, 48.41\r18.93, 48.41")], start)
+  expect app.assessment == start.assessment and not app.can_undo() and app.selected_sighting == 0
+  expect app.prompt?.text == "-18.93, 48.41\n18.93, 48.41"
+  expect app.prompt?.problem
+    == "The sightings would give a range of 43,657 km², above your high figure of 5,000."
+  expect text.contains("43,657 km²") and text.contains("5,000.")
+
+  (edited, _) = after_typing(["s\r{clear_line}18.93, 48.41\r"], start)
+  expect edited.assessment == start.assessment and edited.prompt?.text == "18.93, 48.41"
+}
+
+test "a deletion or a mark that's refused says so until the next key, and isn't a step to undo" {
+  start = with_three_sightings(Estimate { low: 100, best: 150, high: 5000 })
+  switch = go_to(4, 0) + " "
+  refusal = "Refused. The sightings would give a range of 8 km², below your low figure of 100."
+  (complete, text) = after_typing([switch, "s", each("d", "dd", delete)], start)
+  expect complete.findings.estimates.range == Estimate { low: 181, best: 181, high: 181 }
+  expect complete.assessment.sightings.size == 3 and words_on(text).contains(refusal)
+
+  (deleted, _) = after_typing([switch, "sd"], complete)
+  expect deleted.findings.estimates.range == start.assessment.range
+
+  (marked, shown) = after_typing([switch], deleted)
+  expect marked.assessment == deleted.assessment and words_on(shown).contains(refusal)
+
+  (_, later) = after_typing([each(up, down, left, "x", "s", escape, pasted("x"))], marked)
+  expect notice_on(later) == "Deleted the sighting -18.93, 48.41" and not later.contains("Refused")
+
+  (undone, told) = after_typing(["u"], marked)
+  expect undone.assessment == start.assessment
+  expect notice_on(told) == "Undo brought back the sighting -18.93, 48.41"
 }
