@@ -1,5 +1,5 @@
 // The state of the interface, and what the assessor can do to it. It knows nothing of the screen.
-import ./assessment { Assessment, Typed }
+import ./assessment { Assessment }
 import ./criteria { Criterion }
 import ./facts { Estimate, Fact, Part }
 import ./findings { Findings }
@@ -9,7 +9,7 @@ import ./sighting { Sighting }
 // Something that a line of text can be entered into.
 pub type Field =
   | species
-  | figure(Typed, Part)
+  | figure(Fact, Part)
   | new_sightings
   | sighting(Size)
   | new_criterion
@@ -55,7 +55,15 @@ pub type App {
   // The result that's shown and saved is never out of date.
   claim Findings.of(@assessment) returns found and identical(@findings.value, found)
 
-pub type FormRow = species | population | decline | locations | survey
+pub table FormRow | fact: Fact? {
+  species         | none
+  population      | :population
+  decline         | :decline
+  range           | :range
+  squares         | :squares
+  locations       | :locations
+  survey          | none
+}
 
 pub fn App.new(assessment: Assessment) -> App {
   App { assessment: Frozen.of(assessment), findings: Frozen.of(Findings.of(assessment)) }
@@ -135,7 +143,7 @@ pub fn App.undo(edit self) {
 pub fn App.text_of(self, field: Field) -> Text {
   match field {
     :species => @assessment.species
-    :figure(typed, part) => typed.fact.format_part(@assessment.estimate(typed).get(part))
+    :figure(fact, part) => fact.format_part(@assessment.estimate(fact).get(part))
     :new_sightings => ""
     :sighting(at) => @assessment.sightings[at].text()
     :new_criterion => ""
@@ -170,7 +178,9 @@ fn App.move_past(edit self, field: Field) {
   match field {
     :species => (@row, @part) = (:population, :low)
     :figure(:population, :high) => (@row, @part) = (:decline, :low)
-    :figure(:decline, :high) => (@row, @part) = (:locations, :low)
+    :figure(:decline, :high) => (@row, @part) = (:range, :low)
+    :figure(:range, :high) => (@row, @part) = (:squares, :low)
+    :figure(:squares, :high) => (@row, @part) = (:locations, :low)
     :figure(_, _) => @move_across(1)
     :new_sightings | :sighting(_) | :new_criterion | :criterion(_) => {}
   }
@@ -183,9 +193,9 @@ fn App.enter(edit self, field: Field, text: Str) {
 
   match field {
     :species => @change(Assessment { ..@assessment, species: text.trim() })
-    :figure(typed, part) => {
-      estimate = @assessment.estimate(typed).with_part(part, typed.fact.parse_part(text))
-      @change(@assessment.with_estimate(typed, estimate))
+    :figure(fact, part) => {
+      estimate = @assessment.estimate(fact).with_part(part, fact.parse_part(text))
+      @change(@assessment.with_estimate(fact, estimate))
     }
     :new_sightings => {
       sightings = @assessment.sightings + sighting.parse_lines(text)
@@ -220,6 +230,12 @@ spec fn is_entered(before: Assessment, field: Field, text: Str, after: Assessmen
     :figure(:decline, part) => after == Assessment { ..before, decline: after.decline }
       and Fact.decline.parse_part(text) returns amount
       and after.decline.replaces(before.decline, part, amount)
+    :figure(:range, part) => after == Assessment { ..before, range: after.range }
+      and Fact.range.parse_part(text) returns amount
+      and after.range.replaces(before.range, part, amount)
+    :figure(:squares, part) => after == Assessment { ..before, squares: after.squares }
+      and Fact.squares.parse_part(text) returns amount
+      and after.squares.replaces(before.squares, part, amount)
     :figure(:locations, part) => after == Assessment { ..before, locations: after.locations }
       and Fact.locations.parse_part(text) returns amount
       and after.locations.replaces(before.locations, part, amount)
@@ -278,18 +294,18 @@ pub fn App.toggle_survey_complete(edit self) {
   @attempt(Assessment { ..@assessment, is_survey_complete: not @assessment.is_survey_complete })
 }
 
-pub fn App.clear_figure(edit self, typed: Typed, part: Part) {
-  claim @assessment.estimate(typed).replaces((old @assessment).estimate(typed), part, none)
-  claim is_entered(old @assessment, :figure(typed, part), "", @assessment)
+pub fn App.clear_figure(edit self, fact: Fact, part: Part) {
+  claim @assessment.estimate(fact).replaces((old @assessment).estimate(fact), part, none)
+  claim is_entered(old @assessment, :figure(fact, part), "", @assessment)
 
-  @enter(:figure(typed, part), "") catch _ { panic("a blank is never refused") }
+  @enter(:figure(fact, part), "") catch _ { panic("a blank is never refused") }
 }
 
 // Sets the low and the high figure to the best one, for a fact that's known exactly.
-pub fn App.make_exact(edit self, typed: Typed) {
-  claim @assessment.estimate(typed).narrows((old @assessment).estimate(typed))
-  claim if (old @assessment).estimate(typed).best is some(best) {
-    @is_outcome(old self, (old @assessment).with_estimate(typed, Estimate {
+pub fn App.make_exact(edit self, fact: Fact) {
+  claim @assessment.estimate(fact).narrows((old @assessment).estimate(fact))
+  claim if (old @assessment).estimate(fact).best is some(best) {
+    @is_outcome(old self, (old @assessment).with_estimate(fact, Estimate {
       low: best,
       best,
       high: best,
@@ -300,13 +316,13 @@ pub fn App.make_exact(edit self, typed: Typed) {
 
   claim if @assessment == old @assessment { @notice == old @notice } else { @notice is not none }
 
-  before = @assessment.estimate(typed)
+  before = @assessment.estimate(fact)
   best = before.best else return
   exact = Estimate { low: best, best, high: best }
   if before == exact { return }
 
-  @attempt(@assessment.with_estimate(typed, exact))
-  if @refusal is none { @notice = notice.of_making_exact(typed.fact, before) }
+  @attempt(@assessment.with_estimate(fact, exact))
+  if @refusal is none { @notice = notice.of_making_exact(fact, before) }
 }
 
 pub fn App.turn_page(edit self, pages: Int) {

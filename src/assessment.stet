@@ -3,18 +3,11 @@ import ./criteria { Criterion }
 import ./facts { Estimate, Fact }
 import ./sighting { Sighting }
 
-// The facts that are typed in.
-pub table Typed | fact: Fact {
-  population    | :population
-  decline       | :decline
-  locations     | :locations
-}
-
+// The estimates are the assessor's own, whatever the sightings show.
 pub data Assessment {
   species: Text = "",
   population: Estimate = Estimate {},
   decline: Estimate = Estimate {},
-  // These two are the assessor's own, whatever the sightings show.
   range: Estimate = Estimate {},
   squares: Estimate = Estimate {},
   locations: Estimate = Estimate {},
@@ -23,18 +16,22 @@ pub data Assessment {
   criteria: List<Criterion> = criteria.standard(),
 } where decline.fits(:decline)
 
-pub fn Assessment.estimate(self, typed: Typed) -> Estimate {
-  match typed {
+pub fn Assessment.estimate(self, fact: Fact) -> Estimate {
+  match fact {
     :population => @population
     :decline => @decline
+    :range => @range
+    :squares => @squares
     :locations => @locations
   }
 }
 
-pub fn Assessment.with_estimate(self, typed: Typed, estimate: Estimate) -> Assessment {
-  match typed {
+pub fn Assessment.with_estimate(self, fact: Fact, estimate: Estimate) -> Assessment {
+  match fact {
     :population => Assessment { ..self, population: estimate }
     :decline => Assessment { ..self, decline: estimate }
+    :range => Assessment { ..self, range: estimate }
+    :squares => Assessment { ..self, squares: estimate }
     :locations => Assessment { ..self, locations: estimate }
   }
 }

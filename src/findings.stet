@@ -1,5 +1,5 @@
 // Everything that follows from an assessment. It's worked out once after each change.
-import ./assessment { Assessment, Typed }
+import ./assessment { Assessment }
 import ./criteria { Category, Criterion, category_for }
 import ./estimates { Estimates }
 import ./evidence
@@ -113,10 +113,10 @@ spec fn is_blank(entered: Assessment, fact: Fact) -> Bool {
 // An assessor narrows an estimate in three ways: by typing, by marking the survey as complete, and
 // by adding sightings to one that isn't.
 
-pub proof fn narrowing_a_figure_never_widens(before: Assessment, typed: Typed, estimate: Estimate) {
-  require estimate.fits(typed.fact), estimate.narrows(before.estimate(typed))
+pub proof fn narrowing_a_figure_never_widens(before: Assessment, fact: Fact, estimate: Estimate) {
+  require estimate.fits(fact), estimate.narrows(before.estimate(fact))
 
-  claim never_widens(before, before.with_estimate(typed, estimate))
+  claim never_widens(before, before.with_estimate(fact, estimate))
 }
 
 pub proof fn completing_the_survey_never_widens(before: Assessment) {

@@ -1,29 +1,21 @@
-// The form: the species, and a low, best and high figure for each fact.
+// The form: the species, and a low, best and high figure for each fact. Below those are what the
+// sightings show, and the figures that follow from both.
 import extra/term_ui as ui
 import extra/tui { Style }
-import ./app { App, Field, FormRow, Prompt }
-import ./assessment { Typed }
+import ./app { App, Field, Prompt }
 import ./facts { Estimate, Fact, Part }
 
 const title_width = 17
 const figure_width = 13
 
+// At 80 by 24 this leaves two rows spare, for a long refusal and a save that failed.
 pub fn show(edit app: App) {
   text_row("Species", app.assessment.species, is_selected: app.row is :species)
   ui.label("")
   heading_row()
-  for typed in Typed.all {
-    selected: Part? = if typed_fact(app.row) == typed { app.part } else { none }
-    estimate_row(typed.fact, app.assessment.estimate(typed), selected)
-  }
-
-  ui.label("")
-  ui.label("From {app.assessment.sightings.size.with_noun("sighting", "sightings")}", style: Style {
-    bold: true,
-  })
-
-  for fact in [Fact.range, Fact.squares] {
-    estimate_row(fact, app.findings.estimates.get(fact), none)
+  for fact in Fact.all {
+    selected: Part? = if app.row.fact == fact { app.part } else { none }
+    estimate_row(fact.title, fact, app.assessment.estimate(fact), selected)
   }
 
   completeness = if app.assessment.is_survey_complete {
@@ -33,14 +25,18 @@ pub fn show(edit app: App) {
   }
 
   text_row("Survey complete", completeness, is_selected: app.row is :survey)
+  ui.label("")
+  text_row("Seen", seen_text(app), is_selected: false)
+  estimate_row("Range used", :range, app.findings.estimates.range, none)
+  estimate_row("Squares used", :squares, app.findings.estimates.squares, none)
   handle_keys(edit app)
 }
 
-table typed_fact(row: FormRow) -> Typed? {
-  :population         => :population
-  :decline            => :decline
-  :locations          => :locations
-  :species or :survey => none
+fn seen_text(app: App) -> Text {
+  sightings = app.assessment.sightings.size.with_noun("sighting", "sightings")
+  (some(range), some(squares)) =
+    (app.findings.seen.range, app.findings.seen.squares) else return sightings
+  "{sightings}: range {Fact.range.with_unit(range)}, {squares.with_noun("square", "squares")}"
 }
 
 fn text_row(title: Str, text: Str, is_selected: Bool) {
@@ -53,16 +49,16 @@ fn text_row(title: Str, text: Str, is_selected: Bool) {
 
 fn heading_row() {
   ui.row(gap: 1, style: Style { bold: true }, () => {
-    ui.label("", width: :fixed(title_width))
+    ui.label("Your figures", width: :fixed(title_width))
     for part in Part.all {
       ui.label(part.name, align: :right, width: :fixed(figure_width))
     }
   })
 }
 
-fn estimate_row(fact: Fact, estimate: Estimate, selected: Part?) {
+fn estimate_row(title: Str, fact: Fact, estimate: Estimate, selected: Part?) {
   ui.row(gap: 1, () => {
-    ui.label(fact.title, width: :fixed(title_width))
+    ui.label(title, width: :fixed(title_width))
     for part in Part.all {
       amount = estimate.get(part)
       text: Text = if amount is some(known) { fact.format(known) } else { "unknown" }
@@ -79,26 +75,24 @@ fn handle_keys(edit app: App) {
   if ui.is_pressed(:down) { app.move_down(1) }
   match app.row {
     :species => if ui.is_pressed(:enter, help: "edit") { app.open(:species) }
-    :population => handle_figure_keys(edit app, :population)
-    :decline => handle_figure_keys(edit app, :decline)
-    :locations => handle_figure_keys(edit app, :locations)
     :survey => if ui.is_pressed(:enter, help: "switch") or ui.is_pressed(:char(' ')) {
       app.toggle_survey_complete()
     }
+    else => if app.row.fact is some(fact) { handle_figure_keys(edit app, fact) }
   }
 }
 
-fn handle_figure_keys(edit app: App, typed: Typed) {
+fn handle_figure_keys(edit app: App, fact: Fact) {
   if ui.is_pressed(:left) { app.move_across(-1) }
   if ui.is_pressed(:right) { app.move_across(1) }
-  if ui.is_pressed(:enter, help: "edit") { app.open(:figure(typed, app.part)) }
+  if ui.is_pressed(:enter, help: "edit") { app.open(:figure(fact, app.part)) }
   if ui.is_pressed(:char('d'), help: "blank") or ui.is_pressed(:delete) {
-    app.clear_figure(typed, app.part)
+    app.clear_figure(fact, app.part)
   }
 
-  has_best = app.assessment.estimate(typed).best is not none
+  has_best = app.assessment.estimate(fact).best is not none
   if ui.is_pressed(:char('='), help: if has_best { "best is exact" } else { "" }) {
-    app.make_exact(typed)
+    app.make_exact(fact)
   }
 }
 
@@ -109,10 +103,7 @@ fn handle_figure_keys(edit app: App, typed: Typed) {
 pub fn handle_typing(edit app: App) {
   field: Field = match app.row {
     :species => :species
-    :population => :figure(:population, app.part)
-    :decline => :figure(:decline, app.part)
-    :locations => :figure(:locations, app.part)
-    :survey => return
+    else => :figure(app.row.fact else return, app.part)
   }
 
   ui.on_event(event => {

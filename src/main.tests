@@ -245,7 +245,7 @@ test "an older file takes the new figures once it's changed, and keeps its crite
   on_a_machine(() => {
     write_file("frog.json", older_file)
     running = start()
-    press(running, "{down.repeat(3)}40\r", "Saving")
+    press(running, "{down.repeat(5)}40\r", "Saving")
     expect quit(running) == 0
     expect saved()
       == Assessment { ..file_format.decode(older_file), locations: Estimate { low: 40 } }
@@ -279,5 +279,17 @@ test "a file that was edited into a contradiction is refused, and left alone" wi
     result = run_command("frog.json")
     expect result.exit_code == 1 and result.stderr.contains("isn't a valid assessment")
     expect result.stderr.contains(reason) and read_file("frog.json") == contents
+  })
+}
+
+test "my own range is what's saved and opened again, and not the one that's used" with scenarios {
+  on_a_machine(() => {
+    first = start()
+    press(first, "\r{down}{down}100\r150\r5000\rs\x1b[200~{three_sightings}\x1b[201~", "181 km²")
+    expect quit(first) == 0 and saved().range == Estimate { low: 100, best: 150, high: 5000 }
+
+    shown = screen(start()).words().list().join(" ")
+    expect shown.contains("Enclosing range 100 150 5,000 ")
+    expect shown.contains("Range used 181 181 5,000 ")
   })
 }

@@ -3,7 +3,7 @@
 //
 // Each is worked out from the assessment before and after one change. The action comes first, and
 // then what went, since a long line is cut at its end.
-import ./assessment { Assessment, Typed }
+import ./assessment { Assessment }
 import ./criteria { Criterion }
 import ./facts { Amount, Estimate, Fact, Part }
 import ./sighting { Sighting }
@@ -28,6 +28,8 @@ pub fn of_loss(before: Assessment, after: Assessment) -> Text? {
 
   of_blanking(:population, before.population, after.population)
     else of_blanking(:decline, before.decline, after.decline)
+    else of_blanking(:range, before.range, after.range)
+    else of_blanking(:squares, before.squares, after.squares)
     else of_blanking(:locations, before.locations, after.locations)
 }
 
@@ -36,9 +38,9 @@ pub spec fn is_loss(before: Assessment, after: Assessment) -> Bool {
   after.criteria.size < before.criteria.size
     or after.sightings.size < before.sightings.size
     or (before.species != "" and after.species == "")
-    or any typed: Typed {
+    or any fact: Fact {
       any part: Part {
-        before.estimate(typed).get(part) is not none and after.estimate(typed).get(part) is none
+        before.estimate(fact).get(part) is not none and after.estimate(fact).get(part) is none
       }
     }
 }
@@ -60,9 +62,9 @@ pub fn of_undo(before: Assessment, after: Assessment) -> Text {
     return "Undid the name {before.species}: back to {earlier}"
   }
 
-  for typed in Typed.all {
-    if before.estimate(typed) != after.estimate(typed) {
-      return undone_figures(typed.fact, before.estimate(typed), after.estimate(typed))
+  for fact in Fact.all {
+    if before.estimate(fact) != after.estimate(fact) {
+      return undone_figures(fact, before.estimate(fact), after.estimate(fact))
     }
   }
 

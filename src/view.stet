@@ -82,10 +82,8 @@ fn page_titles(edit app: App) {
 fn wording(field: Field) -> (Text, Text) {
   match field {
     :species => ("Species", "The name of the species that's being assessed.")
-    :figure(typed, part) => (
-      "{typed.fact.title}, {part.name} estimate",
-      "{figure_hint(typed.fact)} Leave it blank if it's unknown.",
-    )
+    :figure(fact, part) =>
+      ("{fact.title}, {part.name} estimate", "{figure_hint(fact)} Leave it blank if it's unknown.")
     :new_sightings => ("Add sightings", "{coordinates_hint} You can paste many lines.")
     :sighting(_) => ("Edit the sighting", coordinates_hint)
     :new_criterion => ("Add a criterion", criterion_hint)

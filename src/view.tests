@@ -1,8 +1,8 @@
 // A Session runs the view with no terminal.
 import json
-import ./assessment { Assessment, Typed }
+import ./assessment { Assessment }
 import ./criteria { Criterion }
-import ./facts { Estimate, Part }
+import ./facts { Estimate, Fact, Part }
 import ./findings { Findings }
 import ./report { Report }
 import ./sighting
@@ -112,10 +112,10 @@ test "a pasted list with a bad line adds nothing, and stays to be corrected" {
 }
 
 test "marking the survey complete narrows the span" {
-  keys: List<Text> = ["sa1,2\rf", down, down, "5\r", typing(3, [1; 3])]
+  keys: List<Text> = ["sa1,2\rf", down, down, "5\r", typing(5, [1; 3])]
   expect screen(keys).contains("Critically Endangered (CR) under B1, B2")
   expect after_typing(keys).0.findings.span.text() == "LC to CR"
-  expect after_typing(keys + [go_to(4, 0), " "]).0.findings.span.text() == "CR"
+  expect after_typing(keys + [go_to(6, 0), " "]).0.findings.span.text() == "CR"
 }
 
 test "editing the criteria changes the result" {
@@ -232,7 +232,7 @@ data Sheet {
 
 // Returns the keys that put the cursor on this row and column of the form, from anywhere.
 fn go_to(row: Int, column: Int) -> Text {
-  "f{up.repeat(4)}{down.repeat(row)}{left.repeat(2)}{right.repeat(column)}"
+  "f{up.repeat(6)}{down.repeat(row)}{left.repeat(2)}{right.repeat(column)}"
 }
 
 fn Step.keys(self) -> Text {
@@ -240,7 +240,7 @@ fn Step.keys(self) -> Text {
     :type_figure(is_decline, part, amount) => go_to(if is_decline { 2 } else { 1 }, part)
       + if amount is some(n) { "{n}\r" } else { "d" }
     :make_exact(is_decline) => go_to(if is_decline { 2 } else { 1 }, 0) + "="
-    :switch_survey => go_to(4, 0) + " "
+    :switch_survey => go_to(6, 0) + " "
     :add_sighting(east) => "sa0,{east}\r"
     :delete_first_sighting => "s{up.repeat(20)}d"
     :undo => "u"
@@ -295,7 +295,7 @@ test "the form shows what was entered, and the result that would be saved" (step
     for keys in [step.keys(), escape, "f"] { session.send_keys(keys) }
     frame = session.render((edit provider) => with ui.View = edit provider { show(edit app) })
     shown = words_on(frame.text())
-    for at, title in ["Population", "Decline", "Enclosing range", "Occupied squares"] {
+    for at, title in ["Population", "Decline", "Range used", "Squares used"] {
       cells = sheet.rows()[at].map(figure => figure.map(amount => "{amount}") else "unknown")
       expect shown.contains("{title} {cells.join(" ")} ")
     }
@@ -404,7 +404,7 @@ test "a new form is filled in with no key but Enter between its entries" {
 
   expect app.assessment.criteria.size == 20 and app.findings.span.text() == "CR"
   expect text.contains("Critically Endangered (CR) under A2 ")
-  expect app.row is :locations and app.part is :low
+  expect app.row is :range and app.part is :low
 }
 
 test "a new form's name may begin with a command" {
@@ -461,10 +461,10 @@ test "the u of a word typed on a figure says what it undid, until the next chang
 // most.
 fn changing_keys() -> List<Text> {
   erase = "\r{clear_line}\r"
-  var all: List<Text> = [go_to(0, 0) + "Toad\r", go_to(0, 0) + erase, go_to(4, 0) + " "]
+  var all: List<Text> = [go_to(0, 0) + "Toad\r", go_to(0, 0) + erase, go_to(6, 0) + " "]
   all.extend(["sd", "s{up}{delete}", "sa1,2\r", "s\r5\r", "s{pasted("1,2\r7,8\r1,2")}"])
   all.extend(["cd", "c{down}{delete}", "caX EN squares < 2\r", "c\r5\r"])
-  for row in 1..=3 {
+  for row in 1..=5 {
     all.push(go_to(row, 0) + "=")
     for column in 0..3 {
       for keys in ["d", erase, "45\r"] { all.push(go_to(row, column) + keys) }
@@ -478,10 +478,10 @@ fn changing_keys() -> List<Text> {
 fn entries(held: Assessment) -> List<List<Text>> {
   var all = List<List<Text>>()
   if not held.species.is_empty() { all.push(["name", held.species]) }
-  for typed in Typed.all {
+  for fact in Fact.all {
     for part in Part.all {
-      if held.estimate(typed).get(part) is some(amount) {
-        all.push([typed.name, part.name, typed.fact.format(amount)])
+      if held.estimate(fact).get(part) is some(amount) {
+        all.push([fact.name, part.name, fact.format(amount)])
       }
     }
   }
@@ -537,6 +537,8 @@ test "no key deletes, blanks or undoes anything without the screen saying what i
     species: "Frog",
     population: Estimate { low: 20, best: 90, high: 1200 },
     decline: Estimate { low: 10_50, best: 35_00, high: 60_00 },
+    range: Estimate { low: 4, best: 70, high: 9000 },
+    squares: Estimate { low: 1, best: 46, high: 75 },
     locations: Estimate { low: 4, best: 50, high: 80 },
     sightings: sighting.parse_lines("1,2\n3,4\n1,2"),
     criteria: criteria.standard()[..3],
@@ -648,7 +650,7 @@ test "the locations are typed as whole numbers, and reach the criteria" {
   expect words_on(after_typing([], start).1)
     .contains("Data Deficient (DD) Plausible span LC to VU ")
 
-  keys: List<Text> = [go_to(3, 2), "5\r"]
+  keys: List<Text> = [go_to(5, 2), "5\r"]
   expect words_on(after_typing(keys, start).1)
     .contains("Vulnerable (VU) under D2 Plausible span VU lc")
   expect notice_on(after_typing(keys + ["d"], start).1) == "Blanked the locations' high figure, 5"
@@ -669,11 +671,11 @@ test "one sighting of a common species isn't Critically Endangered until it has 
   expect unknown.contains("Data Deficient (DD) Plausible span LC to CR ")
   expect unknown.contains("Matters most Locations (unknown) could give LC to CR by itself")
 
-  many = words_on(screen(keys + [typing(3, [20, 40, 60])]))
+  many = words_on(screen(keys + [typing(5, [20, 40, 60])]))
   expect many.contains("Least Concern (LC) Plausible span LC ═[LC]═ nt")
   expect many.contains("No unknown could change the category")
 
-  expect words_on(screen(keys + [typing(3, [1; 3])]))
+  expect words_on(screen(keys + [typing(5, [1; 3])]))
     .contains("Critically Endangered (CR) under B1, B2 Plausible span LC to CR ")
 }
 
@@ -712,7 +714,7 @@ test "a list or an edit that would pass the high range is refused whole" {
 
 test "a deletion or a mark that's refused says so until the next key, and isn't a step to undo" {
   start = with_three_sightings(Estimate { low: 100, best: 150, high: 5000 })
-  switch = go_to(4, 0) + " "
+  switch = go_to(6, 0) + " "
   refusal = "Refused. The sightings would give a range of 8 km², below your low figure of 100."
   (complete, text) = after_typing([switch, "s", each("d", "dd", delete)], start)
   expect complete.findings.estimates.range == Estimate { low: 181, best: 181, high: 181 }
@@ -730,4 +732,81 @@ test "a deletion or a mark that's refused says so until the next key, and isn't 
   (undone, told) = after_typing(["u"], marked)
   expect undone.assessment == start.assessment
   expect notice_on(told) == "Undo brought back the sighting -18.93, 48.41"
+}
+
+const frog = "Frog\r20000\r30000\r50000\r5\r8\r9\r3000\r4500\r8000\r600\r800\r900\r4\r5\r8\r"
+
+test "Enter carries on through all five facts, and the result follows the estimated range" {
+  (app, text) = after_typing([frog], App.blank())
+  expect app.row is :locations and app.part is :high
+  expect words_on(text).contains("Endangered (EN) under B1 Plausible span VU to EN ")
+  expect Report.of(app.findings).unknowns == [
+    "Enclosing range (3,000 km² to 8,000 km²) could give VU to EN by itself",
+    "Locations (4 to 8) could give VU to EN by itself",
+  ]
+
+  expect after_typing(["5\r", go_to(3, 2), "4,900\r"], app).0.findings.span.text() == "EN"
+}
+
+test "the sightings stand in for my blank range figures, unless my low one rules that out" {
+  (typed, _) = after_typing([frog], App.blank())
+  (seen, _) = after_typing(["s", pasted(three_sightings)], typed)
+  expect Report.of(seen.findings) == Report.of(typed.findings)
+
+  (no_best, text) = after_typing([go_to(3, 1), "d"], seen)
+  expect notice_on(text) == "Blanked the range's best figure, 4,500"
+  expect words_on(text).contains("Range used 3,000 unknown 8,000 ")
+  expect text.contains("Vulnerable (VU) under B1 ")
+
+  (_, shown) = after_typing([left, "d"], no_best)
+  expect words_on(shown).contains("Range used 181 181 8,000 ")
+  expect shown.contains("Endangered (EN) under B1 ")
+}
+
+test "a high figure below the seen one stays in its prompt, and an equal one is accepted" {
+  start = with_three_sightings(Estimate {})
+  (app, text) = after_typing([go_to(3, 2), "180\r"], start)
+  expect app.assessment == start.assessment and app.prompt?.text == "180" and app.row is :range
+  expect app.prompt?.problem
+    == "The sightings would give a range of 181 km², above your high figure of 180."
+  expect text.contains("a range of 181 km²") and text.contains(" 180.")
+  expect after_typing(["{clear_line}181\r"], app).0.assessment.range == Estimate { high: 181 }
+}
+
+test "= is refused on a best range below the seen one, and keeps the earlier notice" {
+  start = with_three_sightings(Estimate { low: 100, best: 150, high: 5000 })
+  (app, text) = after_typing(["cd", go_to(3, 0), "="], start)
+  expect app.assessment.range == start.assessment.range
+  expect words_on(text).contains("a range of 181 km², above your high figure of 150.")
+  expect notice_on(after_typing([right], app).1) == "Deleted the criterion A2 CR decline >= 80"
+}
+
+test "my figures, the seen ones, those used and the mark all fit, even with a refusal and a failed save" {
+  var start =
+    with_three_sightings(Estimate { low: 100, best: 150, high: 5000 }, Estimate { best: 9 })
+  start.saving = :failed("the disk is full")
+  rows = after_typing([go_to(3, 0), "="], start).1.lines().map(line => words_on(line))
+  expect rows[1..17].join("\n") == """
+    Refused. The sightings would give a range of 181 km², above your high figure
+    of 150.
+    Not saved: the disk is full
+    Species unknown
+
+    Your figures low best high
+    Population unknown unknown unknown mature individuals
+    Decline unknown unknown unknown % of population
+    Enclosing range 100 150 5,000 km²
+    Occupied squares unknown 9 unknown of 2 × 2 km
+    Locations unknown unknown unknown areas
+    Survey complete [ ] It may also live where it wasn't seen
+
+    Seen 3 sightings: range 181 km², 3 squares
+    Range used 181 181 5,000 km²
+    Squares used 3 9 unknown of 2 × 2 km
+    """
+}
+
+test "the Sightings page shows what's seen, and not what's used" {
+  start = with_three_sightings(Estimate { best: 4500 }, Estimate { best: 800 })
+  expect after_typing(["s"], start).1.contains("3 sightings in 3 squares (12 km²), range 181 km²")
 }
