@@ -1,6 +1,6 @@
 // Findings in words, for both the screen and the saved file.
 import ./criteria { Criterion }
-import ./facts { Fact }
+import ./facts { Amount, Fact }
 import ./findings { Findings }
 import ./unknowns { Unknown }
 
@@ -53,7 +53,9 @@ fn citation(found: Findings, rule: Criterion) -> Text {
 
 // Where the best figure is blank, it's the mild bound that meets a criterion.
 fn evidence(found: Findings, fact: Fact) -> Text {
-  if found.estimates.get(fact).best is some(best) { return "{fact.name} {fact.with_unit(best)}" }
+  if found.estimates.get(fact).best is some(best) {
+    return "{fact.name} {quoted(found, fact, best)}"
+  }
 
   bound = if fact.is_worse_when_high {
     found.estimates.get(fact).low
@@ -62,7 +64,18 @@ fn evidence(found: Findings, fact: Fact) -> Text {
   }
 
   amount = bound else return "whatever the {fact.name}"
-  "{fact.name} {if fact.is_worse_when_high { "at least" } else { "at most" }} {fact.with_unit(amount)}"
+  "{fact.name} {if fact.is_worse_when_high { "at least" } else { "at most" }} {quoted(found, fact, amount)}"
+}
+
+// A reader has to be able to tell a range or squares that were seen from ones that were estimated.
+fn quoted(found: Findings, fact: Fact, amount: Amount) -> Text {
+  is_estimated = match fact {
+    :range => found.seen.range != amount
+    :squares => found.seen.squares != amount
+    :population | :decline | :locations => false
+  }
+
+  if is_estimated { "{fact.with_unit(amount)}, estimated" } else { fact.with_unit(amount) }
 }
 
 // Names the best category, and the criteria that give it.

@@ -1,5 +1,6 @@
 import ./assessment { Assessment }
 import ./facts { Estimate }
+import ./sighting
 
 test "the headline cites each criterion that gives the best category, and no milder one" {
   entered = Assessment { population: Estimate { best: 200 }, decline: Estimate { best: 20_00 } }
@@ -52,4 +53,32 @@ test "with no best figure, the bound that's cited is the one that meets the crit
 
   expect Report.of(Findings.of(entered)).criteria_met
     == ["X VU decline > 1 and population < 10 (population at most 9; decline at least 20%)"]
+}
+
+test "a range or squares other than the seen figure is cited as estimated" {
+  // Two sightings give 8 km² and 2 squares.
+  two = "0,0\n0,1"
+  (lines, range, squares, expected) = each(
+    (
+      "",
+      Estimate { best: 8 },
+      Estimate { high: 2 },
+      "range 8 km², estimated; squares at most 2, estimated",
+    ),
+    (two, Estimate {}, Estimate {}, "range 8 km²; squares 2"),
+    (two, Estimate { best: 8 }, Estimate { best: 8 }, "range 8 km²; squares 8, estimated"),
+    (two, Estimate { best: 9 }, Estimate { best: 1 }, "range 9 km², estimated; squares 2"),
+    (two, Estimate { low: 9, high: 20 }, Estimate {}, "range at most 20 km², estimated; squares 2"),
+  )
+
+  entered = Assessment {
+    range,
+    squares,
+    locations: Estimate { best: 3 },
+    sightings: sighting.parse_lines(lines),
+    criteria: [Criterion.parse("X VU range < 99 and squares < 9 and locations < 5")],
+  }
+
+  expect Report.of(Findings.of(entered)).criteria_met
+    == ["X VU range < 99 and squares < 9 and locations < 5 ({expected}; locations 3)"]
 }

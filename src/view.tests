@@ -736,10 +736,14 @@ test "a deletion or a mark that's refused says so until the next key, and isn't 
 
 const frog = "Frog\r20000\r30000\r50000\r5\r8\r9\r3000\r4500\r8000\r600\r800\r900\r4\r5\r8\r"
 
+const b1_endangered = "B1 EN range < 5,000 and locations <= 5 and decline > 0"
+
 test "Enter carries on through all five facts, and the result follows the estimated range" {
   (app, text) = after_typing([frog], App.blank())
   expect app.row is :locations and app.part is :high
   expect words_on(text).contains("Endangered (EN) under B1 Plausible span VU to EN ")
+  expect Report.of(app.findings).criteria_met.first()
+    == "{b1_endangered} (decline 8%; range 4,500 km², estimated; locations 5)"
   expect Report.of(app.findings).unknowns == [
     "Enclosing range (3,000 km² to 8,000 km²) could give VU to EN by itself",
     "Locations (4 to 8) could give VU to EN by itself",
@@ -758,9 +762,11 @@ test "the sightings stand in for my blank range figures, unless my low one rules
   expect words_on(text).contains("Range used 3,000 unknown 8,000 ")
   expect text.contains("Vulnerable (VU) under B1 ")
 
-  (_, shown) = after_typing([left, "d"], no_best)
+  (no_low, shown) = after_typing([left, "d"], no_best)
   expect words_on(shown).contains("Range used 181 181 8,000 ")
   expect shown.contains("Endangered (EN) under B1 ")
+  expect Report.of(no_low.findings).criteria_met.first()
+    == "{b1_endangered} (decline 8%; range 181 km²; locations 5)"
 }
 
 test "a high figure below the seen one stays in its prompt, and an equal one is accepted" {
