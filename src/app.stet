@@ -54,6 +54,7 @@ pub type App {
 }
   // The result that's shown and saved is never out of date.
   claim Findings.of(@assessment) returns found and identical(@findings.value, found)
+  claim not findings.has_contradiction(@assessment)
 
 pub table FormRow | fact: Fact? {
   species         | none
@@ -92,11 +93,13 @@ fn App.change(edit self, take changed: Assessment) {
   current = Frozen.of(changed)
   if current == @assessment { return }
 
-  found = Findings.of(current)
-  @past.push_back(Version { assessment: @assessment, page: @page })
+  // This is the step that can be refused, so it comes first.
+  before = @assessment
+  @make_current(current)
+
+  @past.push_back(Version { assessment: before, page: @page })
   if @past.size > max_undo_steps { _ = @past.pop_front() }
-  @notice = notice.of_loss(@assessment, current)
-  @make_current(current, found)
+  @notice = notice.of_loss(before, @assessment)
 }
 
 // Makes a change that has no prompt in which to say why it was refused.
@@ -114,8 +117,8 @@ spec fn App.is_outcome(self, before: App, wanted: Assessment) -> Bool {
   }
 }
 
-fn App.make_current(edit self, take current: Frozen<Assessment>, take found: Findings) {
-  @findings = Frozen.of(found)
+fn App.make_current(edit self, take current: Frozen<Assessment>) {
+  @findings = Frozen.of(Findings.of(current))
   @assessment = current
 
   // A failure stays on the screen until a save succeeds.
@@ -135,8 +138,7 @@ pub fn App.undo(edit self) {
   version = @past.pop_back() else return
   @page = version.page
   @notice = notice.of_undo(@assessment, version.assessment)
-  found = Findings.of(version.assessment) catch _ { panic("it was accepted before") }
-  @make_current(version.assessment, found)
+  @make_current(version.assessment) catch _ { panic("it was accepted before") }
 }
 
 // Returns what a field holds, as it would be typed.
@@ -163,6 +165,13 @@ pub fn App.submit(edit self) {
 
   claim if @assessment == old @assessment { @notice == old @notice }
 
+  // A refusal leaves the text to be corrected, and adds no step to undo.
+  claim if old @prompt is some(typed) and @prompt is some(kept) {
+    kept.field == typed.field
+      and kept.text == typed.text
+      and identical(self, App { ..old self, prompt: @prompt })
+  }
+
   prompt = @prompt else return
   @enter(prompt.field, prompt.text) catch refusal {
     @prompt = Prompt { ..prompt, problem: refusal.message }
@@ -187,7 +196,7 @@ fn App.move_past(edit self, field: Field) {
 }
 
 fn App.enter(edit self, field: Field, text: Str) {
-  claim if fails { @assessment == old @assessment }
+  claim if fails { identical(self, old self) }
   claim if @assessment == old @assessment { @notice == old @notice }
   claim if succeeds { is_entered(old @assessment, field, text, @assessment) }
 
@@ -263,13 +272,10 @@ pub fn App.paste_sightings(edit self, text: Str) {
 }
 
 pub fn App.remove_sighting(edit self, at: Size) {
-  claim if @refusal is none {
-    @assessment.sightings == (old @assessment.sightings).without(at)
-  } else {
-    @assessment == old @assessment
-  }
-
-  claim @assessment.value == Assessment { ..old @assessment, sightings: @assessment.sightings }
+  claim @is_outcome(old self, Assessment {
+    ..old @assessment,
+    sightings: (old @assessment.sightings).without(at),
+  })
 
   var sightings = @assessment.sightings
   _ = sightings.remove(at)

@@ -31,10 +31,9 @@ Saved is Json { is_saved = true }
 
 // These contents are JSON that has what was entered, and the report that follows from it.
 pub spec fn records(contents: [u8], entered: Assessment) -> Bool {
-  any saved: Saved {
+  Findings.of(entered) returns found and any saved: Saved {
     json.means_as_saved(contents, saved)
       and has_entries(saved, entered)
-      and Findings.of(entered) returns found
       and saved.report.tells(found)
   }
 }
@@ -82,6 +81,8 @@ pub fn encode(entered: Assessment, found: Findings) -> Text {
     sightings: entered.sightings.map(seen => seen.text()),
   }
 
+  prove has_entries(saved, entered)
+  prove saved.report.tells(found)
   json.pretty(json.encode(saved)) + "\n"
 }
 
