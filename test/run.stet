@@ -7,6 +7,9 @@ import settings
 import tasks
 import extra/tui
 
+const down = "\x1b[B"
+const right = "\x1b[C"
+
 // Plays the program's output on `screen`, which is a terminal emulator, until that shows `text`.
 fn wait_for(terminal: net.Conn, edit screen: tui.Pane, text: Str) {
   while not screen.frame(0).text().contains(text) {
@@ -64,14 +67,31 @@ fn main() {
     (longest_paste(), "800,000 sightings in 1 square "),
     ("u", "Undid adding 800,000 sightings"),
     ("", "no sightings yet"),
+    // With a high range of 3 km², it's all refused. Undo then takes that figure away.
+    (
+      "f{down.repeat(2)}{right.repeat(2)}3\rs{longest_paste()}",
+      "a range of 4 km², above your high",
+    ),
+    ("\x1b", "q quit"),
+    ("u", "Undid the range's high figure, 3"),
   ])
 
   summary = "100,000 sightings in 50,000 squares"
-  session([("\x1b[B1200\r", "1,200"), ("s", "no sightings yet"), (large_paste(), summary)])
+  session([("{down}1200\r", "1,200"), ("s", "no sightings yet"), (large_paste(), summary)])
   session([
     ("", "1,200"),
     ("s", summary),
     ("d", "99,999 sightings in 50,000 squares"),
     ("", "Deleted the sighting 0, 0"),
+  ])
+
+  // A figure, the survey's mark and a sighting are each refused on that survey.
+  session([
+    ("{down.repeat(3)}{right.repeat(2)}5000\r", "above your high"),
+    ("\x151000000\r50001\r{down}{down} ", "would give 50,000 squares, below your low figure"),
+    ("s", "99,999 sightings in 50,000 squares"),
+    ("a-18, 48\r", "above your high"),
+    ("\x1b", "q quit"),
+    ("", "99,999 sightings in 50,000 squares"),
   ])
 }
