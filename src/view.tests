@@ -625,7 +625,7 @@ test "no key deletes, blanks or undoes anything without the screen saying what i
     species: "Frog",
     population: Estimate { low: 20, best: 90, high: 1200 },
     decline: Estimate { low: 10_50, best: 35_00, high: 60_00 },
-    range: Estimate { low: 4, best: 70, high: 9000 },
+    range: Estimate { low: 4, best: 70, high: 600_000_000 },
     squares: Estimate { low: 1, best: 46, high: 75 },
     locations: Estimate { low: 4, best: 50, high: 80 },
     sightings: sighting.parse_lines("1,2\n3,4\n1,2"),
