@@ -1,8 +1,9 @@
 # Species Risk Assessment
 
 A full-screen terminal form for assessing a species from uncertain figures. Enter low, best and high
-estimates of its population and decline, and the places where it was seen. The form works out the
-enclosing range and the occupied 2 × 2 km squares, tests a set of criteria that you can edit, and
+estimates of its population, decline, enclosing range, occupied 2 × 2 km squares and locations
+(areas that one threat could wipe out), and the places where it was seen. The form combines your
+range and squares with those that the sightings give, tests a set of criteria that you can edit, and
 shows the best category, the plausible span around it, and the missing fact that matters most.
 
 ```
@@ -15,7 +16,8 @@ shows the best category, the plausible span around it, and the missing fact that
 ```
 
 The criteria that it starts with are a simplified set after the IUCN Red List's, so the result isn't
-an official category.
+an official category. Severe fragmentation isn't covered: B1 and B2 go by the number of locations
+alone, where the Red List accepts either.
 
 ## Running it
 
@@ -26,7 +28,9 @@ It needs a terminal of 80 by 24 or more. To get the result above, type a name, 2
 with Enter after each.
 
 The assessment is saved in that file as it changes, or in assessment.json if you name none. The file
-is JSON, and begins with a report that cites the criteria met and lists the unknowns.
+is JSON, and begins with a report that cites the criteria met and lists the unknowns. A file from
+before the range, the squares and the locations could be typed opens with those blank, and keeps its
+own criteria. To count locations there, add them to its B1 and B2.
 
 | Page | Keys |
 |-|-|
@@ -42,15 +46,23 @@ as commands. So press Enter before you type a word. (A new assessment opens in t
 where any name is safe.) Whenever a key deletes, blanks or undoes something, or `=` replaces
 figures, a notice at the top says what went, and stays until the next change.
 
+The Figures page has your own figures, and below them what's seen and the range and squares that are
+used. Sightings can only raise your low and best figures, until you mark the survey as complete,
+when the seen figure is used for all three. Your own stay as you typed them, and a citation of a
+range or squares other than the seen figure says "estimated". A change is refused if it would put a
+seen figure above your high one or, in a complete survey, below your low one. NOTES.md has the whole
+rule.
+
 A criterion is a code, a category (NT, VU, EN or CR), and conditions that all have to hold:
 
     C1 EN population < 2500 and decline >= 20
 
-`population`, `range` (km²) and `squares` take `<` or `<=`, and `decline` (%) takes `>` or `>=`.
+`population`, `range` (km²), `squares` and `locations` take `<` or `<=`, and `decline` (%) takes `>`
+or `>=`.
 
 ## What's proved
 
-**The result,** for any criteria and any estimates of the four facts:
+**The result,** for any criteria and any estimates of the five facts:
 
 - The most severe category of any criterion that's met wins.
 - The span holds the category of every set of figures within the estimates, where a blank rules
@@ -70,29 +82,36 @@ A criterion is a code, a category (NT, VU, EN or CR), and conditions that all ha
   the worst that it gives there. For one that needs other unknowns, they're the widest swing that it
   has for any plausible figures.
 
-All of that takes the four facts to vary independently, though more squares can force a larger
+All of that takes the five facts to vary independently, though more squares can force a larger
 range.
 
 **From the form to the file:**
 
 - A figure that's accepted goes into its own field and changes no other, and one that's refused
-  changes nothing. A blank is entered, assessed and saved as a blank, and read back as one.
+  changes nothing. A blank is entered and saved as a blank, and read back as one. It's assessed as
+  one too, unless a seen figure stands in for it.
 - The result always follows from what's entered now, with each figure reaching its own fact.
-- The low and the best figure of the squares are the number of different squares with a sighting,
-  so a repeat changes no figure of the squares. Those of the range are its measured area, or 4 km²
-  for each square if that's more. The high figures are the same if the survey is complete, and blank
-  if it isn't. With no sightings, all are blank.
+- The squares seen are the number of different squares with a sighting, so a repeat doesn't change
+  them. The range seen is its measured area, or 4 km² for each square if that's more. With no
+  sightings, neither is known.
+- The range and the squares used follow the rule in NOTES.md. They're never less than what's seen,
+  and never outside your own low and high figures.
+- Adding, editing or deleting sightings, and marking the survey, alter no figure that you typed.
+- The form never holds a contradiction, whether from a change or a file. Deleting a sighting,
+  marking the survey and `=` are refused exactly if they'd cause one. A refusal leaves the
+  assessment, the notice and the steps to undo as they were, and a prompt keeps its text.
 - The program writes files in one place. What it gives that place to write is JSON with everything
-  that was entered, the best category and the span, a line for each criterion met, the most severe
-  first, and a line for each unknown, in order. Each entry is read back from its own place.
+  that was entered (your own figures, and not those used), the best category and the span, a line
+  for each criterion met, the most severe first, and a line for each unknown, in order. Each entry
+  is read back from its own place, and one that an older file lacks is read as blank.
 
 **A notice is set** by every change that leaves fewer criteria or sightings or blanks the name or a
 figure, by every undo, and by `=` when it changes something. An entry, `=` or an undo that changes
 nothing leaves the notice as it was. What it says, and that it's on the screen, is only tested.
 
-**Narrowing never widens the span,** whether you raise a low figure, lower a high one, fill in a
-blank or mark the survey as complete. Nor does adding sightings to a survey that isn't complete,
-provided that the measured area doesn't fall.
+**Narrowing that's accepted never widens the span,** whether you raise a low figure, lower a high
+one, fill in a blank or mark the survey as complete. Nor does adding sightings to a survey that
+isn't complete, provided that the measured area doesn't fall.
 
 ### Where the proofs stop
 
@@ -110,10 +129,13 @@ provided that the measured area doesn't fall.
 
 - The grid, the area of the range, and reading and writing text, which includes that a saved
   assessment reads back the same, and that valid input is accepted.
-- The codes after "under", the figures that a citation quotes, and the words for what's missing.
-- The keys and the screen. Generated edits are compared with a plain sheet of figures, and typing
-  over the name or a figure with typing into its prompt. Generated names are typed into a new form,
-  and each notice is compared with what generated keys took away.
+- The codes after "under", the figures that a citation quotes and whether it calls them estimated,
+  and the words for what's missing.
+- The standard criteria, what a refusal says and how long it shows, and that opening an older file
+  doesn't rewrite it.
+- The keys and the screen. Generated edits and their refusals are compared with a plain sheet of
+  figures, and typing over the name or a figure with typing into its prompt. Generated names are
+  typed into a new form, and each notice is compared with what generated keys took away.
 - That a sighting needs exactly two columns, on generated lines that are typed, edited, pasted and
   read from a file.
 - That a change is saved, and that nobody else's is overwritten, on a simulated disk with crashes, a
@@ -127,6 +149,7 @@ provided that the measured area doesn't fall.
 | facts, estimates, criteria | Figures and their bounds, and the criteria |
 | verdict, unknowns | The best category, the span, and what could change them |
 | sighting, grid, hull, survey | Coordinates, squares and the enclosing range |
+| evidence | How your range and squares combine with what's seen |
 | assessment, findings, report | What was entered, what follows from it, and that in words |
 | file_format, storage, main | The saved file, and starting and stopping |
 | app, notice, view, *_page, result_panel, range_map | The interface |
