@@ -1,7 +1,10 @@
 # Notes
 
 ## Open questions about the spec
-None.
+- Should `w` offer to replace a .txt file that it didn't write, or a report that has been edited?
+  Rule 7 forbids overwriting those, so for now it refuses, and I have to move the file myself.
+- Should `w` look for a place in the species' name or a criterion's code? Those are my own words,
+  and no search could find every way of writing a place, so for now they're written as I typed them.
 
 ## Rules that must always hold
 1. A blank is unknown, never zero. It neither meets a criterion nor rules one out.
@@ -24,6 +27,9 @@ None.
 12. Sightings and the survey's mark never alter a figure that I typed. The file keeps my own
     figures, and never the ones used in their place.
 13. A refusal changes nothing, and isn't a step to undo.
+14. The text report has the same result, unknowns and citations as the screen had when I pressed
+    `w`.
+15. The text report never has a sighting's coordinates, or the number of its grid square.
 
 ## Other rules
 - A new assessment starts with a simplified set of criteria, after the IUCN Red List's A2, B1, B2,
@@ -90,6 +96,19 @@ None.
 - A file from before the range, the squares and the locations were typed opens with those blank, and
   keeps its own criteria. Opening it doesn't rewrite it, unless an edit by hand has left its report
   wrong, which rule 6 doesn't allow.
+- Only `w` on the Report page writes the text report. That isn't a step to undo, and doesn't create
+  a new assessment's file.
+- The text report is beside the assessment, with .txt in place of its name's last ending, or added
+  if it has none. A dot that begins a name isn't an ending, so `.frog` gives `.frog.txt`.
+- It has the species, the result, my figures, the survey with what's seen and used, the unknowns and
+  the criteria met, in that order. With no sightings, the range and squares seen are "unknown".
+- Nothing in it is wrapped or cut. A control character in a name or a code becomes a space.
+- Its last line is a checksum, by which `w` knows this assessment's report, from any run, if nobody
+  has changed it. `w` replaces nothing else: not a link, the report of `frog.bak` from `frog.json`,
+  or an assessment that's itself named .txt. It doesn't make a missing folder.
+- After `w`, the screen names the file or says why it wasn't written. That takes the notice's place
+  until the next key or paste. A report that fails isn't tried again, and doesn't alter the exit
+  code.
 
 ### Known limits, which the owner accepts
 - The range is worked out with floats, which gives rule 4 its exception. With the criterion
@@ -99,6 +118,7 @@ None.
   `X EN squares < 100`, `Y VU range < 200` and one sighting, the squares are said to give "VU to EN
   by itself", though 100 squares would cover 400 km² and give LC. The span, LC to EN, is right.
 - Work that can't be saved is only printed on the way out, so it's lost if the terminal is closed
-  while "Not saved" is showing. The program writes no file but the one that it's given.
+  while "Not saved" is showing. The program writes no file but the one that it's given, and the text
+  report.
 - The form cuts off a figure of 10 billion or more with "…". Enter shows all of it, and it's
   assessed and saved in full.
