@@ -1,8 +1,11 @@
-// Findings in words, for both the screen and the saved file.
+// Findings in words, for the screen, the saved file and the text report.
 import ./criteria { Criterion }
 import ./facts { Amount, Fact }
 import ./findings { Findings }
 import ./unknowns { Unknown }
+
+pub const unknowns_title = "Unknowns that could change the category, most important first"
+pub const criteria_title = "Criteria met"
 
 pub data Report {
   best_category: Text,

@@ -7,9 +7,9 @@ import ./report { Report }
 pub fn show(found: Findings) {
   written = Report.of(found)
   ui.scroll("report", () => {
-    section("Unknowns that could change the category, most important first", written.unknowns)
+    section(report.unknowns_title, written.unknowns)
     ui.label("")
-    section("Criteria met", written.criteria_met)
+    section(report.criteria_title, written.criteria_met)
   })
 }
 

@@ -1,0 +1,64 @@
+// The report as plain text, for a reviewer who doesn't have this program.
+//
+// It's sent to other people, so it counts the sightings and never says where they were.
+import ./assessment { Assessment }
+import ./facts { Amount, Estimate, Fact, Part }
+import ./findings { Findings }
+import ./report { Report }
+
+pub fn write(entered: Assessment, found: Findings) -> Text {
+  lines(entered, found).map(line => on_one_line(line) + "\n").join("")
+}
+
+fn lines(entered: Assessment, found: Findings) -> List<Text> {
+  told = Report.of(found)
+  heading: List<Text> = [
+    "Species: {if entered.species.is_blank() { "unknown" } else { entered.species }}",
+    "Best category: {told.best_category}",
+    "Plausible span: {told.plausible_span}",
+  ]
+
+  heading
+    + section("Assessor's figures", own_figures(entered))
+    + section("Sightings and the figures used", survey_figures(entered, found))
+    + section(report.unknowns_title, told.unknowns)
+    + section(report.criteria_title, told.criteria_met)
+}
+
+fn section(title: Str, take items: List<Text>) -> List<Text> {
+  if items.is_empty() { ["", title, "None"] } else { ["", title] + items }
+}
+
+fn own_figures(entered: Assessment) -> List<Text> {
+  Fact.all.map(fact => estimate_line(fact.title, fact, entered.estimate(fact)))
+}
+
+fn survey_figures(entered: Assessment, found: Findings) -> List<Text> {
+  [
+    "Survey: {if entered.is_survey_complete { "complete" } else { "not complete" }}",
+    "Sightings: {entered.sightings.size.with_commas()}",
+    "Range seen: {found.seen.range.map(km2 => Fact.range.with_unit(km2)) else "unknown"}",
+    "Squares seen: {figure(:squares, found.seen.squares)}",
+    estimate_line("Range used", :range, found.estimates.range),
+    estimate_line("Squares used", :squares, found.estimates.squares),
+  ]
+}
+
+fn estimate_line(title: Str, fact: Fact, estimate: Estimate) -> Text {
+  parts = Part.all.map(part => "{part.name} {figure(fact, estimate.get(part))}")
+  "{title}: {parts.join("; ")} ({fact.unit})"
+}
+
+fn figure(fact: Fact, amount: Amount?) -> Text {
+  if amount is some(known) { fact.format(known) } else { "unknown" }
+}
+
+// A name that was edited by hand can hold a line break, after which it could pass for a result.
+fn on_one_line(line: Str) -> Text {
+  var plain = ""
+  for char in line.chars {
+    plain.push_char(if char.is_unsafe_to_print() { ' ' } else { char })
+  }
+
+  plain
+}
