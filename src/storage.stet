@@ -1,4 +1,6 @@
-// The assessment's file on disk.
+// The assessment's file on disk, and the text report beside it.
+import codec
+import file_details
 import io
 import sha256
 
@@ -43,4 +45,59 @@ pub fn save(path: Path, edit ownership: Ownership, contents: Str) {
   }
 
   ownership.hashes = Set.of([hash])
+}
+
+pub type ReportError = io(io.Error) | is_assessment(Path) | taken(Path)
+
+pub ReportError is Shown {
+  fn text(self) -> LogLine {
+    match self {
+      :io(problem) => "{problem}"
+      :is_assessment(path) => "{path} is the assessment's own file"
+      :taken(path) => "{path} was edited, or isn't this assessment's report. Move it first"
+    }
+  }
+}
+
+// Writes a report of the file `assessment` all at once. It replaces nothing but an earlier report
+// of that file which nobody has changed.
+pub fn save_report(path: Path, assessment: Path, text: Str) {
+  ending = ending_of(assessment)
+  {
+    if io.is_within(assessment, path) { fail ReportError.is_assessment(path) }
+    if file_details.metadata(path, follow: false) is some(found) and found.kind is not :file {
+      fail ReportError.taken(path)
+    }
+
+    io.update(path, wait: 2s, existing => {
+      if existing is some(bytes) and not is_sealed(bytes, ending) { fail ReportError.taken(path) }
+      sealed(text.bytes, ending)
+    })
+
+    // On a disk that ignores case, frog.txt turns out to be the file of a new frog.TXT.
+    if io.is_same_file(path, assessment) {
+      io.remove(path)
+      fail ReportError.is_assessment(path)
+    }
+  } catch io.Error(e) {
+    fail ReportError.io(e)
+  }
+}
+
+// Assessments whose reports would have the same name differ only in this.
+fn ending_of(assessment: Path) -> List<u8> {
+  name = assessment.name() else return []
+  copy (name.bytes.cut_last('.').1 else [])
+}
+
+// Adds a last line by which a later run can tell the report from any other file.
+fn sealed(text: [u8], ending: [u8]) -> List<u8> { concat([text, seal(text, ending)]) }
+
+fn seal(text: [u8], ending: [u8]) -> Text {
+  "\nChecksum: {codec.hex(sha256.sha256(concat([ending, "/", text]))[..8])}\n"
+}
+
+fn is_sealed(contents: [u8], ending: [u8]) -> Bool {
+  text_size = contents.size - seal([], ending).size
+  text_size >= 0 and sealed(contents[..text_size], ending) == contents
 }

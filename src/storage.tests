@@ -41,3 +41,85 @@ test "what was saved survives a power cut" {
   Disk.restart(each(0..10))
   expect io.read_text(file) == "second"
 }
+
+const report: Path = "frog.txt"
+
+fn has_report(text: Str) -> Bool { io.read_text(report).starts_with("{text}\nChecksum: ") }
+
+test "a report replaces the one before it, and is the only file that's left" {
+  for text in ["a long first one\n", "second\n", "second\n"] {
+    save_report(report, file, text)
+    expect has_report(text) and io.list_names(".") == ["frog.txt"]
+  }
+}
+
+test "a report that an earlier version of the program wrote is still known" {
+  io.save(report, "first\n\nChecksum: 6c43edcb404a6f9b\n")
+  save_report(report, file, "second\n")
+  expect has_report("second\n")
+}
+
+test "a file that isn't a report is left alone" (theirs: List<u8>) {
+  io.save(report, theirs)
+  expect save_report(report, file, "mine\n") fails :taken(_)
+  expect io.read(report) == theirs
+}
+
+test "a report that was edited anywhere is left alone" {
+  save_report(report, file, "first\n")
+  written = io.read(report)
+  at = each(0..written.size)
+  theirs = concat(match each(0..4) {
+    0 => [written[..at], "!", written[at + 1..]]
+    1 => [written[..at], "", written[at + 1..]]
+    2 => [written[..at + 1], "!", written[at + 1..]]
+    else => [written[..at], "", ""]
+  })
+
+  io.save(report, theirs)
+  expect save_report(report, file, "second\n") fails :taken(_)
+  expect io.read(report) == theirs
+}
+
+test "the report of another assessment with the same first name is left alone" {
+  save_report(report, each("frog.bak", "frog"), "theirs\n")
+  expect save_report(report, file, "mine\n") fails :taken(_)
+  expect has_report("theirs\n")
+}
+
+test "a report that was renamed along with its assessment is still known" {
+  save_report("assessment.txt", "assessment.json", "first\n")
+  io.rename("assessment.txt", report)
+  save_report(report, file, "second\n")
+  expect has_report("second\n")
+}
+
+test "a report isn't written through a link" {
+  file_details.make_symlink(each("elsewhere", "frog.json"), report)
+  expect save_report(report, file, "mine\n") fails
+  expect io.list_names(".") == ["frog.txt"] and io.stat(report) is none
+}
+
+test "a report neither creates nor replaces the assessment's own file" {
+  Fs.ignores_case = true
+  file_details.make_symlink(report, "link.json")
+  assessment: Path = each("frog.txt", "link.json", "frog.TXT")
+  expect save_report(report, assessment, "mine\n") fails :is_assessment(_)
+  expect not io.exists(report)
+
+  io.save(report, "saved")
+  expect save_report(report, assessment, "mine\n") fails :is_assessment(_) | :taken(_)
+  expect io.read_text(report) == "saved"
+}
+
+test "a report that fails at any step leaves a whole one, and can be written again" {
+  save_report(report, file, "first\n")
+  Fs.failing_changes = [each(0..8)]
+  save_report(report, file, "second\n") catch _ {}
+  Fs.failing_changes = []
+  expect has_report("first\n") or has_report("second\n")
+
+  save_report(report, file, "third\n")
+  Disk.restart(each(0..3))
+  expect has_report("third\n")
+}
