@@ -2,5 +2,6 @@ stet 55 sha384:26ddffcae810c9e652173bd82c143449b901fbec22662ef3d37be99e9c436ea6b
 
 // All that this program may access. If its code needs more, stet check says what to add.
 limits src/main.stet
-  may edit args, assessment.json
+  // The text report goes beside an assessment in any folder, and no narrower list can say that.
+  may edit anything
   only src/storage may use files

@@ -34,6 +34,9 @@ data Version { assessment: Frozen<Assessment>, page: Page }
 // How the file stands against the form. It's `no_file` until a new assessment is first changed.
 pub type Saving = no_file | saved | pending | failed(Text)
 
+// What has come of pressing w. It's `wanted` only until main has tried to write the text report.
+pub type Export = idle | wanted | written(file: Text) | failed(reason: Text)
+
 pub type App {
   // The state is copied at each key, and these may hold many sightings, so they're shared.
   pub readonly assessment: Frozen<Assessment>,
@@ -43,6 +46,7 @@ pub type App {
   pub readonly notice: Text? = none,
   // Why the last key was refused, if that was outside a prompt.
   pub refusal: Text? = none,
+  pub export: Export = :idle,
   pub saving: Saving = :no_file,
   pub page: Page = :form,
   pub prompt: Prompt? = none,

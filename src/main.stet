@@ -4,13 +4,14 @@
 import cli
 import io
 import screen_io { ScreenIo }
-import system
+import system { Setting }
 import terminal
 import extra/term_ui as ui
-import ./app { App }
+import ./app { App, Export }
 import ./assessment { Assessment }
 import ./file_format
 import ./storage { Ownership }
+import ./text_report
 import ./view
 
 // Assesses a species' risk of extinction, and keeps the assessment in FILE, or in assessment.json.
@@ -23,8 +24,8 @@ const time_to_stop = 5s
 
 const save_delay = 500ms
 
-// Nothing is written but by `save`, so its claims cover every file that the program leaves.
-claim never uses files except [files.read, save]
+// Nothing is written but by these two, so their claims cover every file that the program leaves.
+claim never uses files except [files.read, save, write_report]
 
 type Failure { message: LogLine }
 
@@ -73,7 +74,18 @@ fn autosave(path: Path, edit state: State) {
   }
 }
 
-fn run(path: Path) -> ui.Ending {
+// A failure is only shown, since the assessor can go on working and press w again.
+fn write_report(file: Setting, app: App) -> Export {
+  name = file.with_extension("txt") else return :failed("the assessment has no file name")
+  storage.save_report("{name}", "{file}", text_report.write(app.assessment, app.findings)) catch e {
+    return :failed("{e}")
+  }
+
+  :written("{name}")
+}
+
+fn run(file: Setting) -> ui.Ending {
+  path: Path = "{file}"
   var state = open(path)
 
   // The mouse is left to the terminal, so that the report can be selected and copied. A paste has
@@ -82,6 +94,7 @@ fn run(path: Path) -> ui.Ending {
   (ending, received) = terminal.full_screen(time_to_stop, screen => with ScreenIo = screen.io() {
     ui.run(edit state, options, (edit draft, edit provider) => with ui.View = edit provider {
       view.show(edit draft.app)
+      if draft.app.export is :wanted { draft.app.export = write_report(file, draft.app) }
       autosave(path, edit draft)
     })
   }) catch e {
@@ -103,8 +116,8 @@ fn run(path: Path) -> ui.Ending {
 
 fn main() -> u8 {
   options = cli.read<Options>("assess") catch e { return cli.report(e) }
-  path: Path = if options.file is some(file) { file.path() } else { "assessment.json" }
-  ending = run(path) catch failure { return io.report(1, "assess: {failure.message}") }
+  file: Setting = if options.file is some(named) { named.setting() } else { "assessment.json" }
+  ending = run(file) catch failure { return io.report(1, "assess: {failure.message}") }
   match ending {
     :quit => 0
     :interrupted => 130  // as a shell reports Ctrl-C

@@ -1,16 +1,18 @@
 // The unknowns and the criteria met, as they're saved.
 import extra/term_ui as ui
 import extra/tui { Style }
-import ./findings { Findings }
+import ./app { App }
 import ./report { Report }
 
-pub fn show(found: Findings) {
-  written = Report.of(found)
+pub fn show(edit app: App) {
+  written = Report.of(app.findings)
   ui.scroll("report", () => {
     section(report.unknowns_title, written.unknowns)
     ui.label("")
     section(report.criteria_title, written.criteria_met)
   })
+
+  if ui.is_pressed(:char('w'), help: "write as text") { app.export = :wanted }
 }
 
 fn section(title: Str, lines: [Text]) {

@@ -1,4 +1,3 @@
-import ./criteria { Criterion }
 import ./grid
 import ./sighting
 

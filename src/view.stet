@@ -20,9 +20,10 @@ const criterion_hint = """
   """
 
 pub fn show(edit app: App) {
-  // A refusal lasts until the next key, which still does its usual job.
+  // A refusal or news of the text report lasts until the next key, which still does its usual job.
   ui.intercept_keys(_ => {
     app.refusal = none
+    app.export = :idle
     false
   })
 
@@ -30,7 +31,11 @@ pub fn show(edit app: App) {
 
   // A notice takes the separator's row, which no prompt covers, so it hides and moves nothing.
   if app.refusal is some(reason) {
-    ui.column(padding: (1, 0), () => ui.text("Refused. {reason}", style: ui.theme().error))
+    message("Refused. {reason}", ui.theme().error)
+  } else if app.export is :failed(reason) {
+    message("The report wasn't written: {reason}.", ui.theme().error)
+  } else if app.export is :written(file) {
+    message("The report was written to {file}", Style { color: :green, bold: true })
   } else if app.notice is some(line) {
     ui.label(" {line}", style: Style { color: :yellow, bold: true })
   } else {
@@ -43,7 +48,7 @@ pub fn show(edit app: App) {
     :form => form_page.show(edit app)
     :sightings => sightings_page.show(edit app)
     :criteria => criteria_page.show(edit app)
-    :report => report_page.show(app.findings)
+    :report => report_page.show(edit app)
   })
 
   result_panel.show(app.findings)
@@ -54,6 +59,10 @@ pub fn show(edit app: App) {
   if app.page is :form { form_page.handle_typing(edit app) }
   ui.key_help()
   prompt_dialog(edit app)
+}
+
+fn message(text: Str, style: Style) {
+  ui.column(padding: (1, 0), () => ui.text(text, style: style))
 }
 
 table saving_text(saving: Saving) -> Str {

@@ -1,5 +1,6 @@
 // A Session runs the view with no terminal.
 import json
+import ./app { Export }
 import ./assessment { Assessment }
 import ./criteria { Criterion }
 import ./facts { Estimate, Fact, Part }
@@ -903,4 +904,25 @@ test "my figures, the seen ones, those used and the mark all fit, even with a re
 test "the Sightings page shows what's seen, and not what's used" {
   start = with_three_sightings(Estimate { best: 4500 }, Estimate { best: 800 })
   expect after_typing(["s"], start).1.contains("3 sightings in 3 squares (12 km²), range 181 km²")
+}
+
+test "w is listed on the Report page, and asks for the report only there" {
+  page = each(Page.all)
+  (app, text) = after_typing(["1\r{page.key}"])
+  expect text.contains("w write as text") == (page is :report) and text.contains("q quit")
+  expect (after_typing(["w"], app).0.export is :wanted) == (page is :report)
+}
+
+test "news of the text report takes the notice's place until the next key or paste" {
+  (news, line) = each(
+    (Export.written("frog.txt"), " The report was written to frog.txt"),
+    (Export.failed("the disk is full"), " The report wasn't written: the disk is full."),
+  )
+
+  var app = after_typing(["cdr"]).0
+  before = after_typing([], app).1
+  app.export = news
+  expect after_typing([], app).1.lines().map(row => "{row.trim_end()}")
+    == before.lines().map(row => if notice_on(row) is none { "{row.trim_end()}" } else { "{line}" })
+  expect after_typing([each(up, down, left, "x", "r", escape, pasted("x"))], app).1 == before
 }
