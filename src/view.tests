@@ -8,6 +8,7 @@ import ./findings { Findings }
 import ./report { Report }
 import ./sighting
 import ./file_format
+import ./text_report
 
 const down = "\x1b[B"
 const up = "\x1b[A"
@@ -375,6 +376,30 @@ fn expect_like_sheet(steps: [Step]) {
     )
     expect shown.contains("Matters most {advice} ╰")
   }
+
+  expect_report_like_screen(app, sheet)
+}
+
+// The text report has the sheet's figures, and the words of the Report page.
+fn expect_report_like_screen(take start: App, sheet: Sheet) {
+  var app = start, session = ui.Session.new((200, 40))
+  session.send_keys("rw")
+  frame = session.render((edit provider) => with ui.View = edit provider { show(edit app) })
+  text = text_report.write(app.assessment, app.findings)
+  for (title, figures) in sheet.rows() {
+    cells = figures.map(figure => figure.map(amount => "{amount}") else "unknown")
+    expect text.contains("\n{title}: low {cells[0]}; best {cells[1]}; high {cells[2]} (")
+  }
+
+  expect text.contains("\nSurvey: complete\n") == sheet.is_complete
+  expect text.contains("\nSightings: {sheet.places.size}\n")
+  expect text.contains("seen: {sheet.seen(:range)} km²\nSquares seen: {sheet.seen(:squares)}\n")
+    == not sheet.places.is_empty()
+
+  shown = words_on(frame.text().replace("•", ""))
+  result = text.lines()[1..3].join(" ").replace(":", "")
+  lists = text.split_text("\n\n").list()[3..].join(" ")
+  expect shown.contains("{words_on(lists)} ╭ Result") and shown.contains("╮ {result} ")
 }
 
 test "the form shows what was entered, and the result that would be saved" (steps: Steps) {
