@@ -76,6 +76,13 @@ fn autosave(path: Path, edit state: State) {
 
 // A failure is only shown, since the assessor can go on working and press w again.
 fn write_report(file: Setting, app: App) -> Export {
+  claim before storage.save_report(_, _, text) {
+    text == text_report.write(app.assessment, app.findings)
+  }
+
+  claim never uses files except [storage.save_report]
+  claim (result is :written(_)) == (storage.save_report returned _)
+
   name = file.with_extension("txt") else return :failed("the assessment has no file name")
   storage.save_report("{name}", "{file}", text_report.write(app.assessment, app.findings)) catch e {
     return :failed("{e}")

@@ -62,6 +62,11 @@ pub ReportError is Shown {
 // Writes a report of the file `assessment` all at once. It replaces nothing but an earlier report
 // of that file which nobody has changed.
 pub fn save_report(path: Path, assessment: Path, text: Str) {
+  claim never uses files except [files.read, io.update, io.remove]
+  claim before io.update(target, _, _, _) { target.bytes == path.bytes }
+  claim before io.remove(target, _) { target.bytes == path.bytes and io.update returned _ }
+  claim if succeeds { io.update returned _ and io.remove never called }
+
   ending = ending_of(assessment)
   {
     if io.is_within(assessment, path) { fail ReportError.is_assessment(path) }
