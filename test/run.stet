@@ -1,11 +1,13 @@
 // Types into the built program, PROGRAM, on a terminal of its own, and checks what it draws.
 //
-// It pastes a very large survey, quits, and starts again on the file that was saved.
+// It pastes a very large survey, quits, and starts again on the file that was saved. It also writes
+// the text report of each large survey.
 import exec
 import net
 import settings
 import tasks
 import extra/tui
+import /src/storage
 
 const down = "\x1b[B"
 const right = "\x1b[C"
@@ -61,10 +63,16 @@ fn longest_paste() -> Text {
   "\x1b[200~{"\r".repeat(11)}{"-18.123456, 48.694321\r".repeat(800_000)}\x1b[201~"
 }
 
+fn check_report(expected: Str) {
+  report = (storage.read("frog.txt").0 else panic("it wasn't written")).utf8_lossy()
+  if not report.contains(expected) { panic("the report doesn't have {expected}, but {report}") }
+}
+
 fn main() {
   session([
     ("\rs", "no sightings yet"),
     (longest_paste(), "800,000 sightings in 1 square "),
+    ("rw", "The report was written to frog.txt"),
     ("u", "Undid adding 800,000 sightings"),
     ("", "no sightings yet"),
     // With a high range of 3 km², it's all refused. Undo then takes that figure away.
@@ -76,6 +84,8 @@ fn main() {
     ("u", "Undid the range's high figure, 3"),
   ])
 
+  check_report("Sightings: 800,000\nRange seen: 4 km²\nSquares seen: 1\n")
+
   summary = "100,000 sightings in 50,000 squares"
   session([("{down}1200\r", "1,200"), ("s", "no sightings yet"), (large_paste(), summary)])
   session([
@@ -83,7 +93,10 @@ fn main() {
     ("s", summary),
     ("d", "99,999 sightings in 50,000 squares"),
     ("", "Deleted the sighting 0, 0"),
+    ("rw", "The report was written to frog.txt"),
   ])
+
+  check_report("Sightings: 99,999\n")
 
   // A figure, the survey's mark and a sighting are each refused on that survey.
   session([
