@@ -38,7 +38,7 @@ own criteria. To count locations there, add them to its B1 and B2.
 | Figures | The arrows move. Type a name or a number, or press Enter to edit. `d` blanks a figure, `=` sets low and high to the best one, and Space marks the survey as complete. |
 | Sightings | `a` adds one, such as `-18.93, 48.41` (latitude first). Enter edits, and `d` deletes. You can paste a list, with one on each line. |
 | Criteria | `a` adds one, Enter edits, and `d` deletes. |
-| Report | Up and Down scroll. |
+| Report | Up and Down scroll, and `w` writes the report as a text file. |
 
 Outside a prompt, the form can't tell a command from the start of a word. Typing `unknown` on a
 figure undoes the last change by its `u`, and `curlew` on Species turns to the criteria and runs on
@@ -52,6 +52,12 @@ when the seen figure is used for all three. Your own stay as you typed them, and
 range or squares other than the seen figure says "estimated". A change is refused if it would put a
 seen figure above your high one or, in a complete survey, below your low one. NOTES.md has the whole
 rule.
+
+The text report is for sending to a reviewer. It goes beside the assessment, so frog.json gives
+frog.txt, and only `w` brings it up to date. It counts the sightings, and doesn't say where they
+were, though the species' name and the criteria's codes are there as you typed them. Its last line
+is a checksum, by which `w` knows its own report. If frog.txt is anything else, or has been edited,
+`w` leaves it alone and says so.
 
 A criterion is a code, a category (NT, VU, EN or CR), and conditions that all have to hold:
 
@@ -100,10 +106,21 @@ range.
 - The form never holds a contradiction, whether from a change or a file. Deleting a sighting,
   marking the survey and `=` are refused exactly if they'd cause one. A refusal leaves the
   assessment, the notice and the steps to undo as they were, and a prompt keeps its text.
-- The program writes files in one place. What it gives that place to write is JSON with everything
-  that was entered (your own figures, and not those used), the best category and the span, a line
-  for each criterion met, the most severe first, and a line for each unknown, in order. Each entry
-  is read back from its own place, and one that an older file lacks is read as blank.
+- The program writes files in two places, one for the assessment and one for the text report. What
+  it gives the first to write is JSON with everything that was entered (your own figures, and not
+  those used), the best category and the span, a line for each criterion met, the most severe first,
+  and a line for each unknown, in order. Each entry is read back from its own place, and one that an
+  older file lacks is read as blank.
+
+**The text report:**
+
+- It's made from the assessment as it stands. Its lines have the best category and the span, and end
+  with exactly the unknowns and the citations that are worked out for the Report page. Joining those
+  lines into a file, and that the screen draws the same words, is only tested.
+- Its text is the same wherever the sightings were, so long as they give the same count, range and
+  number of squares.
+- Writing it changes no file but the one that's named for it, and it counts as written only if that
+  write succeeded. Choosing the name is only tested.
 
 **A notice is set** by every change that leaves fewer criteria or sightings or blanks the name or a
 figure, by every undo, and by `=` when it changes something. An entry, `=` or an undo that changes
@@ -140,7 +157,11 @@ isn't complete, provided that the measured area doesn't fall.
   read from a file.
 - That a change is saved, and that nobody else's is overwritten, on a simulated disk with crashes, a
   full disk, outside edits and two assessors on one file.
-- A script runs the built program on 100,000 sightings, and on a paste of 800,000.
+- The text report's species and figures, which are compared with the plain sheet too. That only `w`
+  writes it, what the screen then says, and that it replaces nothing but its own unchanged report,
+  on a simulated disk with failures, outside edits and two assessors.
+- A script runs the built program on 100,000 sightings, and on a paste of 800,000, and writes the
+  text report of each.
 
 ## The code
 
@@ -151,5 +172,5 @@ isn't complete, provided that the measured area doesn't fall.
 | sighting, grid, hull, survey | Coordinates, squares and the enclosing range |
 | evidence | How your range and squares combine with what's seen |
 | assessment, findings, report | What was entered, what follows from it, and that in words |
-| file_format, storage, main | The saved file, and starting and stopping |
+| file_format, text_report, storage, main | The saved file and the text report, and starting and stopping |
 | app, notice, view, *_page, result_panel, range_map | The interface |
