@@ -98,33 +98,33 @@ range.
   one too, unless a seen figure stands in for it.
 - The result always follows from what's entered now, with each figure reaching its own fact.
 - The squares seen are the number of different squares with a sighting, so a repeat doesn't change
-  them. The range seen is its measured area, or 4 km² for each square if that's more. With no
-  sightings, neither is known.
+  them. The range seen is the area measured around the sightings, or 4 km² for each square if that's
+  more. With no sightings, neither is known.
 - The range and the squares used follow the rule in NOTES.md. They're never less than what's seen,
   and never outside your own low and high figures.
 - Adding, editing or deleting sightings, and marking the survey, alter no figure that you typed.
 - The form never holds a contradiction, whether from a change or a file. Deleting a sighting,
   marking the survey and `=` are refused exactly if they'd cause one. A refusal leaves the
   assessment, the notice and the steps to undo as they were, and a prompt keeps its text.
-- The program writes files in two places, one for the assessment and one for the text report. What
-  it gives the first to write is JSON with everything that was entered (your own figures, and not
-  those used), the best category and the span, a line for each criterion met, the most severe first,
-  and a line for each unknown, in order. Each entry is read back from its own place, and one that an
-  older file lacks is read as blank.
+- The JSON that's made for saving has everything that you entered, with your own figures and not
+  those used. It also has the best category, the span, each criterion met (the most severe first)
+  and each unknown, in order.
+- Each entry is read back into its own field, and one that an older file lacks is read as blank.
 
 **The text report:**
 
-- It's made from the assessment as it stands. Its lines have the best category and the span, and end
-  with exactly the unknowns and the citations that are worked out for the Report page. Joining those
-  lines into a file, and that the screen draws the same words, is only tested.
+- It's made from the assessment as it stands, with the same best category, span, unknowns and
+  citations that are worked out for the Report page. Joining its lines into one text is only tested.
 - Its text is the same wherever the sightings were, so long as they give the same count, range and
   number of squares.
-- Writing it changes no file but the one that's named for it, and it counts as written only if that
-  write succeeded. Choosing the name is only tested.
+- It's written to just one file, and counts as written only if that write succeeded.
 
-**A notice is set** by every change that leaves fewer criteria or sightings or blanks the name or a
-figure, by every undo, and by `=` when it changes something. An entry, `=` or an undo that changes
-nothing leaves the notice as it was. What it says, and that it's on the screen, is only tested.
+**Files** are changed only by saving the assessment and by writing the text report.
+
+**A notice is set** by every undo, and by `=` when it changes something. An entry, `=` or an undo
+that changes nothing leaves the notice as it was. A deletion or a blanking also sets one as it's
+recorded, but it's only tested that each such key ends with that notice showing. The words of every
+notice are only tested too.
 
 **Narrowing that's accepted never widens the span,** whether you raise a low figure, lower a high
 one, fill in a blank or mark the survey as complete. Nor does adding sightings to a survey that
@@ -139,6 +139,9 @@ isn't complete, provided that the measured area doesn't fall.
   read from text and written as text.
 - They begin once the keys or a paste have chosen a field and given it its text, and end before the
   screen is drawn or the disk written.
+- So they don't say which file is saved or written, that the text reaches it unchanged, or that
+  what was there before was safe to replace. Those are only tested, and package.stet doesn't limit
+  which files the program may change.
 - They say nothing of a call that panics. A few conditions are checked as the program runs, such as
   that a selected row exists. If one fails while a key is handled, that key is undone.
 
@@ -159,7 +162,8 @@ isn't complete, provided that the measured area doesn't fall.
   full disk, outside edits and two assessors on one file.
 - The text report's species and figures, which are compared with the plain sheet too. That only `w`
   writes it, what the screen then says, and that it replaces nothing but its own unchanged report,
-  on a simulated disk with failures, outside edits and two assessors.
+  on a simulated disk with failures, outside edits and two assessors. Those tests miss a bug: `w`
+  can replace another assessment's report that has the same file name (see REVIEWS.md).
 - A script runs the built program on 100,000 sightings, and on a paste of 800,000, and writes the
   text report of each.
 
