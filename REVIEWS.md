@@ -57,3 +57,61 @@ I saw each of these. An owner could fairly have wanted them, but each could hurt
   NOTES.md says that they aren't checked against each other.
 
 The four limits that NOTES.md lists as accepted all happen as it describes.
+
+## 2027-01-07, at 4a0d09a
+
+One new bug, which loses saved work. The bug above is still open, since the code hasn't changed.
+
+### What I tried
+I looked where the first review didn't, with the built program.
+
+- Two windows on one file, going on after one of them says "Not saved".
+- 300 generated files from two earlier builds (6117c0e and 35bdce5). Each opened, and was left the
+  same, byte for byte.
+- 1,200 ranges against a separate model: sightings on regular grids, and in rings that nearly fill a
+  hemisphere. All agreed, and none was slow.
+- 250 runs of 300 random keys, pastes and resizes, from 1 by 1 to 500 by 200. None panicked, and
+  each file opened again unchanged.
+- Saving 1,500,000 sightings and opening them again. Correcting a refused list in its prompt, pastes
+  with invisible characters or bytes that aren't UTF-8, and oddly written criteria.
+- A file that's renamed or deleted while open, or is too large to save. File permissions, which are
+  kept. Ctrl-Z, and closing the terminal while it's suspended.
+
+### Bug: a window that says "Not saved" overwrites another window's saved changes
+**Input,** in an empty folder, with a second's pause after each step:
+1. Run `tmp/main frog.json`. Type `Frog`, 200, 900 and 1200, with Enter after each, then `q`.
+2. Run `tmp/main frog.json` in two terminals, A and B. In each, press Down and Right, to reach the
+   best population.
+3. In A, type 800 and Enter. It's saved.
+4. In B, type 240 and Enter. It rightly says "Not saved: something else has changed the file".
+5. That was the wrong window, so press `u` in B. It's back at 900, and still says "Not saved".
+6. In A, press Left, and type 240 and Enter.
+7. Press `q` in both.
+
+**Right answer:** frog.json has A's 240 and `Endangered (EN) under D`. B goes on saying "Not saved",
+and at `q` prints its assessment and exits with code 1. Rule 7 says that nobody else's changes are
+overwritten, and NOTES.md says "A file that something else has changed isn't overwritten".
+
+**What it did:** after step 6, with no key pressed in B, frog.json went back to 900 and
+`Vulnerable (VU) under D`. A showed 240, EN and "Saved", and B showed "Saved" too. Both exited with
+code 0 and printed nothing, so A's work was lost without a warning. It happened three times of three.
+
+- It doesn't need the undo. With 700 in steps 4 and 6, and 600 typed over it in B at step 5, the file
+  ended with 600. With 750 in step 6, A's change was kept.
+- It loses sightings too. Both windows open a file with `1, 1`. A adds `2, 2`. B adds `3, 3` and
+  undoes it. A edits its `2, 2` to `3, 3`, and the file is left with only `1, 1`.
+
+### For the owner to decide
+I saw each of these. An owner could fairly have wanted them, but each could hurt a user.
+
+- **One coordinate with a decimal comma becomes a place.** `-18,93`, a latitude with no longitude,
+  is added as 18° S, 93° E. With the ticket's three sightings, that takes the range from 181 to
+  51,551 km². It follows NOTES.md's rule for columns, and a pasted column of them is accepted too.
+- **It still says "Saved" once its file has gone.** Delete frog.json while it's open, and press `q`
+  without another change. It exits with code 0, and doesn't save or print the only copy that's left.
+- **A long refused list is hard to correct.** Paste a spreadsheet's columns with their heading. The
+  prompt says "Line 1", but shows the last six lines with no numbers. Page Up, Home and Ctrl-Home
+  don't go to the top, so it takes one Up for each line, or Esc and a new paste.
+- **Ctrl-Z within half a second of a change leaves it unsaved** for as long as the program is
+  suspended, though NOTES.md says "within about half a second". It's saved after `fg`, or when the
+  terminal is closed.
