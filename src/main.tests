@@ -9,7 +9,9 @@ import ./sighting
 
 const down = "\x1b[B"
 const up = "\x1b[A"
+const left = "\x1b[D"
 const right = "\x1b[C"
+const clear_line = "\x15"
 const escape = "\x1b"
 const three_sightings = "-18.93, 48.41\r-18.80, 48.50\r-19.00, 48.60"
 const leave_full_screen = "\x1b[?1049l"
@@ -502,5 +504,50 @@ test "whatever fails, the report is the old or the new one, and the new one if i
 
     after = read_file("frog.txt") else panic("it was lost")
     expect (after == before and not is_said_written) or after == write_as_text(start(), "")
+  })
+}
+
+fn save_the_frog() {
+  population = Estimate { low: 200, best: 900, high: 1200 }
+  write_file("frog.json", encode(App.new(Assessment { species: "Frog", population })))
+}
+
+// Returns the keys that enter a best population, from anywhere.
+fn best_population(amount: Int) -> Text { "f{up.repeat(6)}{down}{left.repeat(2)}{right}{amount}\r" }
+
+// Types the keys, and leaves time for a save.
+fn change(running: HostProcess, keys: Str) {
+  running.type_text(keys)
+  wait(1s)
+}
+
+test "a window that isn't saved doesn't overwrite a figure that it once tried to save"
+    with scenarios {
+  (amount, correction) = each((240, "u"), (700, best_population(600)), (240, ""))
+  on_a_machine(() => {
+    save_the_frog()
+    (a, b) = (start(), start())
+    change(a, best_population(800))
+    change(b, best_population(amount))
+    change(b, correction)
+    change(a, best_population(amount))
+    expect screen(a).contains("Saved") and screen(b).contains("Not saved")
+    expect quit(a) == 0 and quit(b) == 1 and b.terminal_output().contains(`"species": "Frog"`)
+    expect saved().population.best == amount
+    expect read_file("frog.json") is some(text)
+      and text.contains("Endangered (EN) under D") == (amount == 240)
+  })
+}
+
+test "a window that isn't saved doesn't take away another's sighting" with scenarios {
+  on_a_machine(() => {
+    write_file("frog.json", encode(App.new(Assessment { sightings: sighting.parse_lines("1, 1") })))
+    (a, b) = (start(), start())
+    change(a, "sa2, 2\r")
+    change(b, "sa3, 3\r")
+    change(b, "u")
+    change(a, "\r{clear_line}3, 3\r")
+    expect quit(a) == 0 and quit(b) == 1
+    expect saved().sightings == sighting.parse_lines("1, 1\n3, 3")
   })
 }
