@@ -123,3 +123,45 @@ test "a report that fails at any step leaves a whole one, and can be written aga
   Disk.restart(each(0..3))
   expect has_report("third\n")
 }
+
+// There are few versions, so that windows often try to write the same one.
+type Version = Int where 0 <= it <= 2
+type Window = Int where 0 <= it <= 1
+type DiskStep = Int where 0 <= it <= 7
+
+type Event = save(Window, Version, failing_at: DiskStep?) | reopen(Window) | edit_by_hand(Version)
+
+type Events = List<Event> where it.size <= 20
+
+test "a save replaces just what its window last read or wrote, whoever saves and whatever fails" (
+  events: Events,
+) {
+  io.save(file, "0")
+  var windows = List.filled(2, read(file).1), last_seen: List<Text> = ["0", "0"]
+  for event in events {
+    before = io.read_text(file)
+    match event {
+      :edit_by_hand(version) => io.save(file, "{version}")
+      :reopen(at) => (windows[at], last_seen[at]) = (read(file).1, before)
+      :save(at, version, failing_at) => {
+        Fs.failing_changes = if failing_at is some(step) { [step] } else { [] }
+        is_saved = {
+          save(file, edit windows[at], "{version}")
+          true
+        } catch _ {
+          false
+        }
+
+        Fs.failing_changes = []
+        after = io.read_text(file)
+        if before == last_seen[at] {
+          expect is_saved or failing_at is not none
+          expect after == "{version}" or (after == before and not is_saved)
+          last_seen[at] = after
+        } else {
+          expect after == before and not is_saved
+        }
+      }
+    }
+  }
+}
