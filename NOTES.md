@@ -18,7 +18,8 @@
 5. Repeated sightings in one grid square count as one square.
 6. My saved assessment cites the criteria met, and lists every unknown that could change the
    category.
-7. I get back what I saved, and nobody else's file or changes are overwritten.
+7. I get back what I saved, and nobody else's file or changes are overwritten. A save never replaces
+   anything that this window didn't read or write.
 8. Typing a name into a new form changes the name and nothing else.
 9. No key deletes, blanks or undoes anything without the screen saying what it was.
 10. A sighting is only ever made from a line with exactly two columns, neither of them blank.
@@ -89,8 +90,11 @@
 - Undo goes back 100 changes, within one run.
 - A change is saved within about half a second, and on the way out. A new file is created only by a
   change.
-- A save that fails is shown and tried again. A file that something else has changed isn't
-  overwritten. If the last save fails, the assessment is printed instead, and the exit code is 1.
+- A save that fails is shown and tried again. If the last save fails, the assessment is printed
+  instead, and the exit code is 1.
+- A window with a change to save says "Not saved" for as long as the file differs from what it last
+  read or saved, even if the file has the very same change. A save that failed counts as saved only
+  if the file can be read straight afterwards, and has it.
 - A file that isn't a valid assessment, or has a contradiction, is refused and left alone. In one
   that was edited by hand, the report is worked out afresh and saved.
 - A file from before the range, the squares and the locations were typed opens with those blank, and

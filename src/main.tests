@@ -1,4 +1,5 @@
 // These tests run the real main on a simulated machine, where waiting takes no time.
+import sim
 import tasks
 import extra/tui
 import server/scenarios {
@@ -549,5 +550,25 @@ test "a window that isn't saved doesn't take away another's sighting" with scena
     change(a, "\r{clear_line}3, 3\r")
     expect quit(a) == 0 and quit(b) == 1
     expect saved().sightings == sighting.parse_lines("1, 1\n3, 3")
+  })
+}
+
+test "a save that a signal cuts short isn't mistaken for someone else's change" with scenarios {
+  on_a_machine(() => {
+    save_the_frog()
+    running = start()
+    operation = each(1..=40)
+    (_, signaled) = sim.pause_at_file_operation(
+      operation,
+      1m,
+      () => change(running, best_population(240)),
+      _ => running.signal(:term),
+    )
+
+    if operation == 40 { expect signaled is none }  // So no operation was left out.
+    if signaled is none { return }
+
+    expect running.wait_for_exit(10s) == 143 and saved().population.best == 240
+    expect not running.terminal_output().contains(`"species"`)
   })
 }

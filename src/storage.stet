@@ -15,36 +15,42 @@ pub StorageError is Shown {
   }
 }
 
-// The hashes of what the file may hold if nobody else has changed it. There's more than one after a
-// save that failed, since that may still have replaced the file.
-pub type Ownership { hashes: Set<[u8; 32]> }
+// The hash of what this run last read from the file or wrote to it, if there was anything.
+pub type Ownership { hash: [u8; 32]? }
 
 // Returns the file's contents, or none if it doesn't exist yet.
 pub fn read(path: Path) -> (List<u8>?, Ownership) {
   contents = io.read(path) catch e {
-    if e.reason is :missing { return (none, Ownership { hashes: Set() }) }
+    if e.reason is :missing { return (none, Ownership { hash: none }) }
     fail StorageError.io(e)
   }
 
   hash = sha256.sha256(contents)
-  (contents, Ownership { hashes: Set.of([hash]) })
+  (contents, Ownership { hash })
 }
 
-// Replaces the file all at once, unless it holds something that this run didn't read or write.
+// Replaces the file all at once, unless it holds something that this run didn't last read or write.
 pub fn save(path: Path, edit ownership: Ownership, contents: Str) {
-  hash = sha256.sha256(contents)
-  _ = ownership.hashes.add(hash)
+  var was_tried = false
   io.update(path, wait: 2s, existing => {
-    if existing is some(bytes) and not ownership.hashes.has(sha256.sha256(bytes)) {
+    if existing is some(bytes) and ownership.hash != sha256.sha256(bytes) {
       fail StorageError.changed_elsewhere
     }
 
+    was_tried = true
     copy contents.bytes
   }) catch io.Error(e) {
+    if was_tried and is_written(path, contents) { ownership.hash = sha256.sha256(contents) }
     fail StorageError.io(e)
   }
 
-  ownership.hashes = Set.of([hash])
+  ownership.hash = sha256.sha256(contents)
+}
+
+// A write that failed, or that a signal cut short, may still have replaced the file. If it can't be
+// read to find out, it has to count as someone else's.
+fn is_written(path: Path, contents: [u8]) -> Bool {
+  (as_cleanup(() => io.read(path)) == contents) catch _ { false }
 }
 
 pub type ReportError = io(io.Error) | is_assessment(Path) | taken(Path)

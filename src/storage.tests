@@ -29,6 +29,17 @@ test "someone else's change is kept, even if it puts back what this run saved ea
   expect io.read_text(file) == theirs
 }
 
+test "what a full disk kept out isn't this run's when someone else saves it" {
+  io.save(file, "opened")
+  var ownership = read(file).1
+  Fs.free_bytes = 0
+  expect save(file, edit ownership, "second") fails :io(_)
+  Fs.free_bytes = 1 << 20
+
+  io.save(file, "second")
+  expect save(file, edit ownership, "third") fails :changed_elsewhere
+}
+
 test "a file that can't be read isn't taken for a new one" {
   io.save(file, "private")
   Fs.denied = ["frog.json"]
