@@ -572,3 +572,26 @@ test "a save that a signal cuts short isn't mistaken for someone else's change" 
     expect not running.terminal_output().contains(`"species"`)
   })
 }
+
+const changed_elsewhere = "The report wasn't written: something else has changed the assessment"
+
+// Returns the keys that make the population 10, 10 and 10.
+fn ten_left() -> Text { "f{up.repeat(6)}{down}{left.repeat(2)}10\r10\r10\r" }
+
+test "a forgotten window writes no report, and says why" with scenarios {
+  on_a_machine(() => {
+    save_the_frog()
+    (a, b) = (start(), start())
+    change(a, ten_left())
+    press(b, "rw", changed_elsewhere)
+    expect read_file("frog.txt") is none
+
+    report = write_as_text(a, "")
+    expect report.contains("Critically Endangered (CR) under D")
+    assessment = read_file("frog.json")
+    change(b, down)
+    press(b, "w", changed_elsewhere)
+    expect quit(a) == 0 and quit(b) == 0
+    expect read_file("frog.txt") == report and read_file("frog.json") == assessment
+  })
+}
