@@ -595,3 +595,60 @@ test "a forgotten window writes no report, and says why" with scenarios {
     expect read_file("frog.txt") == report and read_file("frog.json") == assessment
   })
 }
+
+type Window = Int where 0 <= it <= 1
+type Hundreds = Int where 8 <= it <= 9
+
+type Event = enter(Window, Hundreds) | write_report(Window) | reopen(Window) | edit_by_hand
+type Events = List<Event> where it.size <= 10
+
+// A window's best population, and the one that it last read or saved.
+data Held { shown: Int, seen: Int, is_unsaved: Bool = false }
+
+test "whatever two windows do, neither loses the other's work or reports on an old file" (
+  events: Events,
+) with scenarios {
+  on_a_machine(() => {
+    save_the_frog()
+    var windows = [start(), start()], held = [Held { shown: 900, seen: 900 }; 2], in_file = 900
+    for number, event in events {
+      match event {
+        :enter(at, hundreds) => {
+          change(windows[at], best_population(hundreds * 100))
+          if held[at].shown != hundreds * 100 {
+            held[at] = Held { ..held[at], shown: hundreds * 100, is_unsaved: true }
+          }
+        }
+        :write_report(at) => if held[at].seen == in_file {
+          expect write_as_text(windows[at], "").contains("; best {in_file};")
+        } else {
+          before = (read_file("frog.json"), read_file("frog.txt"))
+          press(windows[at], "rw", changed_elsewhere)
+          expect (read_file("frog.json"), read_file("frog.txt")) == before
+        }
+        :reopen(at) => {
+          expect quit(windows[at]) == if held[at].is_unsaved { 1 } else { 0 }
+          (windows[at], held[at]) = (start(), Held { shown: in_file, seen: in_file })
+        }
+        :edit_by_hand => {
+          text = read_file("frog.json") else panic("it was lost")
+          write_file("frog.json", text.replace("{in_file}", "{300 + number}"))
+          in_file = 300 + number
+        }
+      }
+
+      // A key takes away any message, and a save that was refused has time to be tried again.
+      for running in windows { change(running, "f") }
+      for at, edit window in held {
+        if window.is_unsaved and window.seen == in_file {
+          in_file = window.shown
+          window = Held { shown: in_file, seen: in_file }
+        }
+
+        expect screen(windows[at]).contains("Not saved") == window.is_unsaved
+      }
+
+      expect saved().population.best == in_file
+    }
+  })
+}
