@@ -102,6 +102,8 @@
   wrong, which rule 6 doesn't allow.
 - Only `w` on the Report page writes the text report. That isn't a step to undo, and doesn't create
   a new assessment's file.
+- `w` writes nothing while the assessment's file holds a change that something else made, or can't
+  be read. A file that has been deleted doesn't stop it.
 - The text report is beside the assessment, with .txt in place of its name's last ending, or added
   if it has none. A dot that begins a name isn't an ending, so `.frog` gives `.frog.txt`.
 - It has the species, the result, my figures, the survey with what's seen and used, the unknowns and

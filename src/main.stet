@@ -75,18 +75,23 @@ fn autosave(path: Path, edit state: State) {
 }
 
 // A failure is only shown, since the assessor can go on working and press w again.
-fn write_report(file: Setting, app: App) -> Export {
+fn write_report(file: Setting, state: State) -> Export {
   claim before storage.save_report(_, _, text) {
-    text == text_report.write(app.assessment, app.findings)
+    text == text_report.write(state.app.assessment, state.app.findings)
+      and storage.check_unchanged returned _
   }
 
-  claim never uses files except [storage.save_report]
+  claim never uses files except [files.read, storage.save_report]
   claim (result is :written(_)) == (storage.save_report returned _)
 
   name = file.with_extension("txt") else return :failed("the assessment has no file name")
-  storage.save_report("{name}", "{file}", text_report.write(app.assessment, app.findings)) catch e {
+  storage.check_unchanged("{file}", state.ownership) catch e {
+    if e is :changed_elsewhere { return :failed("something else has changed the assessment") }
     return :failed("{e}")
   }
+
+  text = text_report.write(state.app.assessment, state.app.findings)
+  storage.save_report("{name}", "{file}", text) catch e { return :failed("{e}") }
 
   :written("{name}")
 }
@@ -101,7 +106,7 @@ fn run(file: Setting) -> ui.Ending {
   (ending, received) = terminal.full_screen(time_to_stop, screen => with ScreenIo = screen.io() {
     ui.run(edit state, options, (edit draft, edit provider) => with ui.View = edit provider {
       view.show(edit draft.app)
-      if draft.app.export is :wanted { draft.app.export = write_report(file, draft.app) }
+      if draft.app.export is :wanted { draft.app.export = write_report(file, draft) }
       autosave(path, edit draft)
     })
   }) catch e {

@@ -482,11 +482,11 @@ test "two assessors who write the report at once leave one whole report" with sc
     for at, running in runs { running.type_text("{names[at]}\rrw") }
     for running in runs { press(running, "", "The report was written") }
 
-    left_behind = read_file("frog.txt")
-    expect runs.any(running => {
-      press(running, "f", "Your figures")
-      write_as_text(running, "") == left_behind
-    })
+    // Only one of the two can save, and so report again. Each is compared with a run by itself.
+    left_behind = read_file("frog.txt") else panic("it wasn't written")
+    expect names.any(
+      name => write_as_text(start("{name}.json"), "{name}\r", "{name}.txt") == left_behind
+    )
   })
 }
 
@@ -650,5 +650,26 @@ test "whatever two windows do, neither loses the other's work or reports on an o
 
       expect saved().population.best == in_file
     }
+  })
+}
+
+test "w writes nothing if it can't read the assessment's file to check it" with scenarios {
+  on_a_machine(() => {
+    save_the_frog()
+    running = start()
+    main_host().edit_disk(disk => disk.denied = ["frog.json"])
+    press(running, "rw", `The report wasn't written: "frog.json": `)
+    expect read_file("frog.txt") is none
+  })
+}
+
+test "w doesn't bring back an assessment that was deleted while open" with scenarios {
+  on_a_machine(() => {
+    save_the_frog()
+    running = start()
+    scenarios.remove_file("frog.json")
+    expect write_as_text(running, "").starts_with("Species: Frog\n")
+    wait(1s)
+    expect quit(running) == 0 and names_in_folder() == ["frog.txt"]
   })
 }

@@ -18,6 +18,12 @@ pub StorageError is Shown {
 // The hash of what this run last read from the file or wrote to it, if there was anything.
 pub type Ownership { hash: [u8; 32]? }
 
+// A file that has gone holds nobody else's work.
+fn Ownership.covers(self, contents: [u8]?) -> Bool {
+  bytes = contents else return true
+  @hash == sha256.sha256(bytes)
+}
+
 // Returns the file's contents, or none if it doesn't exist yet.
 pub fn read(path: Path) -> (List<u8>?, Ownership) {
   contents = io.read(path) catch e {
@@ -29,14 +35,16 @@ pub fn read(path: Path) -> (List<u8>?, Ownership) {
   (contents, Ownership { hash })
 }
 
+// Fails if the file holds something that this run didn't last read or write.
+pub fn check_unchanged(path: Path, ownership: Ownership) {
+  if not ownership.covers(read(path).0) { fail StorageError.changed_elsewhere }
+}
+
 // Replaces the file all at once, unless it holds something that this run didn't last read or write.
 pub fn save(path: Path, edit ownership: Ownership, contents: Str) {
   var was_tried = false
   io.update(path, wait: 2s, existing => {
-    if existing is some(bytes) and ownership.hash != sha256.sha256(bytes) {
-      fail StorageError.changed_elsewhere
-    }
-
+    if not ownership.covers(existing) { fail StorageError.changed_elsewhere }
     was_tried = true
     copy contents.bytes
   }) catch io.Error(e) {
