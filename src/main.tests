@@ -673,3 +673,76 @@ test "w doesn't bring back an assessment that was deleted while open" with scena
     expect quit(running) == 0 and names_in_folder() == ["frog.txt"]
   })
 }
+
+const not_mine = "was edited, or isn't"
+
+fn contents_of(name: Str) -> Text { read_file(name) else panic("there's no {name}") }
+
+fn move_file(from: Str, to: Str) {
+  write_file(to, contents_of(from))
+  scenarios.remove_file(from)
+}
+
+fn expect_kept_until_moved(running: HostProcess, name: Str) {
+  theirs = contents_of(name)
+  press(running, "rw", `The report wasn't written: "` + name + `" ` + not_mine)
+  expect contents_of(name) == theirs
+
+  move_file(name, "theirs.txt")
+  _ = write_as_text(running, "", name)
+}
+
+test "another species' report in my report's place is kept" with scenarios {
+  on_a_machine(() => {
+    save_the_frog()
+    _ = write_as_text(start("toad.json"), "Toad\r", "toad.txt")
+    move_file("toad.txt", "frog.txt")
+    expect_kept_until_moved(start(), "frog.txt")
+  })
+}
+
+test "the report of a copy of my assessment is kept" with scenarios {
+  on_a_machine(() => {
+    save_the_frog()
+    mine = start()
+    _ = write_as_text(mine, "")
+    write_file("hers/frog.json", contents_of("frog.json"))
+    write_file("frog.txt", write_as_text(start("hers/frog.json"), ten_left(), "hers/frog.txt"))
+    expect_kept_until_moved(if each(true, false) { mine } else { start() }, "frog.txt")
+  })
+}
+
+test "the report of an earlier assessment.json is kept" with scenarios {
+  on_a_machine(() => {
+    frog = start("")
+    _ = write_as_text(frog, "Frog\r", "assessment.txt")
+    expect quit(frog) == 0
+    move_file("assessment.json", "frog.json")
+
+    toad = start("")
+    change(toad, "Toad\r")
+    expect_kept_until_moved(toad, "assessment.txt")
+  })
+}
+
+// The program wrote these two before an assessment kept a record of its last report.
+const unrecorded_file: [u8] = embed "samples/unrecorded.json"
+const unrecorded_report: [u8] = embed "samples/unrecorded.txt"
+
+test "a report that its assessment has no record of is kept, and opening rewrites neither"
+    with scenarios {
+  on_a_machine(() => {
+    write_file("frog.json", unrecorded_file)
+    write_file("frog.txt", unrecorded_report)
+    opened = start()
+    wait(1s)
+    expect quit(opened) == 0 and contents_of("frog.json").bytes == unrecorded_file
+    expect contents_of("frog.txt").bytes == unrecorded_report
+
+    running = start()
+    change(running, best_population(each(240, 900)))
+    expect_kept_until_moved(running, "frog.txt")
+    expect quit(running) == 0
+    _ = write_as_text(start(), "")
+  })
+}
