@@ -599,18 +599,24 @@ test "a forgotten window writes no report, and says why" with scenarios {
 type Window = Int where 0 <= it <= 1
 type Hundreds = Int where 8 <= it <= 9
 
-type Event = enter(Window, Hundreds) | write_report(Window) | reopen(Window) | edit_by_hand
-type Events = List<Event> where it.size <= 10
+// What's left in the report's place before w: a colleague's, or any that has been written here.
+type InPlace = as_it_was | nothing | report(which: u8)
+
+type Event = enter(Window, Hundreds) | write_report(Window, InPlace) | reopen(Window) | edit_by_hand
 
 // A window's best population, and the one that it last read or saved.
 data Held { shown: Int, seen: Int, is_unsaved: Bool = false }
 
-test "whatever two windows do, neither loses the other's work or reports on an old file" (
-  events: Events,
+test "whatever two windows do, no work or report is lost, and no old file is reported on" (
+  events: [Event; 20],
 ) with scenarios {
   on_a_machine(() => {
     save_the_frog()
     var windows = [start(), start()], held = [Held { shown: 900, seen: 900 }; 2], in_file = 900
+
+    write_file("hers/frog.json", contents_of("frog.json"))
+    var reports: List<Text> = [write_as_text(start("hers/frog.json"), ten_left(), "hers/frog.txt")]
+    var last_written: Text? = none
     for number, event in events {
       match event {
         :enter(at, hundreds) => {
@@ -619,20 +625,29 @@ test "whatever two windows do, neither loses the other's work or reports on an o
             held[at] = Held { ..held[at], shown: hundreds * 100, is_unsaved: true }
           }
         }
-        :write_report(at) => if held[at].seen == in_file {
-          expect write_as_text(windows[at], "").contains("; best {in_file};")
-        } else {
-          before = (read_file("frog.json"), read_file("frog.txt"))
-          press(windows[at], "rw", changed_elsewhere)
-          expect (read_file("frog.json"), read_file("frog.txt")) == before
+        :write_report(at, in_place) => {
+          if in_place is :nothing { scenarios.remove_file("frog.txt") }
+          if in_place is :report(which) { write_file("frog.txt", reports[which % reports.size]) }
+
+          (assessment, report) = (read_file("frog.json"), read_file("frog.txt"))
+          is_current = held[at].seen == in_file
+          if is_current and (report is none or report == last_written) {
+            written = write_as_text(windows[at], "")
+            expect written.contains("; best {in_file};")
+            reports.push(written)
+            last_written = written
+          } else {
+            press(windows[at], "rw", if is_current { not_mine } else { changed_elsewhere })
+            expect read_file("frog.json") == assessment and read_file("frog.txt") == report
+          }
         }
         :reopen(at) => {
           expect quit(windows[at]) == if held[at].is_unsaved { 1 } else { 0 }
           (windows[at], held[at]) = (start(), Held { shown: in_file, seen: in_file })
         }
         :edit_by_hand => {
-          text = read_file("frog.json") else panic("it was lost")
-          write_file("frog.json", text.replace("{in_file}", "{300 + number}"))
+          text = contents_of("frog.json").replace("\"{in_file}\"", "\"{300 + number}\"")
+          write_file("frog.json", text)
           in_file = 300 + number
         }
       }
