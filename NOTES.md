@@ -1,10 +1,10 @@
 # Notes
 
 ## Open questions about the spec
-- Should `w` offer to replace a .txt file that it didn't write, or a report that has been edited?
-  Rule 7 forbids overwriting those, so for now it refuses, and I have to move the file myself.
-- Should `w` look for a place in the species' name or a criterion's code? Those are my own words,
-  and no search could find every way of writing a place, so for now they're written as I typed them.
+- Should a window with no change of its own say that the file has changed? I took "Not saved" to be
+  about my own work, so it goes on saying "Saved", and finds out at its next change or `w`.
+- Should a window that says "Not saved" wait for a key once the file is again what it last read, as
+  when the other window undoes its change? For now it saves by itself, and replaces that.
 
 ## Rules that must always hold
 1. A blank is unknown, never zero. It neither meets a criterion nor rules one out.
@@ -31,6 +31,8 @@
 14. The text report has the same result, unknowns and citations as the screen had when I pressed
     `w`.
 15. The text report never has a sighting's coordinates, or the number of its grid square.
+16. `w` never replaces anything but this assessment's last report.
+17. Every file that an earlier version saved still opens, and opening it doesn't rewrite it.
 
 ## Other rules
 - A new assessment starts with a simplified set of criteria, after the IUCN Red List's A2, B1, B2,
@@ -109,9 +111,15 @@
 - It has the species, the result, my figures, the survey with what's seen and used, the unknowns and
   the criteria met, in that order. With no sightings, the range and squares seen are "unknown".
 - Nothing in it is wrapped or cut. A control character in a name or a code becomes a space.
-- Its last line is a checksum, by which `w` knows this assessment's report, from any run, if nobody
-  has changed it. `w` replaces nothing else: not a link, the report of `frog.bak` from `frog.json`,
-  or an assessment that's itself named .txt. It doesn't make a missing folder.
+- The name and the codes are written as typed, even with a place in them.
+- Its last line is a checksum, which `w` records in the assessment's file as `last_text_report`. It
+  replaces only the report with that checksum, unchanged even in its line endings, and never offers
+  to replace anything else: a link, an earlier report, the report of `frog.bak` from `frog.json`, or
+  an assessment that's itself named .txt. It doesn't make a missing folder.
+- That record isn't unsaved work. If there's no file, or it can't be written, the window remembers
+  its report, and records it with the next save or `w`, or on the way out if there's a file.
+- Another window's record doesn't count as a change to the file. This window takes it over, and can
+  still save and write the report.
 - After `w`, the screen names the file or says why it wasn't written. That takes the notice's place
   until the next key or paste. A report that fails isn't tried again, and doesn't alter the exit
   code.
@@ -123,6 +131,7 @@
 - Each fact varies separately, though more squares can force a larger range. So with
   `X EN squares < 100`, `Y VU range < 200` and one sighting, the squares are said to give "VU to EN
   by itself", though 100 squares would cover 400 km² and give LC. The span, LC to EN, is right.
+- A file that's deleted while open comes back only with a change, and Ctrl-Z can delay a save.
 - Work that can't be saved is only printed on the way out, so it's lost if the terminal is closed
   while "Not saved" is showing. The program writes no file but the one that it's given, and the text
   report.

@@ -25,6 +25,8 @@ data Saved {
   is_survey_complete: Bool,
   criteria: List<Text>,
   sightings: List<Text>,
+  // The checksum of the text report that this assessment last wrote, if it has written one.
+  last_text_report: Text?,
 }
 
 Saved is Json { is_saved = true }
@@ -63,7 +65,7 @@ spec fn has_figure(saved: Str, fact: Fact, figure: Amount?) -> Bool {
   if figure is some(amount) { saved == fact.format(amount) } else { saved == "" }
 }
 
-pub fn encode(entered: Assessment, found: Findings) -> Text {
+pub fn encode(entered: Assessment, found: Findings, last_report: Text? = none) -> Text {
   claim if Findings.of(entered) returns fresh and identical(found, fresh) {
     records(result, entered)
   }
@@ -79,11 +81,28 @@ pub fn encode(entered: Assessment, found: Findings) -> Text {
     is_survey_complete: entered.is_survey_complete,
     criteria: entered.criteria.map(rule => rule.text()),
     sightings: entered.sightings.map(seen => seen.text()),
+    last_text_report: last_report,
   }
 
   prove has_entries(saved, entered)
   prove saved.report.tells(found)
-  json.pretty(json.encode(saved)) + "\n"
+  saved.contents()
+}
+
+fn Saved.contents(self) -> Text { json.pretty(json.encode(self)) + "\n" }
+
+pub fn recorded_report(contents: [u8]) -> Text? {
+  json.decode_saved<Saved>(contents).last_text_report catch _ { none }
+}
+
+// Returns a file's contents with another record of the last text report, and all else as it was.
+pub fn with_last_report(contents: [u8], last_report: Text?) -> Text {
+  claim if succeeds {
+    json.decode_saved<Saved>(contents) returns saved
+      and json.means_as_saved(result, Saved { ..saved, last_text_report: last_report })
+  }
+
+  Saved { ..json.decode_saved<Saved>(contents), last_text_report: last_report }.contents()
 }
 
 fn write_estimate(fact: Fact, estimate: Estimate) -> SavedEstimate {
@@ -142,9 +161,9 @@ pub fn decode(contents: [u8]) -> Assessment {
 // Returns whether the file that `entered` was read from can be left as it is. One that was edited
 // by hand has to be written again, and so does an older one, but only if its report is wrong.
 pub fn is_up_to_date(contents: [u8], entered: Assessment, found: Findings) -> Bool {
-  if encode(entered, found).bytes == contents { return true }
-
   saved = json.decode_saved<Saved>(contents) catch _ { panic("it has been read once") }
+  if encode(entered, found, saved.last_text_report).bytes == contents { return true }
+
   is_older = saved.range_km2 is none and saved.squares is none and saved.locations is none
   is_older and saved.report == Report.of(found)
 }

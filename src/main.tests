@@ -381,6 +381,7 @@ test "the report of a blank form doesn't create the assessment's file" with scen
     running = start("")
     press(running, escape, "q quit")
     report = write_as_text(running, "", "assessment.txt")
+    expect write_as_text(running, "f", "assessment.txt") == report
     expect quit(running) == 0 and names_in_folder() == ["assessment.txt"]
     expect report.starts_with(
       "Species: unknown\nBest category: Data Deficient (DD)\nPlausible span: LC to CR\n"
@@ -475,18 +476,23 @@ test "the report is of the moment of w, however fast the next keys come" with sc
   })
 }
 
-test "two assessors who write the report at once leave one whole report" with scenarios {
+// Returns the report of an assessment with just this name, from a run by itself.
+fn report_of(species: Str) -> Text {
+  write_as_text(start("{species}.json"), "{species}\r", "{species}.txt")
+}
+
+test "of two assessors who write the report at once, one leaves it whole and the other is told"
+    with scenarios {
   on_a_machine(() => {
     runs = [start(), start()]
     names = ["Frog", "Toad"]
     for at, running in runs { running.type_text("{names[at]}\rrw") }
-    for running in runs { press(running, "", "The report was written") }
+    for running in runs { press(running, "", "The report was") }
 
-    // Only one of the two can save, and so report again. Each is compared with a run by itself.
-    left_behind = read_file("frog.txt") else panic("it wasn't written")
-    expect names.any(
-      name => write_as_text(start("{name}.json"), "{name}\r", "{name}.txt") == left_behind
-    )
+    winner = runs.find_where(running => screen(running).contains("was written"))
+      else panic("neither was written")
+    expect screen(runs[1 - winner]).contains(not_mine)
+    expect contents_of("frog.txt") == report_of(names[winner])
   })
 }
 
@@ -504,7 +510,8 @@ test "whatever fails, the report is the old or the new one, and the new one if i
     })
 
     after = read_file("frog.txt") else panic("it was lost")
-    expect (after == before and not is_said_written) or after == write_as_text(start(), "")
+    expect (after == before and not is_said_written) or after == report_of("Frogs")
+    expect saved().species == "Frogs"
   })
 }
 
@@ -654,13 +661,15 @@ test "whatever two windows do, no work or report is lost, and no old file is rep
 
       // A key takes away any message, and a save that was refused has time to be tried again.
       for running in windows { change(running, "f") }
-      for at, edit window in held {
-        if window.is_unsaved and window.seen == in_file {
-          in_file = window.shown
-          window = Held { shown: in_file, seen: in_file }
-        }
 
-        expect screen(windows[at]).contains("Not saved") == window.is_unsaved
+      // One window's save can put back what the other last saw, which then saves too.
+      while held.find_where(window => window.is_unsaved and window.seen == in_file) is some(at) {
+        in_file = held[at].shown
+        held[at] = Held { shown: in_file, seen: in_file }
+      }
+
+      for at, running in windows {
+        expect screen(running).contains("Not saved") == held[at].is_unsaved
       }
 
       expect saved().population.best == in_file
@@ -759,5 +768,89 @@ test "a report that its assessment has no record of is kept, and opening rewrite
     expect_kept_until_moved(running, "frog.txt")
     expect quit(running) == 0
     _ = write_as_text(start(), "")
+  })
+}
+
+test "a report from before there was a file is recorded with the first change" with scenarios {
+  on_a_machine(() => {
+    running = start()
+    press(running, escape, "q quit")
+    _ = write_as_text(running, "")
+    change(running, "fFrog\r")
+    running.signal(:kill)
+    expect write_as_text(start(), "").starts_with("Species: Frog\n")
+  })
+}
+
+test "w adds only its record to the file, and opening that doesn't rewrite it" with scenarios {
+  before = each(older_file, unrecorded_file).utf8_lossy()
+  on_a_machine(() => {
+    write_file("frog.json", before)
+    running = start()
+    checksum = write_as_text(running, "").cut_text("Checksum: ").1 else panic("it has none")
+    expect screen(running).contains("Saved") and not screen(running).contains("u undo")
+    after = before.replace("\n}", ",\n  \"last_text_report\": \"{checksum.trim()}\"\n}")
+    expect contents_of("frog.json") == after
+
+    again = start()
+    expect screen(again).contains("Saved") and quit(again) == 0
+    expect contents_of("frog.json") == after
+  })
+}
+
+test "a file that was edited by hand still knows its report" with scenarios {
+  on_a_machine(() => {
+    save_the_frog()
+    _ = write_as_text(start(), "")
+    write_file("frog.json", contents_of("frog.json").replace(`"900"`, `"240"`).replace("\n", ""))
+    expect quit(start()) == 0
+    expect write_as_text(start(), "").contains("Endangered (EN) under D")
+  })
+}
+
+test "failing to record the report isn't unsaved work, and is tried again on the way out"
+    with scenarios {
+  has_room_later = each(true, false)
+  on_a_machine(() => {
+    write_file("frog.json", unrecorded_file)
+    running = start()
+    for _ in 0..2 {
+      main_host().edit_disk(disk => disk.free_bytes = unrecorded_report.size + 100)
+      _ = write_as_text(running, "")
+      change(running, "f")
+      expect screen(running).contains("Saved") and contents_of("frog.json").bytes == unrecorded_file
+    }
+
+    if has_room_later { main_host().edit_disk(disk => disk.free_bytes = 1 << 20) }
+    expect quit(running) == 0 and not running.terminal_output().contains(`"species"`)
+    press(start(), "rw", if has_room_later { "The report was written" } else { not_mine })
+  })
+}
+
+test "only another window's record is taken over, and no change that comes with it" with scenarios {
+  (is_recorded, from, to) = each((true, `"900"`, `"240"`), (true, "\{", ""), (false, "\n", "\r\n"))
+  on_a_machine(() => {
+    save_the_frog()
+    running = start()
+    if is_recorded { _ = write_as_text(start(), "") }
+    theirs = contents_of("frog.json").replace(from, to)
+    write_file("frog.json", theirs)
+    press(running, "rw", changed_elsewhere)
+    press(running, best_population(800), "Not saved")
+    expect quit(running) == 1 and contents_of("frog.json") == theirs
+  })
+}
+
+test "another window's w, at any moment of my last save, doesn't cost me that save" with scenarios {
+  on_a_machine(() => {
+    save_the_frog()
+    (mine, other) = (start(), start())
+    simulate(only: [], () => {
+      other.type_text("rw")
+      mine.type_text("{best_population(240)}q")
+      expect mine.wait_for_exit(1m) == 0
+    })
+
+    expect quit(other) == 0 and saved().population.best == 240
   })
 }

@@ -19,7 +19,7 @@ pub StorageError is Shown {
 pub type Ownership { hash: [u8; 32]? }
 
 // A file that has gone holds nobody else's work.
-fn Ownership.covers(self, contents: [u8]?) -> Bool {
+pub fn Ownership.covers(self, contents: [u8]?) -> Bool {
   bytes = contents else return true
   @hash == sha256.sha256(bytes)
 }
@@ -35,16 +35,12 @@ pub fn read(path: Path) -> (List<u8>?, Ownership) {
   (contents, Ownership { hash })
 }
 
-// Fails if the file holds something that this run didn't last read or write.
-pub fn check_unchanged(path: Path, ownership: Ownership) {
-  if not ownership.covers(read(path).0) { fail StorageError.changed_elsewhere }
-}
-
 // Replaces the file all at once, unless it holds something that this run didn't last read or write.
-pub fn save(path: Path, edit ownership: Ownership, contents: Str) {
+pub fn save(path: Path, edit ownership: Ownership, contents: Str, may_create: Bool = true) {
   var was_tried = false
   io.update(path, wait: 2s, existing => {
     if not ownership.covers(existing) { fail StorageError.changed_elsewhere }
+    if existing is none and not may_create { fail io.error(path, :missing) }
     was_tried = true
     copy contents.bytes
   }) catch io.Error(e) {
@@ -73,15 +69,18 @@ pub ReportError is Shown {
   }
 }
 
-// Writes a report of the file `assessment` all at once. It replaces nothing but an earlier report
-// of that file which nobody has changed.
-pub fn save_report(path: Path, assessment: Path, text: Str) {
+// Writes a report of the file `assessment` all at once. It replaces nothing but the report whose
+// checksum is `last_report`, unchanged, and leaves the new one's there.
+pub fn save_report(path: Path, assessment: Path, edit last_report: Text?, text: Str) {
   claim never uses files except [files.read, io.update, io.remove]
   claim before io.update(target, _, _, _) { target.bytes == path.bytes }
   claim before io.remove(target, _) { target.bytes == path.bytes and io.update returned _ }
   claim if succeeds { io.update returned _ and io.remove never called }
 
   ending = ending_of(assessment)
+  new_report = checksum(text.bytes, ending)
+  contents = concat([text, last_line(new_report)])
+  var was_tried = false
   {
     if io.is_within(assessment, path) { fail ReportError.is_assessment(path) }
     if file_details.metadata(path, follow: false) is some(found) and found.kind is not :file {
@@ -89,8 +88,12 @@ pub fn save_report(path: Path, assessment: Path, text: Str) {
     }
 
     io.update(path, wait: 2s, existing => {
-      if existing is some(bytes) and not is_sealed(bytes, ending) { fail ReportError.taken(path) }
-      sealed(text.bytes, ending)
+      if existing is some(bytes) and not is_report(bytes, ending, last_report) {
+        fail ReportError.taken(path)
+      }
+
+      was_tried = true
+      contents
     })
 
     // On a disk that ignores case, frog.txt turns out to be the file of a new frog.TXT.
@@ -99,24 +102,26 @@ pub fn save_report(path: Path, assessment: Path, text: Str) {
       fail ReportError.is_assessment(path)
     }
   } catch io.Error(e) {
+    if was_tried and is_written(path, contents) { last_report = new_report }
     fail ReportError.io(e)
   }
+
+  last_report = new_report
 }
 
-// Assessments whose reports would have the same name differ only in this.
+// A copy such as frog.bak has the same last report as frog.json, and differs only in this.
 fn ending_of(assessment: Path) -> List<u8> {
   name = assessment.name() else return []
   copy (name.bytes.cut_last('.').1 else [])
 }
 
-// Adds a last line by which a later run can tell the report from any other file.
-fn sealed(text: [u8], ending: [u8]) -> List<u8> { concat([text, seal(text, ending)]) }
-
-fn seal(text: [u8], ending: [u8]) -> Text {
-  "\nChecksum: {codec.hex(sha256.sha256(concat([ending, "/", text]))[..8])}\n"
+fn checksum(text: [u8], ending: [u8]) -> Text {
+  codec.hex(sha256.sha256(concat([ending, "/", text]))[..8])
 }
 
-fn is_sealed(contents: [u8], ending: [u8]) -> Bool {
-  text_size = contents.size - seal([], ending).size
-  text_size >= 0 and sealed(contents[..text_size], ending) == contents
+fn last_line(sum: Str) -> Text { "\nChecksum: {sum}\n" }
+
+fn is_report(contents: [u8], ending: [u8], expected: Text?) -> Bool {
+  sum = expected else return false
+  contents.strip_suffix(last_line(sum)) is some(text) and checksum(text, ending) == sum
 }

@@ -40,6 +40,14 @@ test "what a full disk kept out isn't this run's when someone else saves it" {
   expect save(file, edit ownership, "third") fails :changed_elsewhere
 }
 
+test "a save that may not create the file doesn't bring it back" {
+  io.save(file, "opened")
+  var ownership = read(file).1
+  io.remove(file)
+  expect save(file, edit ownership, "second", may_create: false) fails :io(_)
+  expect not io.exists(file)
+}
+
 test "a file that can't be read isn't taken for a new one" {
   io.save(file, "private")
   Fs.denied = ["frog.json"]
@@ -57,27 +65,36 @@ const report: Path = "frog.txt"
 
 fn has_report(text: Str) -> Bool { io.read_text(report).starts_with("{text}\nChecksum: ") }
 
+// Returns the checksum of the report that it writes.
+fn write_over(take last_report: Text?, text: Str, assessment: Path = file) -> Text? {
+  var last = last_report
+  save_report(report, assessment, edit last, text)
+  last
+}
+
 test "a report replaces the one before it, and is the only file that's left" {
+  var last: Text? = none
   for text in ["a long first one\n", "second\n", "second\n"] {
-    save_report(report, file, text)
+    last = write_over(last, text)
     expect has_report(text) and io.list_names(".") == ["frog.txt"]
   }
 }
 
-test "a report that an earlier version of the program wrote is still known" {
+test "a report is known only by a record of its checksum, even if it's what would be written" {
   io.save(report, "first\n\nChecksum: 6c43edcb404a6f9b\n")
-  save_report(report, file, "second\n")
+  expect write_over(none, each("first\n", "second\n")) fails :taken(_)
+  _ = write_over("6c43edcb404a6f9b", "second\n")
   expect has_report("second\n")
 }
 
-test "a file that isn't a report is left alone" (theirs: List<u8>) {
+test "a file that isn't a report is left alone" (theirs: List<u8>, last: Text?) {
   io.save(report, theirs)
-  expect save_report(report, file, "mine\n") fails :taken(_)
+  expect write_over(last, "mine\n") fails :taken(_)
   expect io.read(report) == theirs
 }
 
 test "a report that was edited anywhere is left alone" {
-  save_report(report, file, "first\n")
+  last = write_over(none, "first\n")
   written = io.read(report)
   at = each(0..written.size)
   theirs = concat(match each(0..4) {
@@ -88,26 +105,28 @@ test "a report that was edited anywhere is left alone" {
   })
 
   io.save(report, theirs)
-  expect save_report(report, file, "second\n") fails :taken(_)
+  expect write_over(last, "second\n") fails :taken(_)
   expect io.read(report) == theirs
 }
 
 test "the report of another assessment with the same first name is left alone" {
-  save_report(report, each("frog.bak", "frog"), "theirs\n")
-  expect save_report(report, file, "mine\n") fails :taken(_)
+  // A copy of that assessment has the same record.
+  last = write_over(none, "theirs\n", each("frog.bak", "frog"))
+  expect write_over(last, "mine\n") fails :taken(_)
   expect has_report("theirs\n")
 }
 
 test "a report that was renamed along with its assessment is still known" {
-  save_report("assessment.txt", "assessment.json", "first\n")
+  var last: Text? = none
+  save_report("assessment.txt", "assessment.json", edit last, "first\n")
   io.rename("assessment.txt", report)
-  save_report(report, file, "second\n")
+  save_report(report, file, edit last, "second\n")
   expect has_report("second\n")
 }
 
 test "a report isn't written through a link" {
   file_details.make_symlink(each("elsewhere", "frog.json"), report)
-  expect save_report(report, file, "mine\n") fails
+  expect write_over(none, "mine\n") fails
   expect io.list_names(".") == ["frog.txt"] and io.stat(report) is none
 }
 
@@ -115,22 +134,22 @@ test "a report neither creates nor replaces the assessment's own file" {
   Fs.ignores_case = true
   file_details.make_symlink(report, "link.json")
   assessment: Path = each("frog.txt", "link.json", "frog.TXT")
-  expect save_report(report, assessment, "mine\n") fails :is_assessment(_)
+  expect write_over(none, "mine\n", assessment) fails :is_assessment(_)
   expect not io.exists(report)
 
   io.save(report, "saved")
-  expect save_report(report, assessment, "mine\n") fails :is_assessment(_) | :taken(_)
+  expect write_over(none, "mine\n", assessment) fails :is_assessment(_) | :taken(_)
   expect io.read_text(report) == "saved"
 }
 
 test "a report that fails at any step leaves a whole one, and can be written again" {
-  save_report(report, file, "first\n")
+  var last = write_over(none, "first\n")
   Fs.failing_changes = [each(0..8)]
-  save_report(report, file, "second\n") catch _ {}
+  save_report(report, file, edit last, "second\n") catch _ {}
   Fs.failing_changes = []
   expect has_report("first\n") or has_report("second\n")
 
-  save_report(report, file, "third\n")
+  save_report(report, file, edit last, "third\n")
   Disk.restart(each(0..3))
   expect has_report("third\n")
 }
