@@ -1,6 +1,8 @@
 # Notes
 
 ## Open questions about the spec
+- Should `u` stay on the Report page? It used to turn to the page of the change, where the `w` of
+  `r`, `w`, `u`, `w` would begin a figure. I asked for those keys to write two reports, so it stays.
 - Should a window with no change of its own say that the file has changed? I took "Not saved" to be
   about my own work, so it goes on saying "Saved", and finds out at its next change or `w`.
 - Should a window that says "Not saved" wait for a key once the file is again what it last read, as
@@ -89,7 +91,8 @@
   the survey's mark. Accepting an empty prompt over the name or a figure counts as blanking it.
 - A notice stays, on every page and while a prompt is open, until the assessment next changes. It
   hides nothing, is cut with "…" if it's longer than a line, and isn't saved.
-- Undo goes back 100 changes, within one run.
+- Undo goes back 100 changes, within one run. It turns to the page where the change was made, unless
+  it's pressed on the Report page.
 - A change is saved within about half a second, and on the way out. A new file is created only by a
   change.
 - A save that fails is shown and tried again. If the last save fails, the assessment is printed

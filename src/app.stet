@@ -133,14 +133,15 @@ pub fn App.has_unsaved_changes(self) -> Bool { @saving is :pending | :failed(_) 
 
 pub fn App.can_undo(self) -> Bool { not @past.is_empty() }
 
-// Goes back to the page where the change was made, so that the assessor sees what was undone.
+// Goes back to the page where the change was made, so that the assessor sees what was undone. The
+// Report page stays, so that w can follow.
 pub fn App.undo(edit self) {
   claim @assessment == ((old @past).items().last()?.assessment else old @assessment)
   claim @assessment == old @assessment or @has_unsaved_changes()
   claim if (old @past).is_empty() { @notice == old @notice } else { @notice is not none }
 
   version = @past.pop_back() else return
-  @page = version.page
+  if @page is not :report { @page = version.page }
   @notice = notice.of_undo(@assessment, version.assessment)
   @make_current(version.assessment) catch _ { panic("it was accepted before") }
 }

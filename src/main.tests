@@ -854,3 +854,24 @@ test "another window's w, at any moment of my last save, doesn't cost me that sa
     expect quit(other) == 0 and saved().population.best == 240
   })
 }
+
+test "my own report is replaced after a change, an undo, a new name and a new file name"
+    with scenarios {
+  on_a_machine(() => {
+    save_the_frog()
+    first = start()
+    expect write_as_text(first, "").contains("(VU)")
+    change(first, best_population(240))
+    expect write_as_text(first, "").contains("(EN)")
+    change(first, "uw")
+    expect contents_of("frog.txt").contains("(VU)") and quit(first) == 0
+
+    second = start()
+    expect write_as_text(second, "Tree frog\r")
+      .starts_with("Species: Tree frog\nBest category: Vulnerable (VU)")
+    expect quit(second) == 0
+
+    for ending in ["json", "txt"] { move_file("frog.{ending}", "tree.{ending}") }
+    expect write_as_text(start("tree.json"), "", "tree.txt").contains("(VU)")
+  })
+}
