@@ -875,3 +875,15 @@ test "my own report is replaced after a change, an undo, a new name and a new fi
     expect write_as_text(start("tree.json"), "", "tree.txt").contains("(VU)")
   })
 }
+
+test "a file with a sighting that was edited into one coordinate is refused, and left alone"
+    with scenarios {
+  entered = Assessment { sightings: sighting.parse_lines(three_sightings) }
+  on_a_machine(() => {
+    contents = encode(App.new(entered)).replace("-18.93, 48.41", "-18,93")
+    write_file("frog.json", contents)
+    result = run_command("frog.json")
+    expect result.exit_code == 1 and result.stderr.contains("sighting 1: Use a decimal point")
+    expect read_file("frog.json") == contents
+  })
+}

@@ -951,3 +951,24 @@ test "news of the text report takes the notice's place until the next key or pas
     == before.lines().map(row => if notice_on(row) is none { "{row.trim_end()}" } else { "{line}" })
   expect after_typing([each(up, down, left, "x", "r", escape, pasted("x"))], app).1 == before
 }
+
+test "one coordinate with a decimal comma is refused, and the range stays" {
+  line = each("", "  ") + each("-18,93", "7,48", "+7,48", "0,0") + each("", " ")
+  (app, text) = after_typing(["sa{line}\r"], with_three_sightings(Estimate {}))
+  expect app.findings.seen.range == 181 and app.prompt?.text == line
+  expect text.contains("Use a decimal point, or a space after the comma.")
+}
+
+test "a pair that can't be one coordinate is added" {
+  (line, place) = each(
+    ("7, 48", "7, 48"),
+    ("7 ,48", "7, 48"),
+    ("7;48", "7, 48"),
+    ("7 48", "7, 48"),
+    ("7,-48", "7, -48"),
+    ("7,48.41", "7, 48.41"),
+    ("7.5,48", "7.5, 48"),
+  )
+
+  expect sighting_texts(["sa{line}\r"]) == [place]
+}
