@@ -743,20 +743,49 @@ test "a sighting is only made from exactly two columns of one number each, howev
     else => false
   }
 
+  // 7,7 could be one coordinate with a decimal comma.
+  expect_read_as(line, if is_place and line != "7,7" { "7, 7" } else { none })
+}
+
+// Types the line, edits a sighting into it, pastes it and opens it from a file.
+fn expect_read_as(line: Text, place: Text?) {
   // The Tab key doesn't type a tab, so a line with one has to be pasted into the prompt.
   typed = if line.has('\t') { pasted(line) } else { line }
-  added: List<Text> = if is_place { ["7, 7"] } else { [] }
+  added: List<Text> = if place is some(text) { [text] } else { [] }
   expect sighting_texts(["sa", typed, "\r"]) == added
-  expect sighting_texts(["sa1,2\r\r{clear_line}", typed, "\r"]) == [added.first() else "1, 2"]
+  expect sighting_texts(["sa1, 2\r\r{clear_line}", typed, "\r"]) == [added.first() else "1, 2"]
 
   // A blank line is skipped in a list, and any other bad one refuses it all.
-  listed = sighting_texts(["s", pasted("1,2\r{line}\r")])
-  expect if is_place or line.is_blank() { listed == ["1, 2"] + added } else { listed.is_empty() }
+  listed = sighting_texts(["s", pasted("1, 2\r{line}\r")])
+  expect if place is not none or line.is_blank() {
+    listed == ["1, 2"] + added
+  } else {
+    listed.is_empty()
+  }
 
-  (app, _) = after_typing(["sa1,2\r"])
+  (app, _) = after_typing(["sa1, 2\r"])
   file = file_format.encode(app.assessment, app.findings).replace(`"1, 2"`, json.encode(line))
   opened = file_format.decode(file).sightings.map(seen => seen.text()) catch _ { [] }
   expect opened == added
+}
+
+table Coordinate | written: Str | shown: Str {
+  whole          | "7"          | "7"
+  negative       | "-18"        | "-18"
+  signed         | "+7"         | "7"
+  zeros          | "00"         | "0"
+  fraction       | "7.5"        | "7.5"
+}
+
+test "a pair is refused exactly if it could be one number with a decimal comma, however it comes" {
+  (north, east) = (each(Coordinate.all), each(Coordinate.all))
+  pair = north.written + each(",", ", ", " ,", ";", " ", "\t") + east.written
+  is_one_number = pair.replace(",", ".").to_float() is not none
+  padding = each("", "  ")
+  expect_read_as(
+    "{padding}{pair}{padding}",
+    if is_one_number { none } else { "{north.shown}, {east.shown}" },
+  )
 }
 
 test "the locations are typed as whole numbers, and reach the criteria" {
