@@ -6,7 +6,7 @@ test "with no figures typed, the high ones are known only once the survey is com
   blank = Findings.of(Assessment { is_survey_complete: each(true, false) }).estimates
   expect blank.range == Estimate {} and blank.squares == Estimate {}
 
-  entered = Assessment { sightings: sighting.parse_lines("0,0\n0,1\n1,1\n1,0\n1,0") }
+  entered = Assessment { sightings: sighting.parse_lines("0, 0\n0, 1\n1, 1\n1, 0\n1, 0") }
   expect Findings.of(entered).estimates.range == Estimate { low: 12_364, best: 12_364 }
 
   complete = Findings.of(Assessment { ..entered, is_survey_complete: true }).estimates
@@ -18,7 +18,7 @@ test "if both facts clash with the sightings, the range is named" {
   entered = Assessment {
     range: Estimate { low: 9 },
     squares: Estimate { high: 1 },
-    sightings: sighting.parse_lines("0,0\n0,1"),
+    sightings: sighting.parse_lines("0, 0\n0, 1"),
     is_survey_complete: true,
   }
 
@@ -45,7 +45,7 @@ test "another sighting never widens the span" (first: Sighting, others: List<Sig
 
 test "sightings narrow the span step by step" {
   rules = [Criterion.parse("X CR squares < 2"), Criterion.parse("Y VU range < 10000")]
-  spans = ["", "0,0", "0,0\n0,0.001", "0,0\n0,2", "0,0\n0,2\n1,1"].map(
+  spans = ["", "0, 0", "0, 0\n0, 0.001", "0, 0\n0, 2", "0, 0\n0, 2\n1, 1"].map(
     lines => assessed(sighting.parse_lines(lines), rules).span.text()
   )
   expect spans == ["LC to CR", "LC to CR", "LC to CR", "LC to VU", "LC"]

@@ -3,13 +3,14 @@ const earth_km2 = 510_065_622.0
 fn area(lines: Str) -> F64 { Hull.of(sighting.parse_lines(lines)).km2() }
 
 test "sightings in a line enclose nothing" {
-  expect area(each("", "5,5", "5,5\n5,5\n5,5", "5,5\n6,7", "0,1\n0,2\n0,30", "1,9\n2,9\n40,9"))
-    < 0.001
+  expect area(
+    each("", "5, 5", "5, 5\n5, 5\n5, 5", "5, 5\n6, 7", "0, 1\n0, 2\n0, 30", "1, 9\n2, 9\n40, 9")
+  ) < 0.001
 }
 
 test "a square degree at the equator is 12,364 km², and the sightings inside it add nothing" {
-  corners = "0,0\n1,1\n0,1\n1,0"
-  expect area(each(corners, "{corners}\n0.5,0.5\n0,0.5\n1,1")).is_near(12_364.0, 0.5)
+  corners = "0, 0\n1, 1\n0, 1\n1, 0"
+  expect area(each(corners, "{corners}\n0.5, 0.5\n0, 0.5\n1, 1")).is_near(12_364.0, 0.5)
 }
 
 test "a range may cross longitude 180" {
@@ -18,27 +19,27 @@ test "a range may cross longitude 180" {
 
 test "a range may surround a pole" {
   // This is a square whose corners are 111.2 km from its center.
-  expect area(each("89,0\n89,90\n89,180\n89,-90", "-89,0\n-89,90\n-89,180\n-89,-90"))
+  expect area(each("89, 0\n89, 90\n89, 180\n89, -90", "-89, 0\n-89, 90\n-89, 180\n-89, -90"))
     .is_near(24_730.0, 2.0)
 }
 
 test "an eighth of the Earth has an eighth of its area" {
-  expect area("0,0\n0,90\n90,0").is_near(earth_km2 / 8.0, 10.0)
+  expect area("0, 0\n0, 90\n90, 0").is_near(earth_km2 / 8.0, 10.0)
 }
 
 test "a crowd of sightings at one corner doesn't hide the others" {
   // From the pole to 170° of the equator is 170/720 of the Earth.
-  expect area("0,0\n".repeat(500) + "0,170\n90,0").is_near(earth_km2 * 170.0 / 720.0, 10.0)
+  expect area("0, 0\n".repeat(500) + "0, 170\n90, 0").is_near(earth_km2 * 170.0 / 720.0, 10.0)
 }
 
 test "a range that nearly spans a hemisphere doesn't depend on repeats" {
-  corners = "0,0\n0,-179.085349\n-53.233684,0"
-  expect area(each(corners, "{corners}\n0,0")).is_near(126_223_489.0, 1.0)
+  corners = "0, 0\n0, -179.085349\n-53.233684, 0"
+  expect area(each(corners, "{corners}\n0, 0")).is_near(126_223_489.0, 1.0)
 }
 
 test "a sliver between opposite ends of the Earth is measured accurately" {
   corners = "0,-179.990576\n0.000001,0\n-0.000069,0"
-  expect area("{corners}\n0,0").is_near(area(corners), 0.001)
+  expect area("{corners}\n0, 0").is_near(area(corners), 0.001)
 }
 
 test "two sightings just inside a very long edge don't dent it" {
@@ -47,7 +48,7 @@ test "two sightings just inside a very long edge don't dent it" {
 }
 
 test "sightings all around the globe enclose the whole of it" {
-  expect area(each("0,0\n0,180", "90,0\n-20,0\n-20,120\n-20,-120")).is_near(earth_km2, 10.0)
+  expect area(each("0, 0\n0, 180", "90, 0\n-20, 0\n-20, 120\n-20, -120")).is_near(earth_km2, 10.0)
 }
 
 test "at a hemisphere's rim, another sighting doesn't turn the whole Earth into half" {

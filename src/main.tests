@@ -51,7 +51,7 @@ fn on_a_machine(story: fn()) { scenarios.run(main, autostart: false, story) }
 test "an assessment is saved as it changes, and opens where it was left" with scenarios {
   on_a_machine(() => {
     first = start()
-    press(first, "\r200\r900\rsa1,2\r", "Saved")
+    press(first, "\r200\r900\rsa1, 2\r", "Saved")
     first.signal(:kill)
     expect saved().population == Estimate { low: 200, best: 900 } and saved().sightings.size == 1
     expect screen(start()).contains("Vulnerable (VU) under D")
@@ -396,7 +396,7 @@ test "the report of a blank form doesn't create the assessment's file" with scen
 test "the report has all twenty citations, though the screen has room for few" with scenarios {
   on_a_machine(() => {
     running = start()
-    keys = "\r{"10\r".repeat(3)}{"90\r".repeat(3)}{down}{down}{"1\r".repeat(3)}sa1,2\rf{down} "
+    keys = "\r{"10\r".repeat(3)}{"90\r".repeat(3)}{down}{down}{"1\r".repeat(3)}sa1, 2\rf{down} "
     report = write_as_text(running, keys)
     expect report.contains("Critically Endangered (CR) under A2, B1, B2, C1, D\n")
     citations = section_of(report, "Criteria met")

@@ -57,7 +57,7 @@ test "with no best figure, the bound that's cited is the one that meets the crit
 
 test "a range or squares other than the seen figure is cited as estimated" {
   // Two sightings give 8 km² and 2 squares.
-  two = "0,0\n0,1"
+  two = "0, 0\n0, 1"
   (lines, range, squares, expected) = each(
     (
       "",

@@ -5,11 +5,11 @@ test "with no sightings the range and the squares are unknown, and not zero" {
 }
 
 test "the range is never smaller than the occupied squares" {
-  expect surveyed("5,5").range == 4
-  expect surveyed("5,5\n6,6").range == 8
+  expect surveyed("5, 5").range == 4
+  expect surveyed("5, 5\n6, 6").range == 8
 }
 
 test "the range is rounded down" {
   // This triangle is 12,364.97 km².
-  expect surveyed("0,0\n0,2\n1,1").range == 12_364
+  expect surveyed("0, 0\n0, 2\n1, 1").range == 12_364
 }

@@ -81,7 +81,7 @@ test "a blank is written as unknown, and an empty list as None" {
 test "a complete survey's figures are used, and mine stay as I typed them" {
   text = text_of(Assessment {
     squares: Estimate { low: 0, high: 7 },
-    sightings: sighting.parse_lines("1,2\n1,2"),
+    sightings: sighting.parse_lines("1, 2\n1, 2"),
     is_survey_complete: true,
   })
 

@@ -91,30 +91,30 @@ fn sighting_texts(groups: [Text]) -> List<Text> {
 
 test "Tab and Shift-Tab go round the pages" {
   expect after_typing(["\t"]).0.page is :sightings
-  expect after_typing(["sa1,2\r", each("\x1b[Z", "\t".repeat(Page.all.size - 1), "f")]).0.page
+  expect after_typing(["sa1, 2\r", each("\x1b[Z", "\t".repeat(Page.all.size - 1), "f")]).0.page
     is :form
 }
 
 test "sightings are added, edited and deleted" {
-  expect sighting_texts(["s", "a1,2\r", "a3 4\r", "\r.5\r"]) == ["1, 2", "3, 4.5"]
-  expect sighting_texts(["s", "a1,2\r", "a3 4\r", "d"]) == ["1, 2"]
-  expect screen(["s", "a1,2\r", "a3 4\r", "ddd\r"]).contains("no sightings yet")
+  expect sighting_texts(["s", "a1, 2\r", "a3 4\r", "\r.5\r"]) == ["1, 2", "3, 4.5"]
+  expect sighting_texts(["s", "a1, 2\r", "a3 4\r", "d"]) == ["1, 2"]
+  expect screen(["s", "a1, 2\r", "a3 4\r", "ddd\r"]).contains("no sightings yet")
 }
 
 test "a list can be pasted on the page or in the prompt" {
-  list = pasted("0,0\r0,1\r1,1\r1,0\r1.00001,0.00001\r")
+  list = pasted("0, 0\r0, 1\r1, 1\r1, 0\r1.00001, 0.00001\r")
   text = screen(["s", each(list, "a{list}\r")])
   expect text.contains("5 sightings in 4 squares (16 km²), range 12,364 km²")
 }
 
 test "a pasted list with a bad line adds nothing, and stays to be corrected" {
-  keys: List<Text> = ["s", pasted("1,2\r3,400")]
+  keys: List<Text> = ["s", pasted("1, 2\r3, 400")]
   expect sighting_texts(keys).is_empty() and screen(keys).contains("Line 2: A longitude")
   expect sighting_texts(keys + ["\x7f\r"]) == ["1, 2", "3, 40"]
 }
 
 test "marking the survey complete narrows the span" {
-  keys: List<Text> = ["sa1,2\rf", down, down, "5\r", typing(5, [1; 3])]
+  keys: List<Text> = ["sa1, 2\rf", down, down, "5\r", typing(5, [1; 3])]
   expect screen(keys).contains("Critically Endangered (CR) under B1, B2")
   expect after_typing(keys).0.findings.span.text() == "LC to CR"
   expect after_typing(keys + [go_to(6, 0), " "]).0.findings.span.text() == "CR"
@@ -142,7 +142,7 @@ test "every criterion can be deleted" {
 }
 
 test "u undoes one change at a time, and shows where it was made" {
-  keys: List<Text> = [down, "40\r40\r", "sa1,2\rd", "c"]
+  keys: List<Text> = [down, "40\r40\r", "sa1, 2\rd", "c"]
   (app, _) = after_typing(keys + ["u"])
   expect app.assessment.sightings.size == 1 and app.page is :sightings
   expect entered(keys + ["uuu"]).population == Estimate { low: 40 }
@@ -160,7 +160,7 @@ test "the report lists the unknowns and the criteria met" {
 }
 
 test "the map has north up and east to the right, and marks the selected sighting" {
-  rows = screen(["s", pasted("0,0\r0,1\r1,1")]).lines().map(line => line.char_list())
+  rows = screen(["s", pasted("0, 0\r0, 1\r1, 1")]).lines().map(line => line.char_list())
   north = rows.find_where(row => row.has('@')) else panic("nothing is selected")
   south = rows.find_last_where(row => row.has('·')) else panic("there's no outline")
   expect north < south and rows[south].count(mark => mark == 'o') == 2
@@ -168,7 +168,7 @@ test "the map has north up and east to the right, and marks the selected sightin
 }
 
 test "sightings around the globe have no map" {
-  expect screen(["s", pasted("0,0\r0,180")]).contains("circle the globe")
+  expect screen(["s", pasted("0, 0\r0, 180")]).contains("circle the globe")
 }
 
 const some_keys: List<Text> = [
@@ -186,10 +186,10 @@ const some_keys: List<Text> = [
   " ",
   "7\r",
   "90\r",
-  "a1,2\r",
+  "a1, 2\r",
   "a1.5,3\r",
   "aX EN squares < 2\r",
-  pasted("5,5\r6,6"),
+  pasted("5, 5\r6, 6"),
 ]
 
 test "whatever is typed, on a screen of any size, the result is up to date" (
@@ -250,9 +250,9 @@ fn Step.keys(self) -> Text {
       + if amount is some(n) { "{scaled(fact, n)}\r" } else { "d" }
     :make_exact(fact) => go_to(1 + Int(fact), 0) + "="
     :switch_survey => go_to(6, 0) + " "
-    :add_sighting(east) => "sa0,{east}\r"
-    :paste_sightings(east, other) => "s" + pasted("0,{east}\r0,{other}")
-    :edit_first_sighting(east) => "s\x1b[H\r{clear_line}0,{east}\r"
+    :add_sighting(east) => "sa0, {east}\r"
+    :paste_sightings(east, other) => "s" + pasted("0, {east}\r0, {other}")
+    :edit_first_sighting(east) => "s\x1b[H\r{clear_line}0, {east}\r"
     :delete_first_sighting => "s\x1b[Hd"
     :undo => "u"
   }
@@ -446,7 +446,8 @@ test "the report page has every line of the saved report" {
 }
 
 test "the row that's selected is the one that's edited or deleted" {
-  expect sighting_texts(["s", pasted("1,1\r2,2\r3,3"), up, "\r.5\r"]) == ["1, 1", "2, 2.5", "3, 3"]
+  expect sighting_texts(["s", pasted("1, 1\r2, 2\r3, 3"), up, "\r.5\r"])
+    == ["1, 1", "2, 2.5", "3, 3"]
 
   standard = criteria.standard()
   expect entered(["c", down, "d"]).criteria == standard[..1] + standard[2..]
@@ -576,7 +577,7 @@ test "the u of a word typed on a figure says what it undid, until the next chang
 fn changing_keys() -> List<Text> {
   erase = "\r{clear_line}\r"
   var all: List<Text> = [go_to(0, 0) + "Toad\r", go_to(0, 0) + erase, go_to(6, 0) + " "]
-  all.extend(["sd", "s{up}{delete}", "sa1,2\r", "s\r5\r", "s{pasted("1,2\r7,8\r1,2")}"])
+  all.extend(["sd", "s{up}{delete}", "sa1, 2\r", "s\r5\r", "s{pasted("1, 2\r7, 8\r1, 2")}"])
   all.extend(["cd", "c{down}{delete}", "caX EN squares < 2\r", "c\r5\r"])
   for row in 1..=5 {
     all.push(go_to(row, 0) + "=")
@@ -654,7 +655,7 @@ test "no key deletes, blanks or undoes anything without the screen saying what i
     range: Estimate { low: 4, best: 70, high: 600_000_000 },
     squares: Estimate { low: 1, best: 46, high: 75 },
     locations: Estimate { low: 4, best: 50, high: 80 },
-    sightings: sighting.parse_lines("1,2\n3,4\n1,2"),
+    sightings: sighting.parse_lines("1, 2\n3, 4\n1, 2"),
     criteria: criteria.standard()[..3],
   })
 
@@ -679,7 +680,7 @@ test "a criterion or a sighting that's deleted is named, and so is its coming ba
   expect notice_on(screen(["cd"])) == "Deleted the criterion A2 CR decline >= 80"
   expect notice_on(screen(["cdu"])) == "Undo brought back the criterion A2 CR decline >= 80"
 
-  keys: List<Text> = ["s", pasted("1,2\r-18.93, 48.41\r3,4")]
+  keys: List<Text> = ["s", pasted("1, 2\r-18.93, 48.41\r3, 4")]
   expect notice_on(screen(keys + [up, "d"])) == "Deleted the sighting -18.93, 48.41"
   expect notice_on(screen(keys + ["u"])) == "Undid adding 3 sightings"
 }
