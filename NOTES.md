@@ -76,7 +76,8 @@
   order, which has the locations last.
 - Each comma, semicolon or tab separates two columns, and a line with none of those is split at its
   spaces. A sighting's two columns each hold one number, perhaps with spaces around it. Any other
-  line is refused, whether it's typed, edited, pasted or in a file.
+  line is refused, whether it's typed, edited, pasted or in a file. So is one that could be a single
+  coordinate with a decimal comma, by the rule in README.md.
 - A prompt's text is read as it's shown. The Tab key types nothing there, though a tab can be
   pasted, and a line break that's pasted into a prompt of one line becomes a space.
 - Coordinates are decimal degrees, rounded to six places. A pasted list with one bad line adds

@@ -40,6 +40,10 @@ own criteria. To count locations there, add them to its B1 and B2.
 | Criteria | `a` adds one, Enter edits, and `d` deletes. |
 | Report | Up and Down scroll, and `w` writes the report as a text file. |
 
+A line that's two whole numbers with only a comma between them, and no sign on the second, is
+refused, since `-18,93` could be one coordinate with a decimal comma. Use a decimal point, or a
+space after the comma. That holds whether the line is typed, edited, pasted or in a file.
+
 Outside a prompt, the form can't tell a command from the start of a word. Typing `unknown` on a
 figure undoes the last change by its `u`, and `curlew` on Species turns to the criteria and runs on
 as commands. So press Enter before you type a word. (A new assessment opens in the Species prompt,

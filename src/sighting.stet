@@ -19,6 +19,12 @@ pub fn Sighting.text(self) -> Text {
 
 // Reads a line of exactly two columns, the latitude and the longitude.
 pub fn Sighting.parse(line: Str) -> Sighting {
+  if may_have_decimal_comma(line) {
+    fail Refusal {
+      message: "Use a decimal point, or a space after the comma. This could be one coordinate.",
+    }
+  }
+
   numbers = columns(line).map(column => parse_degrees(column.trim_chars(" ")))
   [some(north), some(east)] = numbers else fail Refusal {
     message: "Write latitude, longitude in decimal degrees, as in -18.93, 48.41.",
@@ -28,6 +34,16 @@ pub fn Sighting.parse(line: Str) -> Sighting {
     else fail Refusal { message: "The latitude comes first, and is -90 to 90." }
   longitude = Longitude.of(east) else fail Refusal { message: "A longitude is -180 to 180." }
   Sighting { latitude, longitude }
+}
+
+// Nothing can tell the latitude -18,93 from a pair of whole degrees.
+fn may_have_decimal_comma(line: Str) -> Bool {
+  (whole, some(fraction)) = line.trim_chars(" ").cut(',') else return false
+  is_digits(whole.strip_prefix("-") else whole.trim_prefix("+")) and is_digits(fraction)
+}
+
+fn is_digits(text: Str) -> Bool {
+  not text.is_empty() and text.bytes.all(byte => byte.is_digit())
 }
 
 // A blank column is kept. Passing it over would take another column for the missing coordinate.
