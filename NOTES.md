@@ -81,7 +81,8 @@
 - A prompt's text is read as it's shown. The Tab key types nothing there, though a tab can be
   pasted, and a line break that's pasted into a prompt of one line becomes a space.
 - Coordinates are decimal degrees, rounded to six places. A pasted list with one bad line adds
-  nothing, and stays in a prompt to be corrected. Its blank lines are skipped.
+  nothing, and stays in a prompt to be corrected. Its blank lines are skipped. Whenever a list is
+  refused for a line, the prompt shows that line, with the cursor at its end.
 - The grid is fixed: rows 2 km tall from the South Pole, each cut into squares from longitude 180.
 - The range is the convex hull on a sphere, sea included, rounded down to whole km². It's never
   less than the area of the occupied squares. If no hemisphere holds every sighting with about 6 m

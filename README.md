@@ -36,7 +36,7 @@ own criteria. To count locations there, add them to its B1 and B2.
 |-|-|
 | Any | `f`, `s`, `c` and `r` choose a page, as does Tab. `u` undoes a change, and `q` quits. |
 | Figures | The arrows move. Type a name or a number, or press Enter to edit. `d` blanks a figure, `=` sets low and high to the best one, and Space marks the survey as complete. |
-| Sightings | `a` adds one, such as `-18.93, 48.41` (latitude first). Enter edits, and `d` deletes. You can paste a list, with one on each line. |
+| Sightings | `a` adds one, such as `-18.93, 48.41` (latitude first). Enter edits, and `d` deletes. You can paste a list, with one on each line. If a line is refused, the prompt goes to it. |
 | Criteria | `a` adds one, Enter edits, and `d` deletes. |
 | Report | Up and Down scroll, and `w` writes the report as a text file. |
 

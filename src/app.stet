@@ -1,4 +1,5 @@
 // The state of the interface, and what the assessor can do to it. It knows nothing of the screen.
+import extra/tui { Editor }
 import ./assessment { Assessment }
 import ./criteria { Criterion }
 import ./facts { Estimate, Fact, Part }
@@ -23,7 +24,15 @@ pub table Page | title: Str  | key: Char {
 }
 
 // A field that's being edited. `problem` says why the text was last refused.
-pub data Prompt { field: Field, text: Text, problem: Text = "" }
+pub data Prompt {
+  field: Field,
+  text: Text,
+  problem: Text = "",
+  // The line for which a list was refused, until the cursor has been put there.
+  bad_line: Size? = none,
+  // A list's text with its cursor, once it has been shown.
+  editor: Editor? = none,
+}
 
 // Each version has its own list of sightings, so keeping them all could fill the memory.
 const max_undo_steps = 100
@@ -179,7 +188,7 @@ pub fn App.submit(edit self) {
 
   prompt = @prompt else return
   @enter(prompt.field, prompt.text) catch refusal {
-    @prompt = Prompt { ..prompt, problem: refusal.message }
+    @prompt = Prompt { ..prompt, problem: refusal.message, bad_line: refusal.line }
     return
   }
 

@@ -67,8 +67,9 @@ pub spec fn Figures.is_no_worse(self, other: Figures) -> Bool {
     and @locations >= other.locations
 }
 
-// Why something that was typed or read can't be used, in words for the assessor.
-pub data Refusal { message: Text }
+// Why something that was typed or read can't be used, in words for the assessor. If it's a list,
+// `line` says which of its lines is at fault, counting from 0.
+pub data Refusal { message: Text, line: Size? = none }
 
 type Percent = Decimal(2)
 

@@ -64,7 +64,7 @@ pub fn parse_lines(text: Str) -> List<Sighting> {
     if line.is_blank() { continue }
     found.push(Sighting.parse(line) catch refusal {
       fail if lines.has('\n') {
-        Refusal { message: "Line {at + 1}: {refusal.message}" }
+        Refusal { message: "Line {at + 1}: {refusal.message}", line: at }
       } else {
         refusal
       }

@@ -41,6 +41,7 @@ test "pasted lines may end in any way" {
 test "a bad line is named" {
   expect parse_lines("1, 2\r\n\r\n3, 400") fails Refusal {
     message: "Line 3: A longitude is -180 to 180.",
+    line: 2,
   }
 }
 

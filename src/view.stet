@@ -1,8 +1,8 @@
 // What the screen shows, and what each key does. The view runs again after every event, so it
 // changes the state only inside a handler.
 import extra/term_ui as ui
-import extra/tui { Style }
-import ./app { App, Field, Page, Saving }
+import extra/tui { Editor, Style }
+import ./app { App, Field, Page, Prompt, Saving }
 import ./criteria_page
 import ./facts { Fact }
 import ./form_page
@@ -113,8 +113,12 @@ fn prompt_dialog(edit app: App) {
   (title, hint) = wording(prompt.field)
   ui.dialog("prompt", title, width: :fixed(72), () => {
     ui.text(hint, style: ui.theme().muted)
-    max_rows = if prompt.field is :new_sightings { 6 } else { 1 }
-    is_submitted = ui.text_input("text", edit prompt.text, max_rows: max_rows)
+    is_submitted = if prompt.field is :new_sightings {
+      list_input(edit prompt)
+    } else {
+      ui.text_input("text", edit prompt.text)
+    }
+
     if not prompt.problem.is_empty() { ui.text(prompt.problem, style: ui.theme().error) }
 
     ui.label("Enter accepts, Esc cancels, and Ctrl-U clears the line.", style: ui.theme().muted)
@@ -123,4 +127,25 @@ fn prompt_dialog(edit app: App) {
     if is_submitted { app.submit() }
     if ui.is_pressed(:escape, help: "cancel") { app.prompt = none }
   })
+}
+
+// A text_input's cursor can't be placed, so this uses a command_input, without its extras.
+fn list_input(edit prompt: Prompt) -> Bool {
+  var editor = prompt.editor.take() else Editor.with_text(prompt.text, [])
+  if prompt.bad_line.take() is some(line) { editor.set_cursor(end_of_line(editor.text(), line)) }
+
+  ui.intercept_keys(event => match event {
+    :key(:char('r' | 's'), :ctrl) => true    // There's no history to search.
+    :paste(_) => editor.handle_event(event)  // A pasted line keeps the break at its end.
+    else => false
+  })
+
+  is_submitted = ui.command_input("text", edit editor, max_rows: 6)
+  prompt.text = editor.text()
+  prompt.editor = editor
+  is_submitted
+}
+
+fn end_of_line(text: Str, line: Size) -> Int {
+  text.lines()[..line + 1].sum(before => before.size + 1) - 1
 }

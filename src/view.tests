@@ -476,6 +476,10 @@ test "a figure isn't typed from another page" {
   expect after_typing([down, each("s", "c", "r"), "-5"]).0.prompt is none
 }
 
+fn prompt_of(app: App) -> (Field, Text, Text)? {
+  app.prompt.map(prompt => (prompt.field, prompt.text, prompt.problem))
+}
+
 type Printable = u8 where '!' <= it <= '~'
 
 test "typing over a figure does the same as typing into its empty prompt" (
@@ -490,7 +494,7 @@ test "typing over a figure does the same as typing into its empty prompt" (
   typed = "{Char(first)}{digits.0}{digits.1}\r"
   (direct, _) = after_typing([before, typed])
   (prompted, _) = after_typing([before, "\r{clear_line}", typed])
-  expect direct.assessment == prompted.assessment and direct.prompt == prompted.prompt
+  expect direct.assessment == prompted.assessment and prompt_of(direct) == prompt_of(prompted)
 }
 
 // The keys that mean something else while the cursor is on the name.
@@ -506,7 +510,7 @@ test "typing over the name does the same as typing into its empty prompt" (
   typed = "{Char(first)}{rest.map(letter => "{Char(letter)}").join("")}\r"
   (direct, _) = after_typing([before, typed])
   (prompted, _) = after_typing([before, "\r{clear_line}", typed])
-  expect direct.assessment == prompted.assessment and direct.prompt == prompted.prompt
+  expect direct.assessment == prompted.assessment and prompt_of(direct) == prompt_of(prompted)
 }
 
 test "a new form is filled in with no key but Enter between its entries" {
@@ -1001,4 +1005,50 @@ test "a pair that can't be one coordinate is added" {
   )
 
   expect sighting_texts(["sa{line}\r"]) == [place]
+}
+
+// Returns the row of the prompt that the cursor is on, as far as the cursor.
+fn before_cursor(groups: [Text]) -> Text {
+  var app = empty_form(), session = ui.Session.new((80, 24))
+  for keys in groups { session.send_keys(keys) }
+  frame = session.render((edit provider) => with ui.View = edit provider { show(edit app) })
+  (column, row) = frame.cursor else panic("there's no cursor")
+  chars = frame.text().lines()[row].char_list()[..column]
+  start = chars.find_last_where(char => char == '│') else panic("it isn't in the prompt")
+  chars[start + 2..].map(char => "{char}").join("")
+}
+
+test "each bad line of a long list is shown in turn, to be corrected where it is" {
+  var lines: List<Text> = List.filled(300, "1.5, 2.5")
+  (lines[0], lines[119]) = ("lat, lon", "1.5,")
+  list = pasted(lines.join(each("\r", "\r\n", "\n")))
+  first: List<Text> = ["s", each(list, "a{list}\r")]
+  expect screen(first).contains("Line 1:") and before_cursor(first) == "lat, lon"
+  expect after_typing(first).0.prompt?.text == lines.join("\n")
+
+  second = first + [clear_line, "\r"]
+  expect screen(second).contains("Line 120:") and before_cursor(second) == "1.5,"
+  expect screen(second + [" 3.5\r"]).contains("299 sightings in 2 squares")
+  expect entered(second + [" 3.5\ru"]) == Assessment {}
+}
+
+test "whichever line is refused, and however often, the cursor goes to its end" {
+  var lines: List<Text> = ["1, 2", "", " 3\t4 ", "  ", "5;6", "7 8", "1, 2", "3, 4", "5, 6"]
+  at = each(0..=lines.size)
+  bad: Text = each("-18,93", "18°S 48°E ", "1\t\t2", "1,\u{7} 2", "e\u{301}".repeat(300))
+  lines.insert(at, bad)
+  keys: List<Text> = ["s", pasted(lines.join("\r")), each("", "{up}{left}\r", "{down}\r")]
+  expect screen(keys).contains("Line {at + 1}:")
+
+  lines[at].add("!")
+  expect after_typing(keys + ["!"]).0.prompt?.text == lines.join("\n")
+}
+
+test "the cursor stays where it is if one line is refused, and it isn't in a list" {
+  expect before_cursor(["sa1, 400{left}{left}\r"]) == "1, 4"
+}
+
+test "the list's prompt has no search, and keeps a pasted line's break" {
+  keys: List<Text> = ["sa", pasted("1, 2\r"), each("", "\x12", "\x13", "\t"), pasted("3, 4\r")]
+  expect sighting_texts(keys + ["5, 6\r"]) == ["1, 2", "3, 4", "5, 6"]
 }
