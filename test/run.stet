@@ -63,6 +63,12 @@ fn longest_paste() -> Text {
   "\x1b[200~{"\r".repeat(11)}{"-18.123456, 48.694321\r".repeat(800_000)}\x1b[201~"
 }
 
+// Pastes a list whose middle line has no longitude.
+fn paste_with_bad_line() -> Text {
+  half = "-18.123456, 48.694321\r".repeat(400_000)
+  "\x1b[200~{half}-18.123456,\r{half}\x1b[201~"
+}
+
 fn check_report(expected: Str) {
   report = (storage.read("frog.txt").0 else panic("it wasn't written")).utf8_lossy()
   if not report.contains(expected) { panic("the report doesn't have {expected}, but {report}") }
@@ -85,6 +91,13 @@ fn main() {
   ])
 
   check_report("Sightings: 800,000\nRange seen: 4 km²\nSquares seen: 1\n")
+
+  session([
+    ("s{paste_with_bad_line()}", "Line 400001: "),
+    (" 48.7", "-18.123456, 48.7 "),
+    ("\x15\r", "800,000 sightings in 1 square "),
+    ("u", "no sightings yet"),
+  ])
 
   summary = "100,000 sightings in 50,000 squares"
   session([("{down}1200\r", "1,200"), ("s", "no sightings yet"), (large_paste(), summary)])
