@@ -80,7 +80,7 @@ fn main() {
     (longest_paste(), "800,000 sightings in 1 square "),
     ("rw", "The report was written to frog.txt"),
     ("u", "Undid adding 800,000 sightings"),
-    ("", "no sightings yet"),
+    ("s", "no sightings yet"),
     // With a high range of 3 km², it's all refused. Undo then takes that figure away.
     (
       "f{down.repeat(2)}{right.repeat(2)}3\rs{longest_paste()}",
