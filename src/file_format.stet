@@ -91,6 +91,7 @@ pub fn encode(entered: Assessment, found: Findings, last_report: Text? = none) -
 
 fn Saved.contents(self) -> Text { json.pretty(json.encode(self)) + "\n" }
 
+// Returns none if the file has no record of a text report, or isn't an assessment.
 pub fn recorded_report(contents: [u8]) -> Text? {
   json.decode_saved<Saved>(contents).last_text_report catch _ { none }
 }
@@ -160,10 +161,15 @@ pub fn decode(contents: [u8]) -> Assessment {
 
 // Returns whether the file that `entered` was read from can be left as it is. One that was edited
 // by hand has to be written again, and so does an older one, but only if its report is wrong.
-pub fn is_up_to_date(contents: [u8], entered: Assessment, found: Findings) -> Bool {
-  saved = json.decode_saved<Saved>(contents) catch _ { panic("it has been read once") }
-  if encode(entered, found, saved.last_text_report).bytes == contents { return true }
+pub fn is_up_to_date(
+  contents: [u8],
+  entered: Assessment,
+  found: Findings,
+  last_report: Text?,
+) -> Bool {
+  if encode(entered, found, last_report).bytes == contents { return true }
 
+  saved = json.decode_saved<Saved>(contents) catch _ { panic("it has been read once") }
   is_older = saved.range_km2 is none and saved.squares is none and saved.locations is none
   is_older and saved.report == Report.of(found)
 }

@@ -50,14 +50,15 @@ fn open(path: Path) -> State {
     }
   }
 
+  last_report = file_format.recorded_report(bytes)
+
   // If the file was edited by hand, its report has to be brought up to date.
-  app.saving = if file_format.is_up_to_date(bytes, app.assessment, app.findings) {
+  app.saving = if file_format.is_up_to_date(bytes, app.assessment, app.findings, last_report) {
     :saved
   } else {
     :pending
   }
 
-  last_report = file_format.recorded_report(bytes)
   State { app, ownership, last_report, recorded_report: last_report }
 }
 
