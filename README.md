@@ -28,9 +28,11 @@ It needs a terminal of 80 by 24 or more. To get the result above, type a name, 2
 with Enter after each.
 
 The assessment is saved in that file as it changes, or in assessment.json if you name none. The file
-is JSON, and begins with a report that cites the criteria met and lists the unknowns. A file from
-before the range, the squares and the locations could be typed opens with those blank, and keeps its
-own criteria. To count locations there, add them to its B1 and B2.
+is JSON, and begins with a report that cites the criteria met and lists the unknowns. If something
+else changes the file, your next change isn't saved over it: the window says "Not saved", and prints
+your assessment when you quit. A file from before the range, the squares and the locations could be
+typed opens with those blank, and keeps its own criteria. To count locations there, add them to its
+B1 and B2.
 
 | Page | Keys |
 |-|-|
@@ -59,9 +61,20 @@ rule.
 
 The text report is for sending to a reviewer. It goes beside the assessment, so frog.json gives
 frog.txt, and only `w` brings it up to date. It counts the sightings, and doesn't say where they
-were, though the species' name and the criteria's codes are there as you typed them. Its last line
-is a checksum, by which `w` knows its own report. If frog.txt is anything else, or has been edited,
-`w` leaves it alone and says so.
+were, though the species' name and the criteria's codes are there as you typed them. `w` writes
+nothing while frog.json holds a change that something else made, such as another window.
+
+`w` replaces only the report that this assessment last wrote, unchanged. It knows that by the
+checksum on its last line, which it keeps in frog.json, so you can rename the two files together. If
+frog.txt is anything else, `w` leaves it alone and says so, and you have to move it. That includes
+your own report where `w` can't tell whose it is:
+
+- one that was written by a version that didn't keep the checksum in the assessment's file
+- one from an earlier run that couldn't keep it, because the assessment had no file yet, the file
+  couldn't be written, or the program was killed just then.
+
+A copy of frog.json can't be told from the original, so it takes the report from before the copying
+for its own.
 
 A criterion is a code, a category (NT, VU, EN or CR), and conditions that all have to hold:
 
@@ -122,8 +135,12 @@ range.
 - Its text is the same wherever the sightings were, so long as they give the same count, range and
   number of squares.
 - It's written to just one file, and counts as written only if that write succeeded.
+- It's written only after the check for a change by something else has passed. That the check finds
+  such a change is only tested.
 
-**Files** are changed only by saving the assessment and by writing the text report.
+**Files** are changed only by saving the assessment and by `w`, which writes the text report and
+records its checksum. The JSON that's made for that record has all else as it was read from the
+file.
 
 **A notice is set** by every undo, and by `=` when it changes something. An entry, `=` or an undo
 that changes nothing leaves the notice as it was. A deletion or a blanking also sets one as it's
@@ -160,16 +177,17 @@ isn't complete, provided that the measured area doesn't fall.
 - The keys and the screen. Generated edits and their refusals are compared with a plain sheet of
   figures, and typing over the name or a figure with typing into its prompt. Generated names are
   typed into a new form, and each notice is compared with what generated keys took away.
-- That a sighting needs exactly two columns, on generated lines that are typed, edited, pasted and
-  read from a file.
+- That a sighting needs exactly two columns, and can't be one number with a decimal comma, on
+  generated lines that are typed, edited, pasted and read from a file. That the prompt goes to a
+  list's bad line.
 - That a change is saved, and that nobody else's is overwritten, on a simulated disk with crashes, a
-  full disk, outside edits and two assessors on one file.
+  full disk, outside edits and two assessors on one file. Generated saves by two windows are
+  compared with what each last read or wrote.
 - The text report's species and figures, which are compared with the plain sheet too. That only `w`
-  writes it, what the screen then says, and that it replaces nothing but its own unchanged report,
-  on a simulated disk with failures, outside edits and two assessors. Those tests miss a bug: `w`
-  can replace another assessment's report that has the same file name (see REVIEWS.md).
+  writes it, what the screen then says, and that it replaces nothing but this assessment's last
+  report, on a simulated disk with failures, outside edits, other reports and two windows.
 - A script runs the built program on 100,000 sightings, and on a paste of 800,000, and writes the
-  text report of each.
+  text report of each. It also corrects a bad line in the middle of such a paste.
 
 ## The code
 
