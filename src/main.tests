@@ -172,6 +172,17 @@ test "whatever fails during a save, the file is the old assessment or the new on
   })
 }
 
+test "--help gives the usage, and two file names are refused" with scenarios {
+  on_a_machine(() => {
+    help = run_command("--help")
+    expect help.exit_code == 0 and help.stdout.starts_with("usage: assess [FILE]\n")
+
+    result = run_command("frog.json toad.json")
+    expect result.exit_code == 2 and result.stderr.contains("too many arguments")
+    expect names_in_folder().is_empty()
+  })
+}
+
 test "it says so if there's no terminal" with scenarios {
   on_a_machine(() => {
     result = run_command("frog.json")
@@ -185,6 +196,20 @@ test "Orchid can be typed at once, and no criterion is lost" with scenarios {
     running.type_text("Orchid\r")
     wait(1s)
     expect saved().criteria.size == 20 and saved().species == "Orchid"
+  })
+}
+
+test "a pasted name is one line, and a figure that the form cuts off is saved in full"
+    with scenarios {
+  on_a_machine(() => {
+    running = start()
+    press(running, "\x1b[200~Tree\nfrog\x1b[201~\r{right}{right}12345678901\r", "12,345,678,9…")
+    expect screen(running).contains("Tree frog")
+    press(running, "{up}{right}{right}\r", "12,345,678,901")
+    press(running, escape, "q quit")
+    expect quit(running) == 0
+    expect saved()
+      == Assessment { species: "Tree frog", population: Estimate { high: 12_345_678_901 } }
   })
 }
 
@@ -547,6 +572,39 @@ test "a window that isn't saved doesn't overwrite a figure that it once tried to
   })
 }
 
+test "a window that isn't saved prints its work without the file's record of the report"
+    with scenarios {
+  record = `"last_text_report": "fd0ecf3d02366ecc"`
+  on_a_machine(() => {
+    save_the_frog()
+    first = start()
+    expect write_as_text(first, "").ends_with("\nChecksum: fd0ecf3d02366ecc\n")
+    expect quit(first) == 0 and contents_of("frog.json").contains(record)
+
+    (a, b) = (start(), start())
+    change(a, best_population(800))
+    expect screen(b).contains("Saved")
+    change(b, best_population(240))
+    expect quit(b) == 1 and b.terminal_output().contains(`"best": "240"`)
+    expect not b.terminal_output().contains("last_text_report")
+    expect saved().population.best == 800 and contents_of("frog.json").contains(record)
+  })
+}
+
+test "a window that isn't saved saves by itself once the other undoes its change" with scenarios {
+  on_a_machine(() => {
+    save_the_frog()
+    (a, b) = (start(), start())
+    change(a, best_population(800))
+    change(b, best_population(240))
+    expect screen(b).contains("Not saved")
+
+    change(a, "u")
+    press(b, "", "Saved")
+    expect saved().population.best == 240 and quit(a) == 0 and quit(b) == 0
+  })
+}
+
 test "a window that isn't saved doesn't take away another's sighting" with scenarios {
   on_a_machine(() => {
     write_file("frog.json", encode(App.new(Assessment { sightings: sighting.parse_lines("1, 1") })))
@@ -695,6 +753,18 @@ test "w doesn't bring back an assessment that was deleted while open" with scena
     expect write_as_text(running, "").starts_with("Species: Frog\n")
     wait(1s)
     expect quit(running) == 0 and names_in_folder() == ["frog.txt"]
+  })
+}
+
+test "a change brings back a deleted assessment, with its record of the report" with scenarios {
+  on_a_machine(() => {
+    save_the_frog()
+    running = start()
+    _ = write_as_text(running, "")
+    scenarios.remove_file("frog.json")
+    running.type_text(best_population(240))
+    expect quit(running) == 0 and saved().population.best == 240
+    expect write_as_text(start(), "").contains("Endangered (EN) under D")
   })
 }
 

@@ -149,6 +149,24 @@ test "u undoes one change at a time, and shows where it was made" {
   expect screen(keys + ["uuuuu"]).contains("Data Deficient")
 }
 
+test "u stays on the Report page, and turns from any other to the page of the change" {
+  keys: List<Text> = [
+    "Frog\r200\r900\r1200\r",
+    go_to(1, 1),
+    "240\rsa1, 2\r\r{clear_line}3, 4\r",
+    go_to(6, 0),
+    " r",
+  ]
+  (later, page, notice) = each(
+    ("u", Page.report, "Undo switched the survey's mark back to not complete"),
+    ("uu", Page.report, "Undid the sighting 3, 4: back to 1, 2"),
+    ("uucu", Page.sightings, "Undid adding the sighting 1, 2"),
+  )
+
+  (app, text) = after_typing(keys + [later])
+  expect app.page == page and notice_on(text) == notice
+}
+
 test "entering the same figure again isn't a step to undo" {
   expect entered([down, "40\r", left, "\r\ru"]) == Assessment {}
 }
@@ -157,6 +175,20 @@ test "the report lists the unknowns and the criteria met" {
   text = screen([down, "200\r900\r1200\rr"])
   expect text.contains("• Population (200 to 1,200) could give NT to EN by itself")
   expect text.contains("• D VU population < 1,000 (population 900)")
+}
+
+test "a long report scrolls to its last line and back" {
+  figures: List<Text> = [typing(1, [10; 3]), typing(2, [90; 3]), typing(5, [1; 3])]
+  keys = figures + ["sa1, 2\r", go_to(6, 0), " r"]
+  last_line = "D NT population < 1,500 (population 10)"
+  top = screen(keys)
+  expect top.lines()[2].contains(report.unknowns_title) and not top.contains(last_line)
+
+  bottom = screen(keys + [down.repeat(40)])
+  result = bottom.lines().find_where(line => line.contains("╭ Result")) else panic("it's gone")
+  expect bottom.lines()[result - 1].contains(last_line)
+  expect not bottom.contains(report.unknowns_title)
+  expect screen(keys + [down.repeat(40), up.repeat(40)]) == top
 }
 
 test "the map has north up and east to the right, and marks the selected sighting" {
@@ -1042,6 +1074,17 @@ test "whichever line is refused, and however often, the cursor goes to its end" 
 
   lines[at].add("!")
   expect after_typing(keys + ["!"]).0.prompt?.text == lines.join("\n")
+}
+
+test "a list that's corrected and then contradicts my figures keeps its cursor, and names no line" {
+  keys: List<Text> = [go_to(4, 2), "1\rs", pasted("1, 2\r\n3, 400\r5, 6")]
+  expect screen(keys).contains("Line 2: A longitude is -180 to 180.")
+
+  corrected = keys + ["\x7f\r"]
+  (app, text) = after_typing(corrected)
+  expect text.contains("The sightings would give 3 squares, above your high figure of 1.")
+  expect not text.contains("Line ") and app.assessment.sightings.is_empty()
+  expect before_cursor(corrected) == "3, 40"
 }
 
 test "the cursor stays where it is if one line is refused, and it isn't in a list" {
