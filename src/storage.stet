@@ -1,8 +1,8 @@
 // The assessment's file on disk, and the text report beside it.
-import codec
 import file_details
 import io
 import sha256
+import ./checksum
 
 pub type StorageError = io(io.Error) | changed_elsewhere
 
@@ -37,24 +37,19 @@ pub fn read(path: Path) -> (List<u8>?, Ownership) {
 
 // Replaces the file all at once, unless it holds something that this run didn't last read or write.
 pub fn save(path: Path, edit ownership: Ownership, contents: Str, may_create: Bool = true) {
-  var was_tried = false
-  io.update(path, wait: 2s, existing => {
-    if not ownership.covers(existing) { fail StorageError.changed_elsewhere }
-    if existing is none and not may_create { fail io.error(path, :missing) }
-    was_tried = true
-    copy contents.bytes
-  }) catch io.Error(e) {
-    if was_tried and is_written(path, contents) { ownership.hash = sha256.sha256(contents) }
+  owned = ownership
+  replace_file(
+    path,
+    contents,
+    check_before: existing => {
+      if not owned.covers(existing) { fail StorageError.changed_elsewhere }
+      if existing is none and not may_create { fail io.error(path, :missing) }
+    },
+    check_after: () => {},
+    on_written: () => ownership.hash = sha256.sha256(contents),
+  ) catch io.Error(e) {
     fail StorageError.io(e)
   }
-
-  ownership.hash = sha256.sha256(contents)
-}
-
-// A write that failed, or that a signal cut short, may still have replaced the file. If it can't be
-// read to find out, it has to count as someone else's.
-fn is_written(path: Path, contents: [u8]) -> Bool {
-  (as_cleanup(() => io.read(path)) == contents) catch _ { false }
 }
 
 pub type ReportError = io(io.Error) | is_assessment(Path) | taken(Path)
@@ -77,51 +72,64 @@ pub fn save_report(path: Path, assessment: Path, edit last_report: Text?, text: 
   claim before io.remove(target, _) { target.bytes == path.bytes and io.update returned _ }
   claim if succeeds { io.update returned _ and io.remove never called }
 
-  ending = ending_of(assessment)
-  new_report = checksum(text.bytes, ending)
-  contents = concat([text, last_line(new_report)])
-  var was_tried = false
+  replaceable = last_report
+  new_report = checksum.of(text, assessment)
   {
     if io.is_within(assessment, path) { fail ReportError.is_assessment(path) }
     if file_details.metadata(path, follow: false) is some(found) and found.kind is not :file {
       fail ReportError.taken(path)
     }
 
-    io.update(path, wait: 2s, existing => {
-      if existing is some(bytes) and not is_report(bytes, ending, last_report) {
-        fail ReportError.taken(path)
-      }
-
-      was_tried = true
-      contents
-    })
-
-    // On a disk that ignores case, frog.txt turns out to be the file of a new frog.TXT.
-    if io.is_same_file(path, assessment) {
-      io.remove(path)
-      fail ReportError.is_assessment(path)
-    }
+    replace_file(
+      path,
+      concat([text, checksum.line(new_report)]),
+      check_before: existing => {
+        bytes = existing else return
+        is_mine = replaceable is some(sum) and checksum.matches(bytes, assessment, sum)
+        if not is_mine { fail ReportError.taken(path) }
+      },
+      // On a disk that ignores case, frog.txt turns out to be the file of a new frog.TXT.
+      check_after: () => if io.is_same_file(path, assessment) {
+        io.remove(path)
+        fail ReportError.is_assessment(path)
+      },
+      on_written: () => last_report = new_report,
+    )
   } catch io.Error(e) {
-    if was_tried and is_written(path, contents) { last_report = new_report }
     fail ReportError.io(e)
   }
-
-  last_report = new_report
 }
 
-// A copy such as frog.bak has the same last report as frog.json, and differs only in this.
-fn ending_of(assessment: Path) -> List<u8> {
-  name = assessment.name() else return []
-  copy (name.bytes.cut_last('.').1 else [])
+// Replaces a file all at once. `check_before` is given what the file holds, and either check fails
+// to refuse the write.
+//
+// A write that fails, or that a signal cuts short, may still have replaced the file, so
+// `on_written` can be called even then. If the file can't be read to find out, it counts as someone
+// else's.
+fn replace_file<E>(
+  path: Path,
+  contents: [u8],
+  check_before: readonly fn([u8]?) fails E | io.Error,
+  check_after: fn() fails E | io.Error,
+  on_written: fn(),
+) {
+  var was_tried = false
+  {
+    io.update(path, wait: 2s, existing => {
+      check_before(existing)
+      was_tried = true
+      copy contents
+    })
+
+    check_after()
+  } catch io.Error(e) {
+    if was_tried and holds(path, contents) { on_written() }
+    fail e
+  }
+
+  on_written()
 }
 
-fn checksum(text: [u8], ending: [u8]) -> Text {
-  codec.hex(sha256.sha256(concat([ending, "/", text]))[..8])
-}
-
-fn last_line(sum: Str) -> Text { "\nChecksum: {sum}\n" }
-
-fn is_report(contents: [u8], ending: [u8], expected: Text?) -> Bool {
-  sum = expected else return false
-  contents.strip_suffix(last_line(sum)) is some(text) and checksum(text, ending) == sum
+fn holds(path: Path, contents: [u8]) -> Bool {
+  (as_cleanup(() => io.read(path)) == contents) catch _ { false }
 }
