@@ -140,38 +140,44 @@ spec fn is_estimate_read_from(estimate: Estimate, fact: Fact, entry: SavedEstima
     and (fact.parse_part(saved.high) returns high and estimate.high == high)
 }
 
-pub fn decode(contents: [u8]) -> Assessment {
+// What a file holds.
+pub data Decoded {
+  assessment: Assessment,
+  last_report: Text?,
+  // The report of a file from before the range, the squares and the locations could be typed.
+  older_report: Report?,
+}
+
+pub fn decode(contents: [u8]) -> Decoded {
   claim if succeeds {
-    json.decode_saved<Saved>(contents) returns saved and is_read_from(result, saved)
+    json.decode_saved<Saved>(contents) returns saved and is_read_from(result.assessment, saved)
   }
 
   saved = json.decode_saved<Saved>(contents) catch e { fail Refusal { message: "{e}" } }
-  Assessment {
-    species: saved.species,
-    population: read_estimate(:population, saved.population),
-    decline: read_estimate(:decline, saved.decline_percent),
-    range: read_estimate(:range, saved.range_km2),
-    squares: read_estimate(:squares, saved.squares),
-    locations: read_estimate(:locations, saved.locations),
-    is_survey_complete: saved.is_survey_complete,
-    criteria: read_each("criterion", saved.criteria, Criterion.parse),
-    sightings: read_each("sighting", saved.sightings, Sighting.parse),
+  is_older = saved.range_km2 is none and saved.squares is none and saved.locations is none
+  Decoded {
+    assessment: Assessment {
+      species: saved.species,
+      population: read_estimate(:population, saved.population),
+      decline: read_estimate(:decline, saved.decline_percent),
+      range: read_estimate(:range, saved.range_km2),
+      squares: read_estimate(:squares, saved.squares),
+      locations: read_estimate(:locations, saved.locations),
+      is_survey_complete: saved.is_survey_complete,
+      criteria: read_each("criterion", saved.criteria, Criterion.parse),
+      sightings: read_each("sighting", saved.sightings, Sighting.parse),
+    },
+    last_report: saved.last_text_report,
+    older_report: if is_older { saved.report } else { none },
   }
 }
 
-// Returns whether the file that `entered` was read from can be left as it is. One that was edited
-// by hand has to be written again, and so does an older one, but only if its report is wrong.
-pub fn is_up_to_date(
-  contents: [u8],
-  entered: Assessment,
-  found: Findings,
-  last_report: Text?,
-) -> Bool {
-  if encode(entered, found, last_report).bytes == contents { return true }
-
-  saved = json.decode_saved<Saved>(contents) catch _ { panic("it has been read once") }
-  is_older = saved.range_km2 is none and saved.squares is none and saved.locations is none
-  is_older and saved.report == Report.of(found)
+// Returns whether the contents that this was decoded from can be left as they are. A file that was
+// edited by hand has to be written again, and so does an older one, but only if its report is
+// wrong.
+pub fn Decoded.is_up_to_date(self, contents: [u8], found: Findings) -> Bool {
+  if @older_report is some(older) { return older == Report.of(found) }
+  encode(@assessment, found, @last_report).bytes == contents
 }
 
 fn read_estimate(fact: Fact, entry: SavedEstimate?) -> Estimate {

@@ -64,7 +64,7 @@ const example_file = """
 
 test "the file cites the criteria met, lists the unknowns and tells a blank from a zero" {
   expect encoded(example()) == example_file
-  expect decode(example_file) == example()
+  expect decode(example_file).assessment == example()
 }
 
 test "an assessment reads back as it was saved" (generated: Assessment, has_criteria: Bool) {
@@ -76,7 +76,7 @@ test "an assessment reads back as it was saved" (generated: Assessment, has_crit
 
   // Generated figures may contradict the sightings, and then have no report. It isn't read back.
   found = Findings.of(entered) catch _ { Findings.of(Assessment {}) }
-  expect decode(encode(entered, found)) == entered
+  expect decode(encode(entered, found)).assessment == entered
 }
 
 test "a mistake in an edited file is refused, and named" {
@@ -149,7 +149,7 @@ test "the file cites just the criteria that the best figures meet, and the headl
   written = json.decode_saved<Saved>(contents).report
   expect written.criteria_met.map(line => "{line.cut_text(" (").0}") == expected
   expect (written.best_category.cut_text(" under ").1 else "") == worst_codes.join(", ")
-  expect decode(contents) == entered
+  expect decode(contents).assessment == entered
 }
 
 test "the file lists every unknown, in order, with what it could do" {

@@ -44,22 +44,18 @@ fn open(path: Path) -> State {
   }
 
   bytes = contents else return State { app: App.blank(), ownership }
-  var app = App.new(file_format.decode(bytes)) catch refusal {
+  {
+    decoded = file_format.decode(bytes)
+    var app = App.new(decoded.assessment)
+
+    // If the file was edited by hand, its report has to be brought up to date.
+    app.saving = if decoded.is_up_to_date(bytes, app.findings) { :saved } else { :pending }
+    State { app, ownership, last_report: decoded.last_report, recorded_report: decoded.last_report }
+  } catch refusal {
     fail Failure {
       message: "that file isn't a valid assessment: {system.unquoted_line(refusal.message)}",
     }
   }
-
-  last_report = file_format.recorded_report(bytes)
-
-  // If the file was edited by hand, its report has to be brought up to date.
-  app.saving = if file_format.is_up_to_date(bytes, app.assessment, app.findings, last_report) {
-    :saved
-  } else {
-    :pending
-  }
-
-  State { app, ownership, last_report, recorded_report: last_report }
 }
 
 fn encode(app: App, last_report: Text? = none) -> Text {

@@ -41,7 +41,7 @@ fn quit(running: HostProcess) -> Int? {
 }
 
 fn saved() -> Assessment {
-  file_format.decode(read_file("frog.json") else panic("it wasn't saved")) catch e {
+  file_format.decode(read_file("frog.json") else panic("it wasn't saved")).assessment catch e {
     panic("{e.message}")
   }
 }
@@ -278,7 +278,7 @@ test "an older file takes the new figures once it's changed, and keeps its crite
     press(running, "{down.repeat(5)}40\r", "Saving")
     expect quit(running) == 0
     expect saved()
-      == Assessment { ..file_format.decode(older_file), locations: Estimate { low: 40 } }
+      == Assessment { ..file_format.decode(older_file).assessment, locations: Estimate { low: 40 } }
   })
 }
 

@@ -802,7 +802,7 @@ fn expect_read_as(line: Text, place: Text?) {
 
   (app, _) = after_typing(["sa1, 2\r"])
   file = file_format.encode(app.assessment, app.findings).replace(`"1, 2"`, json.encode(line))
-  opened = file_format.decode(file).sightings.map(seen => seen.text()) catch _ { [] }
+  opened = file_format.decode(file).assessment.sightings.map(seen => seen.text()) catch _ { [] }
   expect opened == added
 }
 
