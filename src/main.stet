@@ -10,7 +10,7 @@ import extra/term_ui as ui
 import ./app { App, Export }
 import ./assessment { Assessment }
 import ./file_format
-import ./storage { Ownership, StorageError }
+import ./storage { Ownership }
 import ./text_report
 import ./view
 
@@ -25,32 +25,25 @@ const time_to_stop = 5s
 const save_delay = 500ms
 
 // Nothing is written but by these three, so their claims cover every file that the program leaves.
-claim never uses files except [files.read, save, write_report, record_report]
+claim never uses files except [files.read, save, write_report, storage.record_report]
 
 type Failure { message: LogLine }
 
-type State {
-  app: App,
-  ownership: Ownership,
-  // The checksum of the assessment's last text report, and the one in its file. They differ while
-  // there's no file to record it in, or if that has failed.
-  last_report: Text? = none,
-  recorded_report: Text? = none,
-}
+type State { app: App, ownership: Ownership }
 
 fn open(path: Path) -> State {
-  (contents, ownership) = storage.read(path) catch e {
+  contents = storage.read(path) catch e {
     fail Failure { message: "can't open the assessment: {e}" }
   }
 
-  bytes = contents else return State { app: App.blank(), ownership }
+  bytes = contents else return State { app: App.blank(), ownership: Ownership.of(none) }
   {
     decoded = file_format.decode(bytes)
     var app = App.new(decoded.assessment)
 
     // If the file was edited by hand, its report has to be brought up to date.
     app.saving = if decoded.is_up_to_date(bytes, app.findings) { :saved } else { :pending }
-    State { app, ownership, last_report: decoded.last_report, recorded_report: decoded.last_report }
+    State { app, ownership: Ownership.of(bytes, decoded.last_report) }
   } catch refusal {
     fail Failure {
       message: "that file isn't a valid assessment: {system.unquoted_line(refusal.message)}",
@@ -58,50 +51,21 @@ fn open(path: Path) -> State {
   }
 }
 
-fn encode(app: App, last_report: Text? = none) -> Text {
-  file_format.encode(app.assessment, app.findings, last_report)
-}
-
-// Returns the file's contents, and fails if something else has changed the assessment there. A w in
-// another window changes only the record of the last report, which this window then takes over.
-fn reread(path: Path, edit state: State) -> List<u8>? {
-  claim identical(state.app, old state.app)
-
-  (contents, found) = storage.read(path)
-  bytes = contents else return none
-  if found == state.ownership { return bytes }
-
-  theirs = file_format.recorded_report(bytes)
-  if theirs == state.recorded_report { fail StorageError.changed_elsewhere }
-
-  without_theirs = file_format.with_last_report(bytes, state.recorded_report) catch _ {
-    fail StorageError.changed_elsewhere
-  }
-
-  if not state.ownership.covers(without_theirs.bytes) { fail StorageError.changed_elsewhere }
-
-  (state.ownership, state.last_report, state.recorded_report) = (found, theirs, theirs)
-  bytes
-}
+fn encode(app: App) -> Text { file_format.encode(app.assessment, app.findings) }
 
 fn save(path: Path, edit state: State) {
-  claim before storage.save(_, _, contents, _) {
+  claim before storage.replace_assessment(_, _, contents, _) {
     file_format.records(contents, old state.app.assessment)
   }
 
-  claim never uses files except [files.read, storage.save]
-  claim if succeeds { storage.save returned _ } else { state.app.saving == old state.app.saving }
-
-  loop {
-    _ = reread(path, edit state)
-
-    // Another window's w may come between the reading and the saving.
-    contents = encode(state.app, state.last_report)
-    storage.save(path, edit state.ownership, contents) catch :changed_elsewhere { continue }
-    break
+  claim never uses files except [files.read, storage.replace_assessment]
+  claim if succeeds {
+    storage.replace_assessment returned _
+  } else {
+    state.app.saving == old state.app.saving
   }
 
-  state.recorded_report = state.last_report
+  storage.save(path, edit state.ownership, state.app.assessment, state.app.findings)
   state.app.saving = :saved
 }
 
@@ -114,48 +78,21 @@ fn autosave(path: Path, edit state: State) {
 
 // A failure is only shown, since the assessor can go on working and press w again.
 fn write_report(file: Setting, edit state: State) -> Export {
-  claim before storage.save_report(_, _, _, text) {
+  claim before storage.replace_report(_, _, _, text) {
     text == text_report.write(old state.app.assessment, old state.app.findings)
-      and reread returned _
+      and storage.check_and_take_over_record returned _
   }
 
-  claim never uses files except [files.read, storage.save_report]
-  claim (result is :written(_)) == (storage.save_report returned _)
+  claim never uses files except [files.read, storage.replace_report]
+  claim (result is :written(_)) == (storage.replace_report returned _)
 
   name = file.with_extension("txt") else return :failed("the assessment has no file name")
-  _ = reread("{file}", edit state) catch e {
-    if e is :changed_elsewhere { return :failed("something else has changed the assessment") }
-    return :failed("{e}")
-  }
-
   text = text_report.write(state.app.assessment, state.app.findings)
-  storage.save_report("{name}", "{file}", edit state.last_report, text) catch e {
+  storage.save_report("{name}", "{file}", edit state.ownership, text) catch e {
     return :failed("{e}")
   }
 
   :written("{name}")
-}
-
-// Lets a later run know the report. It isn't the assessor's work, so this doesn't create the file,
-// and a failure only means that such a run won't replace the report.
-fn record_report(path: Path, edit state: State) {
-  claim never uses files except [files.read, storage.save]
-  claim before storage.save(_, _, contents, may_create) {
-    not may_create and any file_format.with_last_report(was, _) returned recorded {
-      contents == recorded and any reread returned found { found == was }
-    }
-  }
-
-  claim identical(state.app, old state.app)
-
-  if state.last_report == state.recorded_report { return }
-
-  {
-    bytes = reread(path, edit state) else return
-    contents = file_format.with_last_report(bytes, state.last_report)
-    storage.save(path, edit state.ownership, contents, may_create: false)
-    state.recorded_report = state.last_report
-  } catch _ {}
 }
 
 fn run(file: Setting) -> ui.Ending {
@@ -170,7 +107,7 @@ fn run(file: Setting) -> ui.Ending {
       view.show(edit draft.app)
       if draft.app.export is :wanted {
         draft.app.export = write_report(file, edit draft)
-        record_report(path, edit draft)
+        storage.record_report(path, edit draft.ownership)
       }
 
       autosave(path, edit draft)
@@ -189,7 +126,7 @@ fn run(file: Setting) -> ui.Ending {
     }
   }
 
-  record_report(path, edit state)
+  storage.record_report(path, edit state.ownership)
   ending
 }
 

@@ -5,25 +5,25 @@ with Fs, Disk, FileInfo, FileControl = FakeDisk.new()
 const file: Path = "frog.json"
 
 test "a save that fails at any step isn't mistaken for someone else's change" {
-  var ownership = read(file).1
-  save(file, edit ownership, "first")
+  var ownership = Ownership.of(read(file))
+  replace_assessment(file, edit ownership, "first")
   Fs.failing_changes = [each(0..8)]
-  save(file, edit ownership, "second") catch _ {}
+  replace_assessment(file, edit ownership, "second") catch _ {}
   Fs.failing_changes = []
 
-  save(file, edit ownership, "third")
+  replace_assessment(file, edit ownership, "third")
   expect io.read_text(file) == "third"
 }
 
 test "someone else's change is kept, even if it puts back what this run saved earlier" {
   io.save(file, "opened")
-  var ownership = read(file).1
-  for contents in ["first", "second"] { save(file, edit ownership, contents) }
+  var ownership = Ownership.of(read(file))
+  for contents in ["first", "second"] { replace_assessment(file, edit ownership, contents) }
 
   theirs = each("theirs", "", "opened", "first")
   io.save(file, theirs)
   for _ in 0..2 {
-    expect save(file, edit ownership, "third") fails :changed_elsewhere
+    expect replace_assessment(file, edit ownership, "third") fails :changed_elsewhere
   }
 
   expect io.read_text(file) == theirs
@@ -31,20 +31,20 @@ test "someone else's change is kept, even if it puts back what this run saved ea
 
 test "what a full disk kept out isn't this run's when someone else saves it" {
   io.save(file, "opened")
-  var ownership = read(file).1
+  var ownership = Ownership.of(read(file))
   Fs.free_bytes = 0
-  expect save(file, edit ownership, "second") fails :io(_)
+  expect replace_assessment(file, edit ownership, "second") fails :io(_)
   Fs.free_bytes = 1 << 20
 
   io.save(file, "second")
-  expect save(file, edit ownership, "third") fails :changed_elsewhere
+  expect replace_assessment(file, edit ownership, "third") fails :changed_elsewhere
 }
 
 test "a save that may not create the file doesn't bring it back" {
   io.save(file, "opened")
-  var ownership = read(file).1
+  var ownership = Ownership.of(read(file))
   io.remove(file)
-  expect save(file, edit ownership, "second", may_create: false) fails :io(_)
+  expect replace_assessment(file, edit ownership, "second", may_create: false) fails :io(_)
   expect not io.exists(file)
 }
 
@@ -55,8 +55,8 @@ test "a file that can't be read isn't taken for a new one" {
 }
 
 test "what was saved survives a power cut" {
-  var ownership = read(file).1
-  for contents in ["first", "second"] { save(file, edit ownership, contents) }
+  var ownership = Ownership.of(read(file))
+  for contents in ["first", "second"] { replace_assessment(file, edit ownership, contents) }
   Disk.restart(each(0..10))
   expect io.read_text(file) == "second"
 }
@@ -66,10 +66,10 @@ const report: Path = "frog.txt"
 fn has_report(text: Str) -> Bool { io.read_text(report).starts_with("{text}\nChecksum: ") }
 
 // Returns the checksum of the report that it writes.
-fn write_over(take last_report: Text?, text: Str, assessment: Path = file) -> Text? {
-  var last = last_report
-  save_report(report, assessment, edit last, text)
-  last
+fn write_over(last_report: Text?, text: Str, assessment: Path = file) -> Text? {
+  var ownership = Ownership.of(none, last_report)
+  replace_report(report, assessment, edit ownership, text)
+  ownership.last_report
 }
 
 test "a report replaces the one before it, and is the only file that's left" {
@@ -117,10 +117,10 @@ test "the report of another assessment with the same first name is left alone" {
 }
 
 test "a report that was renamed along with its assessment is still known" {
-  var last: Text? = none
-  save_report("assessment.txt", "assessment.json", edit last, "first\n")
+  var ownership = Ownership.of(none)
+  replace_report("assessment.txt", "assessment.json", edit ownership, "first\n")
   io.rename("assessment.txt", report)
-  save_report(report, file, edit last, "second\n")
+  replace_report(report, file, edit ownership, "second\n")
   expect has_report("second\n")
 }
 
@@ -143,13 +143,13 @@ test "a report neither creates nor replaces the assessment's own file" {
 }
 
 test "a report that fails at any step leaves a whole one, and can be written again" {
-  var last = write_over(none, "first\n")
+  var ownership = Ownership.of(none, write_over(none, "first\n"))
   Fs.failing_changes = [each(0..8)]
-  save_report(report, file, edit last, "second\n") catch _ {}
+  replace_report(report, file, edit ownership, "second\n") catch _ {}
   Fs.failing_changes = []
   expect has_report("first\n") or has_report("second\n")
 
-  save_report(report, file, edit last, "third\n")
+  replace_report(report, file, edit ownership, "third\n")
   Disk.restart(each(0..3))
   expect has_report("third\n")
 }
@@ -167,16 +167,16 @@ test "a save replaces just what its window last read or wrote, whoever saves and
   events: Events,
 ) {
   io.save(file, "0")
-  var windows = List.filled(2, read(file).1), last_seen: List<Text> = ["0", "0"]
+  var windows = List.filled(2, Ownership.of(read(file))), last_seen: List<Text> = ["0", "0"]
   for event in events {
     before = io.read_text(file)
     match event {
       :edit_by_hand(version) => io.save(file, "{version}")
-      :reopen(at) => (windows[at], last_seen[at]) = (read(file).1, before)
+      :reopen(at) => (windows[at], last_seen[at]) = (Ownership.of(read(file)), before)
       :save(at, version, failing_at) => {
         Fs.failing_changes = if failing_at is some(step) { [step] } else { [] }
         is_saved = {
-          save(file, edit windows[at], "{version}")
+          replace_assessment(file, edit windows[at], "{version}")
           true
         } catch _ {
           false

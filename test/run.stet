@@ -70,7 +70,7 @@ fn paste_with_bad_line() -> Text {
 }
 
 fn check_report(expected: Str) {
-  report = (storage.read("frog.txt").0 else panic("it wasn't written")).utf8_lossy()
+  report = (storage.read("frog.txt") else panic("it wasn't written")).utf8_lossy()
   if not report.contains(expected) { panic("the report doesn't have {expected}, but {report}") }
 }
 
