@@ -198,5 +198,6 @@ isn't complete, provided that the measured area doesn't fall.
 | sighting, grid, hull, survey | Coordinates, squares and the enclosing range |
 | evidence | How your range and squares combine with what's seen |
 | assessment, findings, report | What was entered, what follows from it, and that in words |
-| file_format, text_report, storage, main | The saved file and the text report, and starting and stopping |
+| file_format, text_report, checksum | What the saved file and the text report hold |
+| storage, window, main | What may be overwritten, when it's written, and starting and stopping |
 | app, notice, view, *_page, result_panel, range_map | The interface |

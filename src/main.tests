@@ -5,7 +5,10 @@ import extra/tui
 import server/scenarios {
   HostProcess, becomes_true, main_host, read_file, run_command, start_command, wait, write_file,
 }
+import ./app { App }
+import ./assessment { Assessment }
 import ./facts { Estimate }
+import ./file_format
 import ./sighting
 
 const down = "\x1b[B"
@@ -39,6 +42,8 @@ fn quit(running: HostProcess) -> Int? {
   running.type_text("q")
   running.wait_for_exit(10s)
 }
+
+fn encode(app: App) -> Text { file_format.encode(app.assessment, app.findings) }
 
 fn saved() -> Assessment {
   file_format.decode(read_file("frog.json") else panic("it wasn't saved")).assessment catch e {
@@ -661,13 +666,13 @@ test "a forgotten window writes no report, and says why" with scenarios {
   })
 }
 
-type Window = Int where 0 <= it <= 1
+type Which = Int where 0 <= it <= 1
 type Hundreds = Int where 8 <= it <= 9
 
 // What's left in the report's place before w: a colleague's, or any that has been written here.
 type InPlace = as_it_was | nothing | report(which: u8)
 
-type Event = enter(Window, Hundreds) | write_report(Window, InPlace) | reopen(Window) | edit_by_hand
+type Event = enter(Which, Hundreds) | write_report(Which, InPlace) | reopen(Which) | edit_by_hand
 
 // A window's best population, and the one that it last read or saved.
 data Held { shown: Int, seen: Int, is_unsaved: Bool = false }
