@@ -1,4 +1,4 @@
-fn encoded(entered: Assessment) -> Text { encode(entered, Findings.of(entered)) }
+pub fn encoded(entered: Assessment) -> Text { encode(entered, Findings.of(entered)) }
 
 fn example() -> Assessment {
   Assessment {

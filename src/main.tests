@@ -5,19 +5,15 @@ import extra/tui
 import server/scenarios {
   HostProcess, becomes_true, main_host, read_file, run_command, start_command, wait, write_file,
 }
-import ./app { App }
 import ./assessment { Assessment }
 import ./facts { Estimate }
-import ./file_format
+import ./file_format { encoded }
 import ./sighting
+import ./helpers {
+  WindowIndex, clear_line, down, escape, go_to, pasted, right, left, three_places, three_sightings,
+  typing, up, words_on,
+}
 
-const down = "\x1b[B"
-const up = "\x1b[A"
-const left = "\x1b[D"
-const right = "\x1b[C"
-const clear_line = "\x15"
-const escape = "\x1b"
-const three_sightings = "-18.93, 48.41\r-18.80, 48.50\r-19.00, 48.60"
 const leave_full_screen = "\x1b[?1049l"
 
 fn screen(running: HostProcess) -> Text {
@@ -43,12 +39,10 @@ fn quit(running: HostProcess) -> Int? {
   running.wait_for_exit(10s)
 }
 
-fn encode(app: App) -> Text { file_format.encode(app.assessment, app.findings) }
+fn contents_of(name: Str) -> Text { read_file(name) else panic("there's no {name}") }
 
 fn saved() -> Assessment {
-  file_format.decode(read_file("frog.json") else panic("it wasn't saved")).assessment catch e {
-    panic("{e.message}")
-  }
+  file_format.decode(contents_of("frog.json")).assessment catch e { panic("{e.message}") }
 }
 
 fn on_a_machine(story: fn()) { scenarios.run(main, autostart: false, story) }
@@ -67,8 +61,8 @@ test "each change is in the file within a second, and so is its undoing" with sc
   on_a_machine(() => {
     running = start()
     for (keys, population, category) in [
-      ("\r\x1b[C900\r", Estimate { best: 900 }, "Vulnerable (VU) under D"),
-      ("\x1b[D40\r", Estimate { best: 40 }, "Critically Endangered (CR) under D"),
+      ("\r{right}900\r", Estimate { best: 900 }, "Vulnerable (VU) under D"),
+      ("{left}40\r", Estimate { best: 40 }, "Critically Endangered (CR) under D"),
       ("u", Estimate { best: 900 }, "Vulnerable (VU) under D"),
       ("u", Estimate {}, "Data Deficient (DD)"),
     ] {
@@ -119,7 +113,7 @@ test "the file is assessment.json unless one is named, and only a change creates
 
 test "the report follows a file that was edited by hand" with scenarios {
   on_a_machine(() => {
-    write_file("frog.json", encode(App.new(Assessment {})).replace(`"best": ""`, `"best": "40"`))
+    write_file("frog.json", encoded(Assessment {}).replace(`"best": ""`, `"best": "40"`))
     expect quit(start()) == 0
     expect read_file("frog.json") is some(text)
       and text.contains("Critically Endangered (CR) under C1, D")
@@ -165,7 +159,7 @@ test "a full disk is reported, and the save is tried again" with scenarios {
 
 test "whatever fails during a save, the file is the old assessment or the new one" with scenarios {
   on_a_machine(() => {
-    write_file("frog.json", encode(App.new(Assessment { species: "Frog" })))
+    write_file("frog.json", encoded(Assessment { species: "Frog" }))
     running = start()
     exit_code = simulate(() => {
       running.type_text("\rs\r")
@@ -208,7 +202,7 @@ test "a pasted name is one line, and a figure that the form cuts off is saved in
     with scenarios {
   on_a_machine(() => {
     running = start()
-    press(running, "\x1b[200~Tree\nfrog\x1b[201~\r{right}{right}12345678901\r", "12,345,678,9…")
+    press(running, "{pasted("Tree\nfrog")}\r{right}{right}12345678901\r", "12,345,678,9…")
     expect screen(running).contains("Tree frog")
     press(running, "{up}{right}{right}\r", "12,345,678,901")
     press(running, escape, "q quit")
@@ -220,7 +214,7 @@ test "a pasted name is one line, and a figure that the form cuts off is saved in
 
 test "Orchid typed over a saved name changes nothing else in the file" with scenarios {
   on_a_machine(() => {
-    before = encode(App.new(Assessment { species: "Frog", decline: Estimate { best: 90_00 } }))
+    before = encoded(Assessment { species: "Frog", decline: Estimate { best: 90_00 } })
     write_file("frog.json", before)
     running = start()
     expect screen(running).contains("q quit") and not screen(running).contains("Esc cancels")
@@ -242,7 +236,7 @@ test "any name typed into a new form changes the name and nothing else" (letters
     running.type_text("{name}\r")
     wait(1s)
     expect read_file("frog.json")
-      == if name.is_blank() { none } else { encode(App.new(Assessment { species: name.trim() })) }
+      == if name.is_blank() { none } else { encoded(Assessment { species: name.trim() }) }
   })
 }
 
@@ -251,7 +245,7 @@ test "a notice outlasts the save, and isn't saved" with scenarios {
     running = start()
     press(running, "Frog\rcd", "Saved")
     expect screen(running).contains("Deleted the criterion A2 CR decline >= 80")
-    expect quit(running) == 0 and read_file("frog.json") == encode(App.new(saved()))
+    expect quit(running) == 0 and read_file("frog.json") == encoded(saved())
     expect not screen(start()).contains("Deleted")
   })
 }
@@ -305,11 +299,11 @@ test "a file that was edited into a contradiction is refused, and left alone" wi
   entered = Assessment {
     range: Estimate { high: 5000 },
     squares: Estimate { high: 77, low: if bad == "true" { 4 } else { none } },
-    sightings: sighting.parse_lines(three_sightings),
+    sightings: three_sightings(),
   }
 
   on_a_machine(() => {
-    contents = encode(App.new(entered)).replace(good, bad)
+    contents = encoded(entered).replace(good, bad)
     write_file("frog.json", contents)
     result = run_command("frog.json")
     expect result.exit_code == 1 and result.stderr.contains("isn't a valid assessment")
@@ -320,10 +314,10 @@ test "a file that was edited into a contradiction is refused, and left alone" wi
 test "my own range is what's saved and opened again, and not the one that's used" with scenarios {
   on_a_machine(() => {
     first = start()
-    press(first, "\r{down}{down}100\r150\r5000\rs\x1b[200~{three_sightings}\x1b[201~", "181 km²")
+    press(first, "\r{down}{down}100\r150\r5000\rs{pasted(three_places.join("\r"))}", "181 km²")
     expect quit(first) == 0 and saved().range == Estimate { low: 100, best: 150, high: 5000 }
 
-    shown = screen(start()).words().list().join(" ")
+    shown = words_on(screen(start()))
     expect shown.contains("Enclosing range 100 150 5,000 ")
     expect shown.contains("Range used 181 181 5,000 ")
   })
@@ -332,7 +326,7 @@ test "my own range is what's saved and opened again, and not the one that's used
 // Waits for the message too, so an earlier one mustn't be on the screen.
 fn write_as_text(running: HostProcess, keys: Str, name: Str = "frog.txt") -> Text {
   press(running, "{keys}rw", "The report was written to {name}")
-  read_file(name) else panic("it isn't there")
+  contents_of(name)
 }
 
 fn section_of(report: Str, title: Str) -> List<Text> {
@@ -346,7 +340,7 @@ fn names_in_folder() -> List<Text> { main_host().edit_disk(disk => disk.files.ke
 fn frog_with_sightings() -> HostProcess {
   running = start()
   figures = "20000\r30000\r50000\r5\r8\r9\r100\r4500\r8000\r600\r800\r900\r4\r5\r8\r"
-  press(running, "Frog\r{figures}sa{three_sightings.replace("\r", "\ra")}\r", "3 sightings")
+  press(running, "Frog\r{figures}sa{three_places.join("\ra")}\r", "3 sightings")
   running
 }
 
@@ -539,7 +533,7 @@ test "whatever fails, the report is the old or the new one, and the new one if i
       screen(running).contains("was written")
     })
 
-    after = read_file("frog.txt") else panic("it was lost")
+    after = contents_of("frog.txt")
     expect (after == before and not is_said_written) or after == report_of("Frogs")
     expect saved().species == "Frogs"
   })
@@ -547,11 +541,11 @@ test "whatever fails, the report is the old or the new one, and the new one if i
 
 fn save_the_frog() {
   population = Estimate { low: 200, best: 900, high: 1200 }
-  write_file("frog.json", encode(App.new(Assessment { species: "Frog", population })))
+  write_file("frog.json", encoded(Assessment { species: "Frog", population }))
 }
 
 // Returns the keys that enter a best population, from anywhere.
-fn best_population(amount: Int) -> Text { "f{up.repeat(6)}{down}{left.repeat(2)}{right}{amount}\r" }
+fn best_population(amount: Int) -> Text { go_to(1, 1) + "{amount}\r" }
 
 // Types the keys, and leaves time for a save.
 fn change(running: HostProcess, keys: Str) {
@@ -612,7 +606,7 @@ test "a window that isn't saved saves by itself once the other undoes its change
 
 test "a window that isn't saved doesn't take away another's sighting" with scenarios {
   on_a_machine(() => {
-    write_file("frog.json", encode(App.new(Assessment { sightings: sighting.parse_lines("1, 1") })))
+    write_file("frog.json", encoded(Assessment { sightings: sighting.parse_lines("1, 1") }))
     (a, b) = (start(), start())
     change(a, "sa2, 2\r")
     change(b, "sa3, 3\r")
@@ -646,7 +640,7 @@ test "a save that a signal cuts short isn't mistaken for someone else's change" 
 const changed_elsewhere = "The report wasn't written: something else has changed the assessment"
 
 // Returns the keys that make the population 10, 10 and 10.
-fn ten_left() -> Text { "f{up.repeat(6)}{down}{left.repeat(2)}10\r10\r10\r" }
+fn ten_left() -> Text { typing(1, [10; 3]) }
 
 test "a forgotten window writes no report, and says why" with scenarios {
   on_a_machine(() => {
@@ -666,13 +660,16 @@ test "a forgotten window writes no report, and says why" with scenarios {
   })
 }
 
-type Which = Int where 0 <= it <= 1
 type Hundreds = Int where 8 <= it <= 9
 
 // What's left in the report's place before w: a colleague's, or any that has been written here.
 type InPlace = as_it_was | nothing | report(which: u8)
 
-type Event = enter(Which, Hundreds) | write_report(Which, InPlace) | reopen(Which) | edit_by_hand
+type Event =
+  | enter(WindowIndex, Hundreds)
+  | write_report(WindowIndex, InPlace)
+  | reopen(WindowIndex)
+  | edit_by_hand
 
 // A window's best population, and the one that it last read or saved.
 data Held { shown: Int, seen: Int, is_unsaved: Bool = false }
@@ -774,8 +771,6 @@ test "a change brings back a deleted assessment, with its record of the report" 
 }
 
 const not_mine = "was edited, or isn't"
-
-fn contents_of(name: Str) -> Text { read_file(name) else panic("there's no {name}") }
 
 fn move_file(from: Str, to: Str) {
   write_file(to, contents_of(from))
@@ -953,9 +948,9 @@ test "my own report is replaced after a change, an undo, a new name and a new fi
 
 test "a file with a sighting that was edited into one coordinate is refused, and left alone"
     with scenarios {
-  entered = Assessment { sightings: sighting.parse_lines(three_sightings) }
+  entered = Assessment { sightings: three_sightings() }
   on_a_machine(() => {
-    contents = encode(App.new(entered)).replace("-18.93, 48.41", "-18,93")
+    contents = encoded(entered).replace("-18.93, 48.41", "-18,93")
     write_file("frog.json", contents)
     result = run_command("frog.json")
     expect result.exit_code == 1 and result.stderr.contains("sighting 1: Use a decimal point")

@@ -1,4 +1,5 @@
 import system { FakeDisk }
+import ./helpers { WindowIndex }
 
 with Fs, Disk, FileInfo, FileControl = FakeDisk.new()
 
@@ -156,10 +157,12 @@ test "a report that fails at any step leaves a whole one, and can be written aga
 
 // There are few versions, so that windows often try to write the same one.
 type Version = Int where 0 <= it <= 2
-type Window = Int where 0 <= it <= 1
 type DiskStep = Int where 0 <= it <= 7
 
-type Event = save(Window, Version, failing_at: DiskStep?) | reopen(Window) | edit_by_hand(Version)
+type Event =
+  | save(WindowIndex, Version, failing_at: DiskStep?)
+  | reopen(WindowIndex)
+  | edit_by_hand(Version)
 
 type Events = List<Event> where it.size <= 20
 

@@ -1,9 +1,8 @@
 import ./grid
+import ./helpers { exactly, three_sightings }
 import ./sighting
 
 fn text_of(entered: Assessment) -> Text { write(entered, Findings.of(entered)) }
-
-fn exactly(amount: Amount) -> Estimate { Estimate { low: amount, best: amount, high: amount } }
 
 test "the report has the result, my figures, the survey, the unknowns and the citations" {
   frog = Assessment {
@@ -13,7 +12,7 @@ test "the report has the result, my figures, the survey, the unknowns and the ci
     range: Estimate { low: 100, best: 4500, high: 8000 },
     squares: Estimate { low: 600, best: 800, high: 900 },
     locations: Estimate { low: 4, best: 5, high: 8 },
-    sightings: sighting.parse_lines("-18.93, 48.41\n-18.80, 48.50\n-19.00, 48.60"),
+    sightings: three_sightings(),
   }
 
   expect text_of(frog) == """

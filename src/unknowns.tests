@@ -1,4 +1,4 @@
-fn exactly(amount: Amount) -> Estimate { Estimate { low: amount, best: amount, high: amount } }
+import ./helpers { exactly }
 
 fn listed(estimates: Estimates) -> List<Text> {
   ranked(criteria.standard(), estimates).map(unknown => {

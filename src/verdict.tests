@@ -1,6 +1,5 @@
-import ./facts { Amount, Estimate }
-
-fn exactly(amount: Amount) -> Estimate { Estimate { low: amount, best: amount, high: amount } }
+import ./facts { Estimate }
+import ./helpers { exactly }
 
 fn judged(estimates: Estimates) -> (Text, Text) {
   rules = criteria.standard()

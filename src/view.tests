@@ -1,5 +1,6 @@
 // A Session runs the view with no terminal.
 import json
+import extra/tui { Frame }
 import ./app { Export }
 import ./assessment { Assessment }
 import ./criteria { Criterion }
@@ -9,25 +10,30 @@ import ./report { Report }
 import ./sighting
 import ./file_format
 import ./text_report
-
-const down = "\x1b[B"
-const up = "\x1b[A"
-const left = "\x1b[D"
-const right = "\x1b[C"
-const delete = "\x1b[3~"
-const escape = "\x1b"
-const clear_line = "\x15"
+import ./helpers {
+  clear_line, delete, down, escape, go_to, left, pasted, right, three_places, three_sightings,
+  typing, up, words_on,
+}
 
 fn empty_form() -> App {
   App.new(Assessment {}) catch e { panic("{e.message}") }
 }
 
-// Types each group of keys, and returns the state and the screen's text. By default it starts as a
-// saved assessment with nothing entered does.
-fn after_typing(groups: [Text], take start: App = empty_form()) -> (App, Text) {
+fn render(edit session: ui.Session, edit app: App) -> Frame {
+  session.render((edit provider) => with ui.View = edit provider { show(edit app) })
+}
+
+// Types each group of keys, and returns the state and the screen. By default it starts as a saved
+// assessment with nothing entered does.
+fn frame_after(groups: [Text], take start: App = empty_form()) -> (App, Frame) {
   var app = start, session = ui.Session.new((80, 24))
   for keys in groups { session.send_keys(keys) }
-  frame = session.render((edit provider) => with ui.View = edit provider { show(edit app) })
+  frame = render(edit session, edit app)
+  (app, frame)
+}
+
+fn after_typing(groups: [Text], take start: App = empty_form()) -> (App, Text) {
+  (app, frame) = frame_after(groups, start)
   (app, frame.text())
 }
 
@@ -82,8 +88,6 @@ test "the result follows the figures" {
   expect text.contains("Vulnerable (VU) under D")
   expect text.contains("NT to CR     lc  ══NT═══[VU]═══EN════CR══")
 }
-
-fn pasted(text: Str) -> Text { "\x1b[200~{text}\x1b[201~" }
 
 fn sighting_texts(groups: [Text]) -> List<Text> {
   entered(groups).sightings.map(seen => seen.text())
@@ -232,7 +236,7 @@ test "whatever is typed, on a screen of any size, the result is up to date" (
   var app = App.new(Assessment {}), session = ui.Session.new((columns, rows % 50))
   for choice in choices.first_items(40) {
     session.send_keys(some_keys[choice % some_keys.size])
-    _ = session.render((edit provider) => with ui.View = edit provider { show(edit app) })
+    _ = render(edit session, edit app)
     expect app.findings == Frozen.of(Findings.of(app.assessment))
   }
 }
@@ -264,11 +268,6 @@ data Sheet {
   figures: [[Int?; 3]; 5] = [[none; 3]; 5],
   places: List<Index> = [],
   is_complete: Bool = false,
-}
-
-// Returns the keys that put the cursor on this row and column of the form, from anywhere.
-fn go_to(row: Int, column: Int) -> Text {
-  "f{up.repeat(6)}{down.repeat(row)}{left.repeat(2)}{right.repeat(column)}"
 }
 
 // The range is doubled, so that it falls on, between and beyond the 4, 8 and 12 km² that are seen.
@@ -360,9 +359,6 @@ fn Sheet.rows(self) -> List<(Text, [Int?; 3])> {
   ]
 }
 
-// The screen's words, with one space between them and no frames.
-fn words_on(frame: Str) -> Text { frame.replace("│", " ").words().list().join(" ") }
-
 // Takes each step on the form and on a sheet, and compares the two.
 fn expect_like_sheet(steps: [Step]) {
   rules = [
@@ -377,7 +373,7 @@ fn expect_like_sheet(steps: [Step]) {
     next = if step is :undo { past.pop() else sheet } else { sheet.after(step) }
     notice = app.notice
     session.send_keys(step.keys())
-    at_once = session.render((edit provider) => with ui.View = edit provider { show(edit app) })
+    at_once = render(edit session, edit app)
     if next.clash() is some(words) {
       told = app.prompt?.problem else words_on(at_once.text())
       expect words.all(word => told.contains(word)) and app.notice == notice
@@ -388,7 +384,7 @@ fn expect_like_sheet(steps: [Step]) {
 
     // Escape closes the prompt of an entry that was refused.
     for keys in [escape, "f"] { session.send_keys(keys) }
-    frame = session.render((edit provider) => with ui.View = edit provider { show(edit app) })
+    frame = render(edit session, edit app)
     shown = words_on(frame.text())
     expect not shown.contains("Refused") and notice_on(frame.text()) == app.notice
     for (title, figures) in sheet.rows() {
@@ -416,7 +412,7 @@ fn expect_like_sheet(steps: [Step]) {
 fn expect_report_like_screen(take start: App, sheet: Sheet) {
   var app = start, session = ui.Session.new((200, 40))
   session.send_keys("rw")
-  frame = session.render((edit provider) => with ui.View = edit provider { show(edit app) })
+  frame = render(edit session, edit app)
   text = text_report.write(app.assessment, app.findings)
   for (title, figures) in sheet.rows() {
     cells = figures.map(figure => figure.map(amount => "{amount}") else "unknown")
@@ -701,7 +697,7 @@ test "no key deletes, blanks or undoes anything without the screen saying what i
     for keys in [choices[choice % choices.size]] + List.filled(undo_count, "u") {
       before = app.assessment
       for group in [keys, escape] { session.send_keys(group) }
-      frame = session.render((edit provider) => with ui.View = edit provider { show(edit app) })
+      frame = render(edit session, edit app)
       if app.assessment == before {
         expect notice_on(frame.text()) == notice
       } else {
@@ -747,7 +743,7 @@ test "a long notice is cut, and changes no other line of any page or prompt" {
 }
 
 test "a pasted record whose latitude is missing is refused, and adds nothing" {
-  places = "-18.93, 48.41\r-18.80, 48.50\r-19.00, 48.60"
+  places = three_places.join("\r")
   (app, text) = after_typing(["s", pasted("{places}\r7,,48.41")])
   expect app.assessment.sightings.is_empty() and text.contains("Line 4: Write latitude, longitude")
   expect screen(["s", pasted(places)]).contains("in 3 squares (12 km²), range 181 km²")
@@ -840,11 +836,6 @@ test "the locations are typed as whole numbers, and reach the criteria" {
   expect app.prompt?.text == "2.5" and text.contains("Locations needs a whole number")
 }
 
-// Returns the keys that type these figures into a row of the form, from its low one on.
-fn typing(row: Int, figures: [Int]) -> Text {
-  go_to(row, 0) + figures.map(figure => "{figure}\r").join("")
-}
-
 test "one sighting of a common species isn't Critically Endangered until it has one location" {
   keys: List<Text> = [typing(1, [1_000_000; 3]), typing(2, [1; 3]), "sa-18.93, 48.41\r"]
   unknown = words_on(screen(keys))
@@ -864,11 +855,8 @@ test "the longest standard criterion is shown whole" {
     .contains("range < 30,000 and locations <= 15 and decline > 0 could be met")
 }
 
-// These give 181 km² and 3 squares.
-const three_sightings = "-18.93, 48.41\r-18.80, 48.50\r-19.00, 48.60"
-
 fn with_three_sightings(range: Estimate, squares: Estimate = Estimate {}) -> App {
-  App.new(Assessment { range, squares, sightings: sighting.parse_lines(three_sightings) })
+  App.new(Assessment { range, squares, sightings: three_sightings() })
 }
 
 test "a sighting in one square too many stays in its prompt, but a repeat is accepted" {
@@ -934,7 +922,7 @@ test "Enter carries on through all five facts, and the result follows the estima
 
 test "the sightings stand in for my blank range figures, unless my low one rules that out" {
   (typed, _) = after_typing([frog], App.blank())
-  (seen, _) = after_typing(["s", pasted(three_sightings)], typed)
+  (seen, _) = after_typing(["s", pasted(three_places.join("\r"))], typed)
   expect Report.of(seen.findings) == Report.of(typed.findings)
 
   (no_best, text) = after_typing([go_to(3, 1), "d"], seen)
@@ -1041,9 +1029,7 @@ test "a pair that can't be one coordinate is added" {
 
 // Returns the row of the prompt that the cursor is on, as far as the cursor.
 fn before_cursor(groups: [Text]) -> Text {
-  var app = empty_form(), session = ui.Session.new((80, 24))
-  for keys in groups { session.send_keys(keys) }
-  frame = session.render((edit provider) => with ui.View = edit provider { show(edit app) })
+  (_, frame) = frame_after(groups)
   (column, row) = frame.cursor else panic("there's no cursor")
   chars = frame.text().lines()[row].char_list()[..column]
   start = chars.find_last_where(char => char == '│') else panic("it isn't in the prompt")
