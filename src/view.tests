@@ -1,84 +1,20 @@
-// A Session runs the view with no terminal.
+// Turning the pages, and any keys at all. The view's other tests are in screen_tests/, by subject.
 import json
-import extra/tui { Frame }
 import ./app { Export }
 import ./assessment { Assessment }
 import ./criteria { Criterion }
-import ./facts { Estimate, Fact, Part }
+import ./facts { Estimate, Part }
+import ./file_format
 import ./findings { Findings }
+import ./helpers {
+  clear_line, delete, down, escape, go_to, left, pasted, right, three_places, typing, up, words_on,
+}
 import ./report { Report }
 import ./sighting
-import ./file_format
 import ./text_report
-import ./helpers {
-  clear_line, delete, down, escape, go_to, left, pasted, right, three_places, three_sightings,
-  typing, up, words_on,
-}
-
-fn empty_form() -> App {
-  App.new(Assessment {}) catch e { panic("{e.message}") }
-}
-
-fn render(edit session: ui.Session, edit app: App) -> Frame {
-  session.render((edit provider) => with ui.View = edit provider { show(edit app) })
-}
-
-// Types each group of keys, and returns the state and the screen. By default it starts as a saved
-// assessment with nothing entered does.
-fn frame_after(groups: [Text], take start: App = empty_form()) -> (App, Frame) {
-  var app = start, session = ui.Session.new((80, 24))
-  for keys in groups { session.send_keys(keys) }
-  frame = render(edit session, edit app)
-  (app, frame)
-}
-
-fn after_typing(groups: [Text], take start: App = empty_form()) -> (App, Text) {
-  (app, frame) = frame_after(groups, start)
-  (app, frame.text())
-}
-
-fn entered(groups: [Text]) -> Assessment { after_typing(groups).0.assessment }
-
-fn screen(groups: [Text]) -> Text { after_typing(groups).1 }
-
-test "the species is typed in, and its letters aren't shortcuts" {
-  expect entered(["\rSpotted quoll \r"]).species == "Spotted quoll"
-}
-
-test "three numbers fill a row from left to right" {
-  keys: List<Text> = [down, "200\r1500\r4,000\r"]
-  expect entered(keys).population == Estimate { low: 200, best: 1500, high: 4000 }
-  expect screen(keys).contains("200         1,500         4,000")
-}
-
-test "a figure that's refused stays in the prompt, with the reason" {
-  (app, text) = after_typing([down, "200\r100\r"])
-  expect app.assessment.population == Estimate { low: 200 }
-  expect app.prompt?.text == "100" and text.contains("must be in that order")
-}
-
-test "a decline that's typed as .5 is half a percent" {
-  expect entered([down, down, ".5\r"]).decline == Estimate { low: 50 }
-}
-
-test "a sign or a word before a number is refused along with it" {
-  typed = each("-35", "−35", "<25", "about 30")
-  (app, text) = after_typing([down, "900\r", down, "{typed}\r"])
-  expect app.assessment.value == Assessment { population: Estimate { low: 900 } }
-  expect app.prompt?.text == typed and text.contains("A decline is 0 to 100")
-}
-
-test "Escape leaves a figure as it was" {
-  expect entered([down, down, "12.5\r", left, "7", escape]).decline == Estimate { low: 12_50 }
-}
-
-test "a figure that's erased is unknown again" {
-  erase: Text = each("d", delete, "\r{clear_line}\r")
-  expect entered([down, "200\r", left, erase]).population == Estimate {}
-}
-
-test "= makes the best figure exact" {
-  expect entered([down, "1\r20\r="]).population == Estimate { low: 20, best: 20, high: 20 }
+import ./screen_tests/session {
+  Digit, Index, after_typing, entered, frame_after, notice_on, render, screen, sighting_texts,
+  with_three_sightings,
 }
 
 test "the result follows the figures" {
@@ -87,10 +23,6 @@ test "the result follows the figures" {
   text = screen([down, "200\r900\r1200\r"])
   expect text.contains("Vulnerable (VU) under D")
   expect text.contains("NT to CR     lc  ══NT═══[VU]═══EN════CR══")
-}
-
-fn sighting_texts(groups: [Text]) -> List<Text> {
-  entered(groups).sightings.map(seen => seen.text())
 }
 
 test "Tab and Shift-Tab go round the pages" {
@@ -247,9 +179,6 @@ test "undo goes back 100 changes, and no further" {
   expect entered(keys + ["u".repeat(99)]).population == Estimate { low: 2 }
   expect entered(keys + ["u".repeat(each(100, 101))]).population == Estimate { low: 1 }
 }
-
-type Digit = Int where 0 <= it <= 9
-type Index = Int where 0 <= it <= 2
 
 type Step =
   | type_figure(fact: Fact, part: Index, amount: Digit?)
@@ -481,112 +410,6 @@ test "the row that's selected is the one that's edited or deleted" {
   expect entered(["c", down, "d"]).criteria == standard[..1] + standard[2..]
   expect entered(["c", down, "\r.5\r"]).criteria
     == standard[..1] + [Criterion.parse("A2 EN decline >= 50.5")] + standard[2..]
-}
-
-test "a figure is opened for editing as it stands, and a blank one as a blank" {
-  keys: List<Text> = [down, "1000\r2000\r3000\r", go_to(2, 0), "1.5\r", right, "3\r"]
-  opened = [(1, 0), (1, 1), (1, 2), (2, 0), (2, 1), (2, 2)].map(
-    ((row, column)) => after_typing(keys + [go_to(row, column), "\r"]).0.prompt?.text else "closed"
-  )
-  expect opened == ["1,000", "2,000", "3,000", "1.5", "", "3"]
-}
-
-// The keys that mean something else while the cursor is on a figure.
-const figure_commands = "fscrudq= "
-
-test "a command doesn't begin a figure, even if it has nothing to do" {
-  command = each(figure_commands.char_list())
-  (app, _) = after_typing([down, "{command}"])
-  expect app.prompt is none and app.assessment.value == Assessment {}
-}
-
-test "a figure isn't typed from another page" {
-  expect after_typing([down, each("s", "c", "r"), "-5"]).0.prompt is none
-}
-
-fn prompt_of(app: App) -> (Field, Text, Text)? {
-  app.prompt.map(prompt => (prompt.field, prompt.text, prompt.problem))
-}
-
-type Printable = u8 where '!' <= it <= '~'
-
-test "typing over a figure does the same as typing into its empty prompt" (
-  fact: Fact,
-  part: Index,
-  first: Printable,
-  digits: (Digit, Digit),
-) {
-  if figure_commands.has(first) { return }
-
-  before = "{down}50\r{go_to(1 + Int(fact), part)}"
-  typed = "{Char(first)}{digits.0}{digits.1}\r"
-  (direct, _) = after_typing([before, typed])
-  (prompted, _) = after_typing([before, "\r{clear_line}", typed])
-  expect direct.assessment == prompted.assessment and prompt_of(direct) == prompt_of(prompted)
-}
-
-// The keys that mean something else while the cursor is on the name.
-const name_commands = "fscruq "
-
-test "typing over the name does the same as typing into its empty prompt" (
-  first: Printable,
-  rest: [Printable; 5],
-) {
-  if name_commands.has(first) { return }
-
-  before = "\rFrog\r{go_to(0, 0)}"
-  typed = "{Char(first)}{rest.map(letter => "{Char(letter)}").join("")}\r"
-  (direct, _) = after_typing([before, typed])
-  (prompted, _) = after_typing([before, "\r{clear_line}", typed])
-  expect direct.assessment == prompted.assessment and prompt_of(direct) == prompt_of(prompted)
-}
-
-test "a new form is filled in with no key but Enter between its entries" {
-  (app, text) = after_typing(["Orchid\r200\r900\r1200\r85\r90\r95\r"], App.blank())
-  expect app.assessment.value == Assessment {
-    species: "Orchid",
-    population: Estimate { low: 200, best: 900, high: 1200 },
-    decline: Estimate { low: 85_00, best: 90_00, high: 95_00 },
-  }
-
-  expect app.assessment.criteria.size == 20 and app.findings.span.text() == "CR"
-  expect text.contains("Critically Endangered (CR) under A2 ")
-  expect app.row is :range and app.part is :low
-}
-
-test "a new form's name may begin with a command" {
-  (app, _) = after_typing(["curlew sandpiper\r"], App.blank())
-  expect app.assessment.value == Assessment { species: "curlew sandpiper" }
-  expect app.page is :form and app.row is :population and app.part is :low
-}
-
-test "Escape closes a new form's prompt, and leaves the cursor on Species" {
-  (app, _) = after_typing(["Frog", escape], App.blank())
-  expect app.prompt is none and app.row is :species and app.saving is :no_file
-}
-
-test "the name is followed by the low population, whichever column the cursor came from" {
-  (app, _) = after_typing([go_to(1, each(0..3)), up, "Frog\r"])
-  expect app.row is :population and app.part is :low
-}
-
-test "a high figure that's refused or canceled keeps the cursor" {
-  (app, _) = after_typing([down, "200\r900\r", each("5\r", "1200"), escape])
-  expect app.row is :population and app.part is :high
-}
-
-test "a command or a space doesn't begin a name" {
-  (app, _) = after_typing(["{each(name_commands.char_list())}"])
-  expect app.prompt is none and app.assessment.value == Assessment {}
-}
-
-// Returns the line of the screen that says what was deleted, blanked, made exact or undone.
-fn notice_on(frame: Str) -> Text? {
-  frame.lines()
-    .map(line => "{line.trim()}")
-    .first_where(
-      line => ["Deleted ", "Blanked ", "Made ", "Und"].any(verb => line.starts_with(verb))
-    )
 }
 
 test "the u of a word typed on a figure says what it undid, until the next change" {
@@ -821,21 +644,6 @@ test "a pair is refused exactly if it could be one number with a decimal comma, 
   )
 }
 
-test "the locations are typed as whole numbers, and reach the criteria" {
-  start = App.new(Assessment { criteria: [Criterion.parse("D2 VU locations <= 5")] })
-  expect words_on(after_typing([], start).1)
-    .contains("Data Deficient (DD) Plausible span LC to VU ")
-
-  keys: List<Text> = [go_to(5, 2), "5\r"]
-  expect words_on(after_typing(keys, start).1)
-    .contains("Vulnerable (VU) under D2 Plausible span VU lc")
-  expect notice_on(after_typing(keys + ["d"], start).1) == "Blanked the locations' high figure, 5"
-
-  (app, text) = after_typing(keys + ["2.5\r"], start)
-  expect app.assessment.locations == Estimate { high: 5 }
-  expect app.prompt?.text == "2.5" and text.contains("Locations needs a whole number")
-}
-
 test "one sighting of a common species isn't Critically Endangered until it has one location" {
   keys: List<Text> = [typing(1, [1_000_000; 3]), typing(2, [1; 3]), "sa-18.93, 48.41\r"]
   unknown = words_on(screen(keys))
@@ -853,10 +661,6 @@ test "one sighting of a common species isn't Critically Endangered until it has 
 test "the longest standard criterion is shown whole" {
   expect words_on(screen(["c"]))
     .contains("range < 30,000 and locations <= 15 and decline > 0 could be met")
-}
-
-fn with_three_sightings(range: Estimate, squares: Estimate = Estimate {}) -> App {
-  App.new(Assessment { range, squares, sightings: three_sightings() })
 }
 
 test "a sighting in one square too many stays in its prompt, but a repeat is accepted" {
@@ -903,7 +707,6 @@ test "a deletion or a mark that's refused says so until the next key, and isn't 
 }
 
 const frog = "Frog\r20000\r30000\r50000\r5\r8\r9\r3000\r4500\r8000\r600\r800\r900\r4\r5\r8\r"
-
 const b1_endangered = "B1 EN range < 5,000 and locations <= 5 and decline > 0"
 
 test "Enter carries on through all five facts, and the result follows the estimated range" {
