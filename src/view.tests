@@ -1,10 +1,8 @@
 // Turning the pages, and any keys at all. The view's other tests are in screen_tests/, by subject.
-import json
 import ./app { Export }
 import ./assessment { Assessment }
 import ./criteria { Criterion }
 import ./facts { Estimate, Part }
-import ./file_format
 import ./findings { Findings }
 import ./helpers {
   clear_line, delete, down, escape, go_to, left, pasted, right, three_places, typing, up, words_on,
@@ -13,8 +11,7 @@ import ./report { Report }
 import ./sighting
 import ./text_report
 import ./screen_tests/session {
-  Digit, Index, after_typing, entered, frame_after, notice_on, render, screen, sighting_texts,
-  with_three_sightings,
+  Digit, Index, after_typing, entered, notice_on, render, screen, with_three_sightings,
 }
 
 test "the result follows the figures" {
@@ -29,24 +26,6 @@ test "Tab and Shift-Tab go round the pages" {
   expect after_typing(["\t"]).0.page is :sightings
   expect after_typing(["sa1, 2\r", each("\x1b[Z", "\t".repeat(Page.all.size - 1), "f")]).0.page
     is :form
-}
-
-test "sightings are added, edited and deleted" {
-  expect sighting_texts(["s", "a1, 2\r", "a3 4\r", "\r.5\r"]) == ["1, 2", "3, 4.5"]
-  expect sighting_texts(["s", "a1, 2\r", "a3 4\r", "d"]) == ["1, 2"]
-  expect screen(["s", "a1, 2\r", "a3 4\r", "ddd\r"]).contains("no sightings yet")
-}
-
-test "a list can be pasted on the page or in the prompt" {
-  list = pasted("0, 0\r0, 1\r1, 1\r1, 0\r1.00001, 0.00001\r")
-  text = screen(["s", each(list, "a{list}\r")])
-  expect text.contains("5 sightings in 4 squares (16 km²), range 12,364 km²")
-}
-
-test "a pasted list with a bad line adds nothing, and stays to be corrected" {
-  keys: List<Text> = ["s", pasted("1, 2\r3, 400")]
-  expect sighting_texts(keys).is_empty() and screen(keys).contains("Line 2: A longitude")
-  expect sighting_texts(keys + ["\x7f\r"]) == ["1, 2", "3, 40"]
 }
 
 test "marking the survey complete narrows the span" {
@@ -125,18 +104,6 @@ test "a long report scrolls to its last line and back" {
   expect bottom.lines()[result - 1].contains(last_line)
   expect not bottom.contains(report.unknowns_title)
   expect screen(keys + [down.repeat(40), up.repeat(40)]) == top
-}
-
-test "the map has north up and east to the right, and marks the selected sighting" {
-  rows = screen(["s", pasted("0, 0\r0, 1\r1, 1")]).lines().map(line => line.char_list())
-  north = rows.find_where(row => row.has('@')) else panic("nothing is selected")
-  south = rows.find_last_where(row => row.has('·')) else panic("there's no outline")
-  expect north < south and rows[south].count(mark => mark == 'o') == 2
-  expect rows[north].find('@') == rows[south].find_last_where(mark => mark == 'o')
-}
-
-test "sightings around the globe have no map" {
-  expect screen(["s", pasted("0, 0\r0, 180")]).contains("circle the globe")
 }
 
 const some_keys: List<Text> = [
@@ -402,16 +369,6 @@ test "the report page has every line of the saved report" {
   expect words_on(text).contains("Criteria met • {written.criteria_met.join(" • ")}")
 }
 
-test "the row that's selected is the one that's edited or deleted" {
-  expect sighting_texts(["s", pasted("1, 1\r2, 2\r3, 3"), up, "\r.5\r"])
-    == ["1, 1", "2, 2.5", "3, 3"]
-
-  standard = criteria.standard()
-  expect entered(["c", down, "d"]).criteria == standard[..1] + standard[2..]
-  expect entered(["c", down, "\r.5\r"]).criteria
-    == standard[..1] + [Criterion.parse("A2 EN decline >= 50.5")] + standard[2..]
-}
-
 test "the u of a word typed on a figure says what it undid, until the next change" {
   keys: List<Text> = ["Frog\r200\r900\r1200\r10\r35\r"]
   expect after_typing(keys, App.blank()).1.contains("Endangered (EN) under C1")
@@ -565,85 +522,6 @@ test "a long notice is cut, and changes no other line of any page or prompt" {
   expect lines[0] == usual[0] and lines[2..] == usual[2..]
 }
 
-test "a pasted record whose latitude is missing is refused, and adds nothing" {
-  places = three_places.join("\r")
-  (app, text) = after_typing(["s", pasted("{places}\r7,,48.41")])
-  expect app.assessment.sightings.is_empty() and text.contains("Line 4: Write latitude, longitude")
-  expect screen(["s", pasted(places)]).contains("in 3 squares (12 km²), range 181 km²")
-}
-
-table Cell    | text: Str {
-  empty       | ""
-  spaces      | "  "
-  number      | "7"
-  padded      | " 7  "
-  two_numbers | "7 7"
-}
-
-table Separator | text: Str {
-  comma         | ","
-  semicolon     | ";"
-  tab           | "\t"
-}
-
-type LaterCells = List<(Separator, Cell)> where it.size <= 3
-
-test "a sighting is only made from exactly two columns of one number each, however it comes" (
-  first: Cell,
-  later: LaterCells,
-) {
-  line = first.text + later.map(((separator, cell)) => separator.text + cell.text).join("")
-  is_place = match later {
-    [] => first is :two_numbers
-    [(_, second)] => first is :number | :padded and second is :number | :padded
-    else => false
-  }
-
-  // 7,7 could be one coordinate with a decimal comma.
-  expect_read_as(line, if is_place and line != "7,7" { "7, 7" } else { none })
-}
-
-// Types the line, edits a sighting into it, pastes it and opens it from a file.
-fn expect_read_as(line: Text, place: Text?) {
-  // The Tab key doesn't type a tab, so a line with one has to be pasted into the prompt.
-  typed = if line.has('\t') { pasted(line) } else { line }
-  added: List<Text> = if place is some(text) { [text] } else { [] }
-  expect sighting_texts(["sa", typed, "\r"]) == added
-  expect sighting_texts(["sa1, 2\r\r{clear_line}", typed, "\r"]) == [added.first() else "1, 2"]
-
-  // A blank line is skipped in a list, and any other bad one refuses it all.
-  listed = sighting_texts(["s", pasted("1, 2\r{line}\r")])
-  expect if place is not none or line.is_blank() {
-    listed == ["1, 2"] + added
-  } else {
-    listed.is_empty()
-  }
-
-  (app, _) = after_typing(["sa1, 2\r"])
-  file = file_format.encode(app.assessment, app.findings).replace(`"1, 2"`, json.encode(line))
-  opened = file_format.decode(file).assessment.sightings.map(seen => seen.text()) catch _ { [] }
-  expect opened == added
-}
-
-table Coordinate | written: Str | shown: Str {
-  whole          | "7"          | "7"
-  negative       | "-18"        | "-18"
-  signed         | "+7"         | "7"
-  zeros          | "00"         | "0"
-  fraction       | "7.5"        | "7.5"
-}
-
-test "a pair is refused exactly if it could be one number with a decimal comma, however it comes" {
-  (north, east) = (each(Coordinate.all), each(Coordinate.all))
-  pair = north.written + each(",", ", ", " ,", ";", " ", "\t") + east.written
-  is_one_number = pair.replace(",", ".").to_float() is not none
-  padding = each("", "  ")
-  expect_read_as(
-    "{padding}{pair}{padding}",
-    if is_one_number { none } else { "{north.shown}, {east.shown}" },
-  )
-}
-
 test "one sighting of a common species isn't Critically Endangered until it has one location" {
   keys: List<Text> = [typing(1, [1_000_000; 3]), typing(2, [1; 3]), "sa-18.93, 48.41\r"]
   unknown = words_on(screen(keys))
@@ -783,11 +661,6 @@ test "my figures, the seen ones, those used and the mark all fit, even with a re
     """
 }
 
-test "the Sightings page shows what's seen, and not what's used" {
-  start = with_three_sightings(Estimate { best: 4500 }, Estimate { best: 800 })
-  expect after_typing(["s"], start).1.contains("3 sightings in 3 squares (12 km²), range 181 km²")
-}
-
 test "w is listed on the Report page, and asks for the report only there" {
   page = each(Page.all)
   (app, text) = after_typing(["1\r{page.key}"])
@@ -807,80 +680,4 @@ test "news of the text report takes the notice's place until the next key or pas
   expect after_typing([], app).1.lines().map(row => "{row.trim_end()}")
     == before.lines().map(row => if notice_on(row) is none { "{row.trim_end()}" } else { "{line}" })
   expect after_typing([each(up, down, left, "x", "r", escape, pasted("x"))], app).1 == before
-}
-
-test "one coordinate with a decimal comma is refused, and the range stays" {
-  line = each("", "  ") + each("-18,93", "7,48", "+7,48", "0,0") + each("", " ")
-  (app, text) = after_typing(["sa{line}\r"], with_three_sightings(Estimate {}))
-  expect app.findings.seen.range == 181 and app.prompt?.text == line
-  expect text.contains("Use a decimal point, or a space after the comma.")
-}
-
-test "a pair that can't be one coordinate is added" {
-  (line, place) = each(
-    ("7, 48", "7, 48"),
-    ("7 ,48", "7, 48"),
-    ("7;48", "7, 48"),
-    ("7 48", "7, 48"),
-    ("7,-48", "7, -48"),
-    ("7,48.41", "7, 48.41"),
-    ("7.5,48", "7.5, 48"),
-  )
-
-  expect sighting_texts(["sa{line}\r"]) == [place]
-}
-
-// Returns the row of the prompt that the cursor is on, as far as the cursor.
-fn before_cursor(groups: [Text]) -> Text {
-  (_, frame) = frame_after(groups)
-  (column, row) = frame.cursor else panic("there's no cursor")
-  chars = frame.text().lines()[row].char_list()[..column]
-  start = chars.find_last_where(char => char == '│') else panic("it isn't in the prompt")
-  chars[start + 2..].map(char => "{char}").join("")
-}
-
-test "each bad line of a long list is shown in turn, to be corrected where it is" {
-  var lines: List<Text> = List.filled(300, "1.5, 2.5")
-  (lines[0], lines[119]) = ("lat, lon", "1.5,")
-  list = pasted(lines.join(each("\r", "\r\n", "\n")))
-  first: List<Text> = ["s", each(list, "a{list}\r")]
-  expect screen(first).contains("Line 1:") and before_cursor(first) == "lat, lon"
-  expect after_typing(first).0.prompt?.text == lines.join("\n")
-
-  second = first + [clear_line, "\r"]
-  expect screen(second).contains("Line 120:") and before_cursor(second) == "1.5,"
-  expect screen(second + [" 3.5\r"]).contains("299 sightings in 2 squares")
-  expect entered(second + [" 3.5\ru"]) == Assessment {}
-}
-
-test "whichever line is refused, and however often, the cursor goes to its end" {
-  var lines: List<Text> = ["1, 2", "", " 3\t4 ", "  ", "5;6", "7 8", "1, 2", "3, 4", "5, 6"]
-  at = each(0..=lines.size)
-  bad: Text = each("-18,93", "18°S 48°E ", "1\t\t2", "1,\u{7} 2", "e\u{301}".repeat(300))
-  lines.insert(at, bad)
-  keys: List<Text> = ["s", pasted(lines.join("\r")), each("", "{up}{left}\r", "{down}\r")]
-  expect screen(keys).contains("Line {at + 1}:")
-
-  lines[at].add("!")
-  expect after_typing(keys + ["!"]).0.prompt?.text == lines.join("\n")
-}
-
-test "a list that's corrected and then contradicts my figures keeps its cursor, and names no line" {
-  keys: List<Text> = [go_to(4, 2), "1\rs", pasted("1, 2\r\n3, 400\r5, 6")]
-  expect screen(keys).contains("Line 2: A longitude is -180 to 180.")
-
-  corrected = keys + ["\x7f\r"]
-  (app, text) = after_typing(corrected)
-  expect text.contains("The sightings would give 3 squares, above your high figure of 1.")
-  expect not text.contains("Line ") and app.assessment.sightings.is_empty()
-  expect before_cursor(corrected) == "3, 40"
-}
-
-test "the cursor stays where it is if one line is refused, and it isn't in a list" {
-  expect before_cursor(["sa1, 400{left}{left}\r"]) == "1, 4"
-}
-
-test "the list's prompt has no search, and keeps a pasted line's break" {
-  keys: List<Text> = ["sa", pasted("1, 2\r"), each("", "\x12", "\x13", "\t"), pasted("3, 4\r")]
-  expect sighting_texts(keys + ["5, 6\r"]) == ["1, 2", "3, 4", "5, 6"]
 }
