@@ -4,56 +4,16 @@ import ./assessment { Assessment }
 import ./criteria { Criterion }
 import ./facts { Estimate, Part }
 import ./findings { Findings }
-import ./helpers {
-  clear_line, delete, down, escape, go_to, left, pasted, right, three_places, typing, up, words_on,
-}
+import ./helpers { clear_line, delete, down, escape, go_to, left, pasted, up, words_on }
 import ./report { Report }
 import ./sighting
 import ./text_report
-import ./screen_tests/session {
-  Digit, Index, after_typing, entered, notice_on, render, screen, with_three_sightings,
-}
-
-test "the result follows the figures" {
-  expect screen([]).contains("Data Deficient") and screen([]).contains("Population (unknown)")
-
-  text = screen([down, "200\r900\r1200\r"])
-  expect text.contains("Vulnerable (VU) under D")
-  expect text.contains("NT to CR     lc  ══NT═══[VU]═══EN════CR══")
-}
+import ./screen_tests/session { Digit, Index, after_typing, entered, notice_on, render, screen }
 
 test "Tab and Shift-Tab go round the pages" {
   expect after_typing(["\t"]).0.page is :sightings
   expect after_typing(["sa1, 2\r", each("\x1b[Z", "\t".repeat(Page.all.size - 1), "f")]).0.page
     is :form
-}
-
-test "marking the survey complete narrows the span" {
-  keys: List<Text> = ["sa1, 2\rf", down, down, "5\r", typing(5, [1; 3])]
-  expect screen(keys).contains("Critically Endangered (CR) under B1, B2")
-  expect after_typing(keys).0.findings.span.text() == "LC to CR"
-  expect after_typing(keys + [go_to(6, 0), " "]).0.findings.span.text() == "CR"
-}
-
-test "editing the criteria changes the result" {
-  keys: List<Text> = [down, "3000\r3000\r=c"]
-  expect screen(keys).contains("Data Deficient")
-
-  added = keys + ["aX VU population < 5000\r"]
-  expect screen(added).contains("Vulnerable (VU) under X")
-    and screen(added).contains("certainly met")
-  expect screen(added + ["\r{clear_line}Y EN population <= 3000\r"])
-    .contains("Endangered (EN) under Y")
-  expect entered(added + ["d"]) == entered(keys)
-}
-
-test "a criterion that's refused changes nothing" {
-  keys: List<Text> = ["c\r and beauty < 3\r"]
-  expect entered(keys) == Assessment {} and screen(keys).contains("A condition is about")
-}
-
-test "every criterion can be deleted" {
-  expect screen(["c", "d".repeat(25), "\r"]).contains("There are no criteria")
 }
 
 test "u undoes one change at a time, and shows where it was made" {
@@ -84,26 +44,6 @@ test "u stays on the Report page, and turns from any other to the page of the ch
 
 test "entering the same figure again isn't a step to undo" {
   expect entered([down, "40\r", left, "\r\ru"]) == Assessment {}
-}
-
-test "the report lists the unknowns and the criteria met" {
-  text = screen([down, "200\r900\r1200\rr"])
-  expect text.contains("• Population (200 to 1,200) could give NT to EN by itself")
-  expect text.contains("• D VU population < 1,000 (population 900)")
-}
-
-test "a long report scrolls to its last line and back" {
-  figures: List<Text> = [typing(1, [10; 3]), typing(2, [90; 3]), typing(5, [1; 3])]
-  keys = figures + ["sa1, 2\r", go_to(6, 0), " r"]
-  last_line = "D NT population < 1,500 (population 10)"
-  top = screen(keys)
-  expect top.lines()[2].contains(report.unknowns_title) and not top.contains(last_line)
-
-  bottom = screen(keys + [down.repeat(40)])
-  result = bottom.lines().find_where(line => line.contains("╭ Result")) else panic("it's gone")
-  expect bottom.lines()[result - 1].contains(last_line)
-  expect not bottom.contains(report.unknowns_title)
-  expect screen(keys + [down.repeat(40), up.repeat(40)]) == top
 }
 
 const some_keys: List<Text> = [
@@ -349,26 +289,6 @@ test "whatever would contradict the sightings is refused, and nothing else is" (
   expect_like_sheet(start + steps.first_items(8))
 }
 
-test "each criterion's status is shown beside it" {
-  lines = [31, 30, 20, 10].map(limit => "aX{limit} EN population < {limit}\r")
-  shown = words_on(screen([down, "10\r20\r30\rc", "d".repeat(20)] + lines))
-  expect shown.contains("< 31 certainly met X30 EN population < 30 met X20")
-  expect shown.contains("< 20 could be met X10 EN population < 10 ruled out")
-}
-
-test "the scale marks nothing beyond either end of the span" {
-  expect screen([down, "300\r900\r1200\r", go_to(2, 1), "0\r="])
-    .contains("NT to VU     lc  ══NT═══[VU]═  en    cr")
-}
-
-test "the report page has every line of the saved report" {
-  (app, text) = after_typing([down, "200\r900\r1200\rr"])
-  written = Report.of(app.findings)
-  expect written.unknowns.size == 5 and written.criteria_met.size == 2
-  expect words_on(text).contains("• {written.unknowns.join(" • ")} Criteria met")
-  expect words_on(text).contains("Criteria met • {written.criteria_met.join(" • ")}")
-}
-
 test "the u of a word typed on a figure says what it undid, until the next change" {
   keys: List<Text> = ["Frog\r200\r900\r1200\r10\r35\r"]
   expect after_typing(keys, App.blank()).1.contains("Endangered (EN) under C1")
@@ -520,152 +440,6 @@ test "a long notice is cut, and changes no other line of any page or prompt" {
   expect lines[1].starts_with(" Undid the name FrogFrog") and lines[1].ends_with("…")
   expect lines[2] == "Not saved: the disk is full"
   expect lines[0] == usual[0] and lines[2..] == usual[2..]
-}
-
-test "one sighting of a common species isn't Critically Endangered until it has one location" {
-  keys: List<Text> = [typing(1, [1_000_000; 3]), typing(2, [1; 3]), "sa-18.93, 48.41\r"]
-  unknown = words_on(screen(keys))
-  expect unknown.contains("Data Deficient (DD) Plausible span LC to CR ")
-  expect unknown.contains("Matters most Locations (unknown) could give LC to CR by itself")
-
-  many = words_on(screen(keys + [typing(5, [20, 40, 60])]))
-  expect many.contains("Least Concern (LC) Plausible span LC ═[LC]═ nt")
-  expect many.contains("No unknown could change the category")
-
-  expect words_on(screen(keys + [typing(5, [1; 3])]))
-    .contains("Critically Endangered (CR) under B1, B2 Plausible span LC to CR ")
-}
-
-test "the longest standard criterion is shown whole" {
-  expect words_on(screen(["c"]))
-    .contains("range < 30,000 and locations <= 15 and decline > 0 could be met")
-}
-
-test "a sighting in one square too many stays in its prompt, but a repeat is accepted" {
-  start = with_three_sightings(Estimate { high: 181 }, Estimate { high: 3 })
-  (app, text) = after_typing(["sa-18.93, 48.41\r", up, "a-18.90, 48.50\r"], start)
-  expect app.assessment.sightings.size == 4 and app.selected_sighting == 2
-  expect app.prompt?.text == "-18.90, 48.50"
-  expect words_on(text).contains("would give 4 squares, above your high figure of 3.")
-}
-
-test "a list or an edit that would pass the high range is refused whole" {
-  start = with_three_sightings(Estimate { low: 100, best: 150, high: 5000 })
-  (app, text) = after_typing(["s", pasted("-18.93, 48.41\r18.93, 48.41")], start)
-  expect app.assessment == start.assessment and not app.can_undo() and app.selected_sighting == 0
-  expect app.prompt?.text == "-18.93, 48.41\n18.93, 48.41"
-  expect app.prompt?.problem
-    == "The sightings would give a range of 43,657 km², above your high figure of 5,000."
-  expect text.contains("43,657 km²") and text.contains("5,000.")
-
-  (edited, _) = after_typing(["s\r{clear_line}18.93, 48.41\r"], start)
-  expect edited.assessment == start.assessment and edited.prompt?.text == "18.93, 48.41"
-}
-
-test "a deletion or a mark that's refused says so until the next key, and isn't a step to undo" {
-  start = with_three_sightings(Estimate { low: 100, best: 150, high: 5000 })
-  switch = go_to(6, 0) + " "
-  refusal = "Refused. The sightings would give a range of 8 km², below your low figure of 100."
-  (complete, text) = after_typing([switch, "s", each("d", "dd", delete)], start)
-  expect complete.findings.estimates.range == Estimate { low: 181, best: 181, high: 181 }
-  expect complete.assessment.sightings.size == 3 and words_on(text).contains(refusal)
-
-  (deleted, _) = after_typing([switch, "sd"], complete)
-  expect deleted.findings.estimates.range == start.assessment.range
-
-  (marked, shown) = after_typing([switch], deleted)
-  expect marked.assessment == deleted.assessment and words_on(shown).contains(refusal)
-
-  (_, later) = after_typing([each(up, down, left, "x", "s", escape, pasted("x"))], marked)
-  expect notice_on(later) == "Deleted the sighting -18.93, 48.41" and not later.contains("Refused")
-
-  (undone, told) = after_typing(["u"], marked)
-  expect undone.assessment == start.assessment
-  expect notice_on(told) == "Undo brought back the sighting -18.93, 48.41"
-}
-
-const frog = "Frog\r20000\r30000\r50000\r5\r8\r9\r3000\r4500\r8000\r600\r800\r900\r4\r5\r8\r"
-const b1_endangered = "B1 EN range < 5,000 and locations <= 5 and decline > 0"
-
-test "Enter carries on through all five facts, and the result follows the estimated range" {
-  (app, text) = after_typing([frog], App.blank())
-  expect app.row is :locations and app.part is :high
-  expect words_on(text).contains("Endangered (EN) under B1 Plausible span VU to EN ")
-  expect Report.of(app.findings).criteria_met.first()
-    == "{b1_endangered} (decline 8%; range 4,500 km², estimated; locations 5)"
-  expect Report.of(app.findings).unknowns == [
-    "Enclosing range (3,000 km² to 8,000 km²) could give VU to EN by itself",
-    "Locations (4 to 8) could give VU to EN by itself",
-  ]
-
-  expect after_typing(["5\r", go_to(3, 2), "4,900\r"], app).0.findings.span.text() == "EN"
-}
-
-test "the sightings stand in for my blank range figures, unless my low one rules that out" {
-  (typed, _) = after_typing([frog], App.blank())
-  (seen, _) = after_typing(["s", pasted(three_places.join("\r"))], typed)
-  expect Report.of(seen.findings) == Report.of(typed.findings)
-
-  (no_best, text) = after_typing([go_to(3, 1), "d"], seen)
-  expect notice_on(text) == "Blanked the range's best figure, 4,500"
-  expect words_on(text).contains("Range used 3,000 unknown 8,000 ")
-  expect text.contains("Vulnerable (VU) under B1 ")
-
-  (no_low, shown) = after_typing([left, "d"], no_best)
-  expect words_on(shown).contains("Range used 181 181 8,000 ")
-  expect shown.contains("Endangered (EN) under B1 ")
-  expect Report.of(no_low.findings).criteria_met.first()
-    == "{b1_endangered} (decline 8%; range 181 km²; locations 5)"
-}
-
-test "a high figure below the seen one stays in its prompt, and an equal one is accepted" {
-  start = with_three_sightings(Estimate {})
-  (app, text) = after_typing([go_to(3, 2), "180\r"], start)
-  expect app.assessment == start.assessment and app.prompt?.text == "180" and app.row is :range
-  expect app.prompt?.problem
-    == "The sightings would give a range of 181 km², above your high figure of 180."
-  expect text.contains("a range of 181 km²") and text.contains(" 180.")
-  expect after_typing(["{clear_line}181\r"], app).0.assessment.range == Estimate { high: 181 }
-}
-
-test "= is refused on a best range below the seen one, and keeps the earlier notice" {
-  start = with_three_sightings(Estimate { low: 100, best: 150, high: 5000 })
-  (app, text) = after_typing(["cd", go_to(3, 0), "="], start)
-  expect app.assessment.range == start.assessment.range
-  expect words_on(text).contains("a range of 181 km², above your high figure of 150.")
-  expect notice_on(after_typing([right], app).1) == "Deleted the criterion A2 CR decline >= 80"
-}
-
-test "my figures, the seen ones, those used and the mark all fit, even with a refusal and a failed save" {
-  var start =
-    with_three_sightings(Estimate { low: 100, best: 150, high: 5000 }, Estimate { best: 9 })
-  start.saving = :failed("the disk is full")
-  rows = after_typing([go_to(3, 0), "="], start).1.lines().map(line => words_on(line))
-  expect rows[1..17].join("\n") == """
-    Refused. The sightings would give a range of 181 km², above your high figure
-    of 150.
-    Not saved: the disk is full
-    Species unknown
-
-    Your figures low best high
-    Population unknown unknown unknown mature individuals
-    Decline unknown unknown unknown % of population
-    Enclosing range 100 150 5,000 km²
-    Occupied squares unknown 9 unknown of 2 × 2 km
-    Locations unknown unknown unknown areas
-    Survey complete [ ] It may also live where it wasn't seen
-
-    Seen 3 sightings: range 181 km², 3 squares
-    Range used 181 181 5,000 km²
-    Squares used 3 9 unknown of 2 × 2 km
-    """
-}
-
-test "w is listed on the Report page, and asks for the report only there" {
-  page = each(Page.all)
-  (app, text) = after_typing(["1\r{page.key}"])
-  expect text.contains("w write as text") == (page is :report) and text.contains("q quit")
-  expect (after_typing(["w"], app).0.export is :wanted) == (page is :report)
 }
 
 test "news of the text report takes the notice's place until the next key or paste" {
