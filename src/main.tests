@@ -1,78 +1,18 @@
-// These tests run the real main on a simulated machine, where waiting takes no time.
-import sim
-import tasks
-import extra/tui
-import server/scenarios {
-  HostProcess, becomes_true, main_host, read_file, run_command, start_command, wait, write_file,
-}
+// Starting and stopping. The other tests of the whole program are in program_tests/, by subject.
+import server/scenarios { HostProcess, main_host, read_file, run_command, wait, write_file }
 import ./assessment { Assessment }
-import ./facts { Estimate }
 import ./file_format { encoded }
+import ./helpers { WindowIndex, clear_line, down, escape, right, three_places, up }
 import ./sighting
-import ./helpers {
-  WindowIndex, clear_line, down, escape, go_to, pasted, right, left, three_places, three_sightings,
-  typing, up, words_on,
+import ./program_tests/machine {
+  best_population, change, changed_elsewhere, contents_of, names_in_folder, not_mine, older_file,
+  press, quit, report_of, save_the_frog, saved, screen, start, ten_left, unrecorded_file,
+  write_as_text,
 }
 
 const leave_full_screen = "\x1b[?1049l"
 
-fn screen(running: HostProcess) -> Text {
-  var pane = tui.Pane.new(80, 24, 0)
-  _ = pane.push(running.terminal_output().bytes)
-  pane.frame(0).text()
-}
-
-// Types the keys, and waits for the screen to show the text.
-fn press(running: HostProcess, keys: Str, expected: Str) {
-  running.type_text(keys)
-  expect becomes_true(5s, () => screen(running).contains(expected))
-}
-
-fn start(arguments: Str = "frog.json") -> HostProcess {
-  running = start_command(arguments, has_terminal: true)
-  press(running, "", "Best category")
-  running
-}
-
-fn quit(running: HostProcess) -> Int? {
-  running.type_text("q")
-  running.wait_for_exit(10s)
-}
-
-fn contents_of(name: Str) -> Text { read_file(name) else panic("there's no {name}") }
-
-fn saved() -> Assessment {
-  file_format.decode(contents_of("frog.json")).assessment catch e { panic("{e.message}") }
-}
-
-fn on_a_machine(story: fn()) { scenarios.run(main, autostart: false, story) }
-
-test "an assessment is saved as it changes, and opens where it was left" with scenarios {
-  on_a_machine(() => {
-    first = start()
-    press(first, "\r200\r900\rsa1, 2\r", "Saved")
-    first.signal(:kill)
-    expect saved().population == Estimate { low: 200, best: 900 } and saved().sightings.size == 1
-    expect screen(start()).contains("Vulnerable (VU) under D")
-  })
-}
-
-test "each change is in the file within a second, and so is its undoing" with scenarios {
-  on_a_machine(() => {
-    running = start()
-    for (keys, population, category) in [
-      ("\r{right}900\r", Estimate { best: 900 }, "Vulnerable (VU) under D"),
-      ("{left}40\r", Estimate { best: 40 }, "Critically Endangered (CR) under D"),
-      ("u", Estimate { best: 900 }, "Vulnerable (VU) under D"),
-      ("u", Estimate {}, "Data Deficient (DD)"),
-    ] {
-      running.type_text(keys)
-      wait(900ms)
-      expect saved().population == population
-      expect read_file("frog.json") is some(text) and text.contains("\"{category}\"")
-    }
-  })
-}
+pub fn on_a_machine(story: fn()) { scenarios.run(main, autostart: false, story) }
 
 test "however it's ended, the last change is saved and the terminal is put back" with scenarios {
   on_a_machine(() => {
@@ -111,24 +51,6 @@ test "the file is assessment.json unless one is named, and only a change creates
   })
 }
 
-test "the report follows a file that was edited by hand" with scenarios {
-  on_a_machine(() => {
-    write_file("frog.json", encoded(Assessment {}).replace(`"best": ""`, `"best": "40"`))
-    expect quit(start()) == 0
-    expect read_file("frog.json") is some(text)
-      and text.contains("Critically Endangered (CR) under C1, D")
-  })
-}
-
-test "a file that isn't an assessment is left alone" with scenarios {
-  on_a_machine(() => {
-    write_file("frog.json", "shopping list")
-    result = run_command("frog.json")
-    expect result.exit_code == 1 and result.stderr.contains("isn't a valid assessment")
-    expect read_file("frog.json") == "shopping list"
-  })
-}
-
 test "of two assessors who change one file at once, one is told, and neither loses work"
     with scenarios {
   on_a_machine(() => {
@@ -143,31 +65,6 @@ test "of two assessors who change one file at once, one is told, and neither los
     expect quit(runs[winner]) == 0 and quit(loser) == 1
     expect saved().species == names[winner]
     expect loser.terminal_output().contains("\"species\": \"{names[1 - winner]}\"")
-  })
-}
-
-test "a full disk is reported, and the save is tried again" with scenarios {
-  on_a_machine(() => {
-    running = start()
-    main_host().edit_disk(disk => disk.free_bytes = 0)
-    press(running, "Frog\r", "Not saved")
-    main_host().edit_disk(disk => disk.free_bytes = 1 << 20)
-    press(running, "", "Saved")
-    expect saved().species == "Frog"
-  })
-}
-
-test "whatever fails during a save, the file is the old assessment or the new one" with scenarios {
-  on_a_machine(() => {
-    write_file("frog.json", encoded(Assessment { species: "Frog" }))
-    running = start()
-    exit_code = simulate(() => {
-      running.type_text("\rs\r")
-      wait(2s)
-      quit(running)
-    })
-
-    expect saved().species == "Frogs" or (exit_code != 0 and saved().species == "Frog")
   })
 }
 
@@ -189,153 +86,11 @@ test "it says so if there's no terminal" with scenarios {
   })
 }
 
-test "Orchid can be typed at once, and no criterion is lost" with scenarios {
-  on_a_machine(() => {
-    running = start()
-    running.type_text("Orchid\r")
-    wait(1s)
-    expect saved().criteria.size == 20 and saved().species == "Orchid"
-  })
-}
-
-test "a pasted name is one line, and a figure that the form cuts off is saved in full"
-    with scenarios {
-  on_a_machine(() => {
-    running = start()
-    press(running, "{pasted("Tree\nfrog")}\r{right}{right}12345678901\r", "12,345,678,9…")
-    expect screen(running).contains("Tree frog")
-    press(running, "{up}{right}{right}\r", "12,345,678,901")
-    press(running, escape, "q quit")
-    expect quit(running) == 0
-    expect saved()
-      == Assessment { species: "Tree frog", population: Estimate { high: 12_345_678_901 } }
-  })
-}
-
-test "Orchid typed over a saved name changes nothing else in the file" with scenarios {
-  on_a_machine(() => {
-    before = encoded(Assessment { species: "Frog", decline: Estimate { best: 90_00 } })
-    write_file("frog.json", before)
-    running = start()
-    expect screen(running).contains("q quit") and not screen(running).contains("Esc cancels")
-
-    running.type_text("Orchid\r")
-    wait(1s)
-    expect read_file("frog.json") == before.replace("Frog", "Orchid")
-  })
-}
-
-type Printable = u8 where ' ' <= it <= '~'
-
-test "any name typed into a new form changes the name and nothing else" (letters: [Printable; 6])
-    with scenarios {
-  // Each name is also tried with a command at its start.
-  name = each("", "f", "s", "c", "r", "u", "q") + letters.map(letter => "{Char(letter)}").join("")
-  on_a_machine(() => {
-    running = start()
-    running.type_text("{name}\r")
-    wait(1s)
-    expect read_file("frog.json")
-      == if name.is_blank() { none } else { encoded(Assessment { species: name.trim() }) }
-  })
-}
-
-test "a notice outlasts the save, and isn't saved" with scenarios {
-  on_a_machine(() => {
-    running = start()
-    press(running, "Frog\rcd", "Saved")
-    expect screen(running).contains("Deleted the criterion A2 CR decline >= 80")
-    expect quit(running) == 0 and read_file("frog.json") == encoded(saved())
-    expect not screen(start()).contains("Deleted")
-  })
-}
-
-// The program saved this before the range, the squares and the locations could be typed.
-const older_file: [u8] = embed "samples/older.json"
-
-test "an older file keeps its criteria and its result, and opening it doesn't rewrite it"
-    with scenarios {
-  on_a_machine(() => {
-    // An editor may have changed its line endings.
-    contents = older_file.utf8_lossy().replace("\n", each("\n", "\r\n"))
-    write_file("frog.json", contents)
-    running = start()
-    expect screen(running).contains("Critically Endangered (CR) under B1, B2")
-    press(running, "r", "Criteria met")
-    expect not screen(running).contains("Locations")
-    wait(2s)
-    expect quit(running) == 0 and read_file("frog.json") == contents
-    expect saved().locations == Estimate {}
-  })
-}
-
-test "an older file takes the new figures once it's changed, and keeps its criteria"
-    with scenarios {
-  on_a_machine(() => {
-    write_file("frog.json", older_file)
-    running = start()
-    press(running, "{down.repeat(5)}40\r", "Saving")
-    expect quit(running) == 0
-    expect saved()
-      == Assessment { ..file_format.decode(older_file).assessment, locations: Estimate { low: 40 } }
-  })
-}
-
-test "the report follows an older file that was edited by hand" with scenarios {
-  on_a_machine(() => {
-    write_file("frog.json", older_file.replace(`"1"`, `"0"`))
-    expect quit(start()) == 0
-    expect read_file("frog.json") is some(text) and text.contains("Least Concern (LC)")
-  })
-}
-
-test "a file that was edited into a contradiction is refused, and left alone" with scenarios {
-  (good, bad, reason) = each(
-    (`"5,000"`, `"180"`, "a range of 181 km², above your high figure of 180"),
-    (`"77"`, `"2"`, "3 squares, above your high figure of 2"),
-    ("false", "true", "3 squares, below your low figure of 4"),
-  )
-
-  entered = Assessment {
-    range: Estimate { high: 5000 },
-    squares: Estimate { high: 77, low: if bad == "true" { 4 } else { none } },
-    sightings: three_sightings(),
-  }
-
-  on_a_machine(() => {
-    contents = encoded(entered).replace(good, bad)
-    write_file("frog.json", contents)
-    result = run_command("frog.json")
-    expect result.exit_code == 1 and result.stderr.contains("isn't a valid assessment")
-    expect result.stderr.contains(reason) and read_file("frog.json") == contents
-  })
-}
-
-test "my own range is what's saved and opened again, and not the one that's used" with scenarios {
-  on_a_machine(() => {
-    first = start()
-    press(first, "\r{down}{down}100\r150\r5000\rs{pasted(three_places.join("\r"))}", "181 km²")
-    expect quit(first) == 0 and saved().range == Estimate { low: 100, best: 150, high: 5000 }
-
-    shown = words_on(screen(start()))
-    expect shown.contains("Enclosing range 100 150 5,000 ")
-    expect shown.contains("Range used 181 181 5,000 ")
-  })
-}
-
-// Waits for the message too, so an earlier one mustn't be on the screen.
-fn write_as_text(running: HostProcess, keys: Str, name: Str = "frog.txt") -> Text {
-  press(running, "{keys}rw", "The report was written to {name}")
-  contents_of(name)
-}
-
 fn section_of(report: Str, title: Str) -> List<Text> {
   section = report.split_text("\n\n").first_where(part => part.starts_with(title))
     else panic("it has no {title}")
   section.lines()[1..].map(line => "{line}")
 }
-
-fn names_in_folder() -> List<Text> { main_host().edit_disk(disk => disk.files.keys()).sorted() }
 
 fn frog_with_sightings() -> HostProcess {
   running = start()
@@ -500,11 +255,6 @@ test "the report is of the moment of w, however fast the next keys come" with sc
   })
 }
 
-// Returns the report of an assessment with just this name, from a run by itself.
-fn report_of(species: Str) -> Text {
-  write_as_text(start("{species}.json"), "{species}\r", "{species}.txt")
-}
-
 test "of two assessors who write the report at once, one leaves it whole and the other is told"
     with scenarios {
   on_a_machine(() => {
@@ -537,20 +287,6 @@ test "whatever fails, the report is the old or the new one, and the new one if i
     expect (after == before and not is_said_written) or after == report_of("Frogs")
     expect saved().species == "Frogs"
   })
-}
-
-fn save_the_frog() {
-  population = Estimate { low: 200, best: 900, high: 1200 }
-  write_file("frog.json", encoded(Assessment { species: "Frog", population }))
-}
-
-// Returns the keys that enter a best population, from anywhere.
-fn best_population(amount: Int) -> Text { go_to(1, 1) + "{amount}\r" }
-
-// Types the keys, and leaves time for a save.
-fn change(running: HostProcess, keys: Str) {
-  running.type_text(keys)
-  wait(1s)
 }
 
 test "a window that isn't saved doesn't overwrite a figure that it once tried to save"
@@ -616,31 +352,6 @@ test "a window that isn't saved doesn't take away another's sighting" with scena
     expect saved().sightings == sighting.parse_lines("1, 1\n3, 3")
   })
 }
-
-test "a save that a signal cuts short isn't mistaken for someone else's change" with scenarios {
-  on_a_machine(() => {
-    save_the_frog()
-    running = start()
-    operation = each(1..=40)
-    (_, signaled) = sim.pause_at_file_operation(
-      operation,
-      1m,
-      () => change(running, best_population(240)),
-      _ => running.signal(:term),
-    )
-
-    if operation == 40 { expect signaled is none }  // So no operation was left out.
-    if signaled is none { return }
-
-    expect running.wait_for_exit(10s) == 143 and saved().population.best == 240
-    expect not running.terminal_output().contains(`"species"`)
-  })
-}
-
-const changed_elsewhere = "The report wasn't written: something else has changed the assessment"
-
-// Returns the keys that make the population 10, 10 and 10.
-fn ten_left() -> Text { typing(1, [10; 3]) }
 
 test "a forgotten window writes no report, and says why" with scenarios {
   on_a_machine(() => {
@@ -770,8 +481,6 @@ test "a change brings back a deleted assessment, with its record of the report" 
   })
 }
 
-const not_mine = "was edited, or isn't"
-
 fn move_file(from: Str, to: Str) {
   write_file(to, contents_of(from))
   scenarios.remove_file(from)
@@ -819,8 +528,6 @@ test "the report of an earlier assessment.json is kept" with scenarios {
   })
 }
 
-// The program wrote these two before an assessment kept a record of its last report.
-const unrecorded_file: [u8] = embed "samples/unrecorded.json"
 const unrecorded_report: [u8] = embed "samples/unrecorded.txt"
 
 test "a report that its assessment has no record of is kept, and opening rewrites neither"
@@ -943,17 +650,5 @@ test "my own report is replaced after a change, an undo, a new name and a new fi
 
     for ending in ["json", "txt"] { move_file("frog.{ending}", "tree.{ending}") }
     expect write_as_text(start("tree.json"), "", "tree.txt").contains("(VU)")
-  })
-}
-
-test "a file with a sighting that was edited into one coordinate is refused, and left alone"
-    with scenarios {
-  entered = Assessment { sightings: three_sightings() }
-  on_a_machine(() => {
-    contents = encoded(entered).replace("-18.93, 48.41", "-18,93")
-    write_file("frog.json", contents)
-    result = run_command("frog.json")
-    expect result.exit_code == 1 and result.stderr.contains("sighting 1: Use a decimal point")
-    expect read_file("frog.json") == contents
   })
 }
