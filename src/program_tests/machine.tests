@@ -76,3 +76,4 @@ pub const older_file: [u8] = embed "../samples/older.json"
 
 // The program wrote these two before an assessment kept a record of its last report.
 pub const unrecorded_file: [u8] = embed "../samples/unrecorded.json"
+pub const unrecorded_report: [u8] = embed "../samples/unrecorded.txt"

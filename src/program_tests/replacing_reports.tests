@@ -4,7 +4,7 @@ import /src/helpers { escape }
 import /src/main { on_a_machine }
 import ./machine {
   best_population, change, contents_of, not_mine, older_file, press, quit, save_the_frog, saved,
-  screen, start, ten_left, unrecorded_file, write_as_text,
+  screen, start, ten_left, unrecorded_file, unrecorded_report, write_as_text,
 }
 
 fn move_file(from: Str, to: Str) {
@@ -87,8 +87,6 @@ test "the report of an earlier assessment.json is kept" with scenarios {
     expect_kept_until_moved(toad, "assessment.txt")
   })
 }
-
-const unrecorded_report: [u8] = embed "../samples/unrecorded.txt"
 
 test "a report that its assessment has no record of is kept, and opening rewrites neither"
     with scenarios {

@@ -128,12 +128,12 @@ fn prompt_of(app: App) -> (Field, Text, Text)? {
   app.prompt.map(prompt => (prompt.field, prompt.text, prompt.problem))
 }
 
-type Printable = u8 where '!' <= it <= '~'
+type Visible = u8 where '!' <= it <= '~'
 
 test "typing over a figure does the same as typing into its empty prompt" (
   fact: Fact,
   part: Index,
-  first: Printable,
+  first: Visible,
   digits: (Digit, Digit),
 ) {
   if figure_commands.has(first) { return }
@@ -146,8 +146,8 @@ test "typing over a figure does the same as typing into its empty prompt" (
 }
 
 test "typing over the name does the same as typing into its empty prompt" (
-  first: Printable,
-  rest: [Printable; 5],
+  first: Visible,
+  rest: [Visible; 5],
 ) {
   if name_commands.has(first) { return }
 
