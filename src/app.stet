@@ -2,10 +2,10 @@
 import extra/tui { Editor }
 import ./assessment { Assessment }
 import ./criteria { Criterion }
-import ./facts { Estimate, Fact, Part }
+import ./facts { Estimate, Fact, Part, Refusal }
 import ./findings { Findings }
 import ./notice
-import ./sighting { Sighting }
+import ./sighting { BadLine, Sighting }
 
 // Something that a line of text can be entered into.
 pub type Field =
@@ -187,8 +187,12 @@ pub fn App.submit(edit self) {
   }
 
   prompt = @prompt else return
-  @enter(prompt.field, prompt.text) catch refusal {
-    @prompt = Prompt { ..prompt, problem: refusal.message, bad_line: refusal.line }
+  @enter(prompt.field, prompt.text) catch e {
+    @prompt = match e {
+      Refusal(refusal) => Prompt { ..prompt, problem: refusal.message }
+      BadLine(bad) => Prompt { ..prompt, problem: bad.message, bad_line: bad.line }
+    }
+
     return
   }
 
@@ -279,7 +283,8 @@ spec fn is_entered(before: Assessment, field: Field, text: Str, after: Assessmen
   }
 }
 
-// If a line is refused, the text is left in a prompt to be corrected.
+// If a line is refused, the text is left in a prompt to be corrected. A terminal pastes line breaks
+// as CR, so they're made LF here, as that prompt does with what's pasted into it.
 pub fn App.paste_sightings(edit self, text: Str) {
   @prompt = Prompt { field: :new_sightings, text: text.replace("\r\n", "\n").replace("\r", "\n") }
   @submit()

@@ -29,11 +29,9 @@ test "the seen figure stands in for a blank, unless that would put the best belo
 test "a contradiction names the fact and both figures" {
   expect combine(:range, own, 5001, each(false, true)) fails Refusal {
     message: "The sightings would give a range of 5,001 km², above your high figure of 5,000.",
-    line: none,
   }
 
   expect combine(:squares, Estimate { low: 1200 }, 1199, true) fails Refusal {
     message: "The sightings would give 1,199 squares, below your low figure of 1,200.",
-    line: none,
   }
 }

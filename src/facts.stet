@@ -67,9 +67,8 @@ pub spec fn Figures.is_no_worse(self, other: Figures) -> Bool {
     and @locations >= other.locations
 }
 
-// Why something that was typed or read can't be used, in words for the assessor. If it's a list,
-// `line` says which of its lines is at fault, counting from 0.
-pub data Refusal { message: Text, line: Size? = none }
+// Why something that was typed or read can't be used, in words for the assessor.
+pub data Refusal { message: Text }
 
 type Percent = Decimal(2)
 

@@ -24,7 +24,6 @@ test "if both facts clash with the sightings, the range is named" {
 
   expect Findings.of(entered) fails facts.Refusal {
     message: "The sightings would give a range of 8 km², below your low figure of 9.",
-    line: none,
   }
 }
 

@@ -55,19 +55,18 @@ fn columns(line: Str) -> List<Str> {
 // Maps often give more decimals than are kept, so this rounds.
 fn parse_degrees(word: Str) -> Degrees? { Degrees.from_float(try word.to_float(), :half_even) }
 
-// Reads a sighting from each line that isn't blank. One bad line refuses them all.
+// Why a list was refused. `line` is the one at fault, counting from 0.
+pub data BadLine { line: Size, message: Text }
+
+// Reads a sighting from each line that isn't blank. One bad line refuses them all, and is named
+// unless it's the only line.
 pub fn parse_lines(text: Str) -> List<Sighting> {
-  // A terminal pastes line breaks as CR.
-  lines = text.replace("\r\n", "\n").replace("\r", "\n")
   var found = List<Sighting>()
-  for at, line in lines.lines() {
+  for at, line in text.lines() {
     if line.is_blank() { continue }
     found.push(Sighting.parse(line) catch refusal {
-      fail if lines.has('\n') {
-        Refusal { message: "Line {at + 1}: {refusal.message}", line: at }
-      } else {
-        refusal
-      }
+      if not text.has('\n') { fail refusal }
+      fail BadLine { line: at, message: "Line {at + 1}: {refusal.message}" }
     })
   }
 

@@ -34,12 +34,8 @@ test "a sighting reads back as it's shown" (seen: Sighting) {
   expect Sighting.parse(seen.text()) == seen
 }
 
-test "pasted lines may end in any way" {
-  expect parse_lines("1, 2\r3, 4\r\n\n5, 6\n").map(seen => seen.text()) == ["1, 2", "3, 4", "5, 6"]
-}
-
 test "a bad line is named" {
-  expect parse_lines("1, 2\r\n\r\n3, 400") fails Refusal {
+  expect parse_lines("1, 2\r\n\r\n3, 400") fails BadLine {
     message: "Line 3: A longitude is -180 to 180.",
     line: 2,
   }

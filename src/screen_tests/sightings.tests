@@ -46,6 +46,11 @@ test "a list can be pasted on the page or in the prompt" {
   expect text.contains("5 sightings in 4 squares (16 km²), range 12,364 km²")
 }
 
+test "pasted lines may end in any way" {
+  list = pasted("1, 2\r3, 4\r\n\n5, 6\n")
+  expect sighting_texts(["s", each(list, "a{list}\r")]) == ["1, 2", "3, 4", "5, 6"]
+}
+
 test "a pasted list with a bad line adds nothing, and stays to be corrected" {
   keys: List<Text> = ["s", pasted("1, 2\r3, 400")]
   expect sighting_texts(keys).is_empty() and screen(keys).contains("Line 2: A longitude")
