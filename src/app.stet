@@ -1,37 +1,18 @@
-// The state of the interface, and what the assessor can do to it. It knows nothing of the screen.
-import extra/tui { Editor }
+// The state of the interface, and what the assessor can do to it. It draws nothing and reads no
+// keys.
 import ./assessment { Assessment }
 import ./criteria { Criterion }
 import ./facts { Estimate, Fact, Part, Refusal }
 import ./findings { Findings }
 import ./notice
+import ./prompt { Field, Prompt }
 import ./sighting { BadLine, Sighting }
-
-// Something that a line of text can be entered into.
-pub type Field =
-  | species
-  | figure(Fact, Part)
-  | new_sightings
-  | sighting(Size)
-  | new_criterion
-  | criterion(Size)
 
 pub table Page | title: Str  | key: Char {
   form         | "Figures"   | 'f'
   sightings    | "Sightings" | 's'
   criteria     | "Criteria"  | 'c'
   report       | "Report"    | 'r'
-}
-
-// A field that's being edited. `problem` says why the text was last refused.
-pub data Prompt {
-  field: Field,
-  text: Text,
-  problem: Text = "",
-  // The line for which a list was refused, until the cursor has been put there.
-  bad_line: Size? = none,
-  // A list's text with its cursor, once it has been shown.
-  editor: Editor? = none,
 }
 
 // Each version has its own list of sightings, so keeping them all could fill the memory.
@@ -167,12 +148,12 @@ pub fn App.text_of(self, field: Field) -> Text {
   }
 }
 
-pub fn App.open(edit self, field: Field) { @prompt = Prompt { field, text: @text_of(field) } }
+pub fn App.open(edit self, field: Field) { @prompt = Prompt.new(field, @text_of(field)) }
 
 // Enters the prompt's text. If that's refused, the prompt stays open and says why.
 pub fn App.submit(edit self) {
   claim if old @prompt is some(typed) and @prompt is none {
-    is_entered(old @assessment, typed.field, typed.text, @assessment)
+    is_entered(old @assessment, typed.field, typed.text(), @assessment)
   } else {
     @assessment == old @assessment
   }
@@ -182,22 +163,23 @@ pub fn App.submit(edit self) {
   // A refusal leaves the text to be corrected, and adds no step to undo.
   claim if old @prompt is some(typed) and @prompt is some(kept) {
     kept.field == typed.field
-      and kept.text == typed.text
+      and kept.text() == typed.text()
       and identical(self, App { ..old self, prompt: @prompt })
   }
 
-  prompt = @prompt else return
-  @enter(prompt.field, prompt.text) catch e {
-    @prompt = match e {
-      Refusal(refusal) => Prompt { ..prompt, problem: refusal.message }
-      BadLine(bad) => Prompt { ..prompt, problem: bad.message, bad_line: bad.line }
+  var submitted = @prompt else return
+  @enter(submitted.field, submitted.text()) catch e {
+    match e {
+      Refusal(refusal) => submitted.problem = refusal.message
+      BadLine(bad) => submitted.point_to(bad)
     }
 
+    @prompt = submitted
     return
   }
 
   @prompt = none
-  @move_past(prompt.field)
+  @move_past(submitted.field)
 }
 
 // The name and the figures are typed in the form's order, and the cursor stays on the last one.
@@ -286,7 +268,7 @@ spec fn is_entered(before: Assessment, field: Field, text: Str, after: Assessmen
 // If a line is refused, the text is left in a prompt to be corrected. A terminal pastes line breaks
 // as CR, so they're made LF here, as that prompt does with what's pasted into it.
 pub fn App.paste_sightings(edit self, text: Str) {
-  @prompt = Prompt { field: :new_sightings, text: text.replace("\r\n", "\n").replace("\r", "\n") }
+  @prompt = Prompt.new(:new_sightings, text.replace("\r\n", "\n").replace("\r", "\n"))
   @submit()
 }
 

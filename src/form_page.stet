@@ -2,8 +2,9 @@
 // sightings show, and the figures that follow from both.
 import extra/term_ui as ui
 import extra/tui { Style }
-import ./app { App, Field, Prompt }
+import ./app { App }
 import ./facts { Estimate, Fact, Part }
+import ./prompt { Field, Prompt }
 
 const title_width = 17
 const figure_width = 13
@@ -110,7 +111,7 @@ pub fn handle_typing(edit app: App) {
     :key(:char(first), :plain) = event else return false
     if first.is_space() { return false }
 
-    app.prompt = Prompt { field, text: "{first}" }
+    app.prompt = Prompt.new(field, "{first}")
     true
   })
 }

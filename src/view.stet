@@ -1,11 +1,12 @@
 // What the screen shows, and what each key does. The view runs again after every event, so it
-// changes the state only inside a handler.
+// changes the state only inside a handler, or by what a widget does with an event.
 import extra/term_ui as ui
 import extra/tui { Editor, Style }
-import ./app { App, Field, Page, Prompt, Saving }
+import ./app { App, Page, Saving }
 import ./criteria_page
 import ./facts { Fact }
 import ./form_page
+import ./prompt { Field }
 import ./report_page
 import ./result_panel
 import ./sightings_page
@@ -109,43 +110,33 @@ fn figure_hint(fact: Fact) -> Text {
 }
 
 fn prompt_dialog(edit app: App) {
-  var prompt = app.prompt else return
-  (title, hint) = wording(prompt.field)
+  edit open = app.prompt else return
+  (title, hint) = wording(open.field)
+  var is_submitted = false, is_canceled = false
   ui.dialog("prompt", title, width: :fixed(72), () => {
     ui.text(hint, style: ui.theme().muted)
-    is_submitted = if prompt.field is :new_sightings {
-      list_input(edit prompt)
-    } else {
-      ui.text_input("text", edit prompt.text)
+    is_submitted = match edit open.input {
+      :line(text) => ui.text_input("text", edit text)
+      :list(editor) => list_input(edit editor)
     }
 
-    if not prompt.problem.is_empty() { ui.text(prompt.problem, style: ui.theme().error) }
+    if not open.problem.is_empty() { ui.text(open.problem, style: ui.theme().error) }
 
     ui.label("Enter accepts, Esc cancels, and Ctrl-U clears the line.", style: ui.theme().muted)
-
-    app.prompt = prompt
-    if is_submitted { app.submit() }
-    if ui.is_pressed(:escape, help: "cancel") { app.prompt = none }
+    is_canceled = ui.is_pressed(:escape, help: "cancel")
   })
+
+  if is_submitted { app.submit() }
+  if is_canceled { app.prompt = none }
 }
 
 // A text_input's cursor can't be placed, so this uses a command_input, without its extras.
-fn list_input(edit prompt: Prompt) -> Bool {
-  var editor = prompt.editor.take() else Editor.with_text(prompt.text, [])
-  if prompt.bad_line.take() is some(line) { editor.set_cursor(end_of_line(editor.text(), line)) }
-
+fn list_input(edit editor: Editor) -> Bool {
   ui.intercept_keys(event => match event {
     :key(:char('r' | 's'), :ctrl) => true    // There's no history to search.
     :paste(_) => editor.handle_event(event)  // A pasted line keeps the break at its end.
     else => false
   })
 
-  is_submitted = ui.command_input("text", edit editor, max_rows: 6)
-  prompt.text = editor.text()
-  prompt.editor = editor
-  is_submitted
-}
-
-fn end_of_line(text: Str, line: Size) -> Int {
-  text.lines()[..line + 1].sum(before => before.size + 1) - 1
+  ui.command_input("text", edit editor, max_rows: 6)
 }

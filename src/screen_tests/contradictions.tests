@@ -6,7 +6,7 @@ import ./session { after_typing, notice_on, with_three_sightings }
 test "a high figure below the seen one stays in its prompt, and an equal one is accepted" {
   start = with_three_sightings(Estimate {})
   (app, text) = after_typing([go_to(3, 2), "180\r"], start)
-  expect app.assessment == start.assessment and app.prompt?.text == "180" and app.row is :range
+  expect app.assessment == start.assessment and app.prompt?.text() == "180" and app.row is :range
   expect app.prompt?.problem
     == "The sightings would give a range of 181 km², above your high figure of 180."
   expect text.contains("a range of 181 km²") and text.contains(" 180.")
@@ -17,7 +17,7 @@ test "a sighting in one square too many stays in its prompt, but a repeat is acc
   start = with_three_sightings(Estimate { high: 181 }, Estimate { high: 3 })
   (app, text) = after_typing(["sa-18.93, 48.41\r", up, "a-18.90, 48.50\r"], start)
   expect app.assessment.sightings.size == 4 and app.selected_sighting == 2
-  expect app.prompt?.text == "-18.90, 48.50"
+  expect app.prompt?.text() == "-18.90, 48.50"
   expect words_on(text).contains("would give 4 squares, above your high figure of 3.")
 }
 
@@ -25,13 +25,13 @@ test "a list or an edit that would pass the high range is refused whole" {
   start = with_three_sightings(Estimate { low: 100, best: 150, high: 5000 })
   (app, text) = after_typing(["s", pasted("-18.93, 48.41\r18.93, 48.41")], start)
   expect app.assessment == start.assessment and not app.can_undo() and app.selected_sighting == 0
-  expect app.prompt?.text == "-18.93, 48.41\n18.93, 48.41"
+  expect app.prompt?.text() == "-18.93, 48.41\n18.93, 48.41"
   expect app.prompt?.problem
     == "The sightings would give a range of 43,657 km², above your high figure of 5,000."
   expect text.contains("43,657 km²") and text.contains("5,000.")
 
   (edited, _) = after_typing(["s\r{clear_line}18.93, 48.41\r"], start)
-  expect edited.assessment == start.assessment and edited.prompt?.text == "18.93, 48.41"
+  expect edited.assessment == start.assessment and edited.prompt?.text() == "18.93, 48.41"
 }
 
 test "a deletion or a mark that's refused says so until the next key, and isn't a step to undo" {

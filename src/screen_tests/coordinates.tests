@@ -15,7 +15,7 @@ test "a pasted record whose latitude is missing is refused, and adds nothing" {
 test "one coordinate with a decimal comma is refused, and the range stays" {
   line = each("", "  ") + each("-18,93", "7,48", "+7,48", "0,0") + each("", " ")
   (app, text) = after_typing(["sa{line}\r"], with_three_sightings(Estimate {}))
-  expect app.findings.seen.range == 181 and app.prompt?.text == line
+  expect app.findings.seen.range == 181 and app.prompt?.text() == line
   expect text.contains("Use a decimal point, or a space after the comma.")
 }
 

@@ -1,9 +1,10 @@
 // Typing the name and the figures.
-import /src/app { App, Field }
+import /src/app { App }
 import /src/assessment { Assessment }
 import /src/criteria { Criterion }
 import /src/facts { Estimate, Fact }
 import /src/helpers { clear_line, delete, down, escape, go_to, left, right, up, words_on }
+import /src/prompt { Field }
 import ./session { Digit, Index, after_typing, entered, notice_on, screen }
 
 test "a new form is filled in with no key but Enter between its entries" {
@@ -52,14 +53,14 @@ test "a decline that's typed as .5 is half a percent" {
 test "a figure that's refused stays in the prompt, with the reason" {
   (app, text) = after_typing([down, "200\r100\r"])
   expect app.assessment.population == Estimate { low: 200 }
-  expect app.prompt?.text == "100" and text.contains("must be in that order")
+  expect app.prompt?.text() == "100" and text.contains("must be in that order")
 }
 
 test "a sign or a word before a number is refused along with it" {
   typed = each("-35", "−35", "<25", "about 30")
   (app, text) = after_typing([down, "900\r", down, "{typed}\r"])
   expect app.assessment.value == Assessment { population: Estimate { low: 900 } }
-  expect app.prompt?.text == typed and text.contains("A decline is 0 to 100")
+  expect app.prompt?.text() == typed and text.contains("A decline is 0 to 100")
 }
 
 test "the locations are typed as whole numbers, and reach the criteria" {
@@ -74,7 +75,7 @@ test "the locations are typed as whole numbers, and reach the criteria" {
 
   (app, text) = after_typing(keys + ["2.5\r"], start)
   expect app.assessment.locations == Estimate { high: 5 }
-  expect app.prompt?.text == "2.5" and text.contains("Locations needs a whole number")
+  expect app.prompt?.text() == "2.5" and text.contains("Locations needs a whole number")
 }
 
 test "Escape leaves a figure as it was" {
@@ -98,7 +99,8 @@ test "= makes the best figure exact" {
 test "a figure is opened for editing as it stands, and a blank one as a blank" {
   keys: List<Text> = [down, "1000\r2000\r3000\r", go_to(2, 0), "1.5\r", right, "3\r"]
   opened = [(1, 0), (1, 1), (1, 2), (2, 0), (2, 1), (2, 2)].map(
-    ((row, column)) => after_typing(keys + [go_to(row, column), "\r"]).0.prompt?.text else "closed"
+    ((row, column)) => after_typing(keys + [go_to(row, column), "\r"]).0.prompt?.text()
+      else "closed"
   )
   expect opened == ["1,000", "2,000", "3,000", "1.5", "", "3"]
 }
@@ -125,7 +127,7 @@ test "a command or a space doesn't begin a name" {
 }
 
 fn prompt_of(app: App) -> (Field, Text, Text)? {
-  app.prompt.map(prompt => (prompt.field, prompt.text, prompt.problem))
+  app.prompt.map(open => (open.field, open.text(), open.problem))
 }
 
 type Visible = u8 where '!' <= it <= '~'

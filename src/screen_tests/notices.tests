@@ -31,7 +31,7 @@ test "blanking a figure and = give the figures that went" {
 test "the u of a word typed on a figure says what it undid, until the next change" {
   keys: List<Text> = ["Frog\r200\r900\r1200\r10\r35\r"]
   expect after_typing(keys, App.blank()).1.contains("Endangered (EN) under C1")
-  expect after_typing(keys + ["unknown"], App.blank()).0.prompt?.text == "nknown"
+  expect after_typing(keys + ["unknown"], App.blank()).0.prompt?.text() == "nknown"
 
   later: List<Text> = ["unknown", escape, "r"]
   for count in 1..=3 {

@@ -77,7 +77,7 @@ test "each bad line of a long list is shown in turn, to be corrected where it is
   list = pasted(lines.join(each("\r", "\r\n", "\n")))
   first: List<Text> = ["s", each(list, "a{list}\r")]
   expect screen(first).contains("Line 1:") and before_cursor(first) == "lat, lon"
-  expect after_typing(first).0.prompt?.text == lines.join("\n")
+  expect after_typing(first).0.prompt?.text() == lines.join("\n")
 
   second = first + [clear_line, "\r"]
   expect screen(second).contains("Line 120:") and before_cursor(second) == "1.5,"
@@ -94,7 +94,7 @@ test "whichever line is refused, and however often, the cursor goes to its end" 
   expect screen(keys).contains("Line {at + 1}:")
 
   lines[at].add("!")
-  expect after_typing(keys + ["!"]).0.prompt?.text == lines.join("\n")
+  expect after_typing(keys + ["!"]).0.prompt?.text() == lines.join("\n")
 }
 
 test "the cursor stays where it is if one line is refused, and it isn't in a list" {
