@@ -200,4 +200,4 @@ isn't complete, provided that the measured area doesn't fall.
 | assessment, findings, report | What was entered, what follows from it, and that in words |
 | file_format, text_report, checksum | What the saved file and the text report hold |
 | storage, window, main | What may be overwritten, when it's written, and starting and stopping |
-| app, prompt, notice, view, *_page, result_panel, range_map | The interface |
+| app, prompt, status_line, notice, view, *_page, result_panel, range_map | The interface |

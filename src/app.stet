@@ -7,6 +7,7 @@ import ./findings { Findings }
 import ./notice
 import ./prompt { Field, Prompt }
 import ./sighting { BadLine, Sighting }
+import ./status_line { Reply, StatusLine }
 
 pub table Page | title: Str  | key: Char {
   form         | "Figures"   | 'f'
@@ -24,19 +25,14 @@ data Version { assessment: Frozen<Assessment>, page: Page }
 // How the file stands against the form. It's `no_file` until a new assessment is first changed.
 pub type Saving = no_file | saved | pending | failed(Text)
 
-// What has come of pressing w. It's `wanted` only until main has tried to write the text report.
-pub type Export = idle | wanted | written(file: Text) | failed(reason: Text)
-
 pub type App {
   // The state is copied at each key, and these may hold many sightings, so they're shared.
   pub readonly assessment: Frozen<Assessment>,
   pub readonly findings: Frozen<Findings>,
   past: Deque<Version> = Deque(),
-  // What the last change took away, if it was a deletion, a blanking, = or an undo.
-  pub readonly notice: Text? = none,
-  // Why the last key was refused, if that was outside a prompt.
-  pub refusal: Text? = none,
-  pub export: Export = :idle,
+  pub readonly status: StatusLine = StatusLine {},
+  // This is true from the press of w until the window has tried to write the report.
+  pub readonly wants_text_report: Bool = false,
   pub saving: Saving = :no_file,
   pub page: Page = :form,
   pub prompt: Prompt? = none,
@@ -79,9 +75,9 @@ fn App.change(edit self, take changed: Assessment) {
   claim @assessment == old @assessment or @past.items().last()?.assessment == old @assessment
   claim @assessment == old @assessment or @has_unsaved_changes()
   claim if @assessment == old @assessment {
-    @notice == old @notice
+    @status.notice == old @status.notice
   } else {
-    (@notice is not none) == notice.is_loss(old @assessment, @assessment)
+    (@status.notice is not none) == notice.is_loss(old @assessment, @assessment)
   }
 
   current = Frozen.of(changed)
@@ -93,19 +89,27 @@ fn App.change(edit self, take changed: Assessment) {
 
   @past.push_back(Version { assessment: before, page: @page })
   if @past.size > max_undo_steps { _ = @past.pop_front() }
-  @notice = notice.of_loss(before, @assessment)
+  @status.notice = notice.of_loss(before, @assessment)
 }
 
-// Makes a change that has no prompt in which to say why it was refused.
-fn App.attempt(edit self, take changed: Assessment) {
-  @refusal = none
-  @change(changed) catch refusal { @refusal = refusal.message }
+// Makes a change that has no prompt in which to say why it was refused. Returns whether it was
+// made.
+fn App.attempt(edit self, take changed: Assessment) -> Bool {
+  @change(changed) catch refusal {
+    @status.reply = :refused(refusal.message)
+    return false
+  }
+
+  true
 }
 
-// The change was made, unless it was a contradiction. Then nothing changed but the refusal.
+// The change was made, unless it was a contradiction. Then nothing changed but the reply.
 spec fn App.is_outcome(self, before: App, wanted: Assessment) -> Bool {
   if findings.has_contradiction(wanted) {
-    @refusal is not none and identical(self, App { ..before, refusal: @refusal })
+    @status.reply is some(:refused(_)) and identical(self, App {
+      ..before,
+      status: StatusLine { ..before.status, reply: @status.reply },
+    })
   } else {
     @assessment.value == wanted
   }
@@ -128,11 +132,15 @@ pub fn App.can_undo(self) -> Bool { not @past.is_empty() }
 pub fn App.undo(edit self) {
   claim @assessment == ((old @past).items().last()?.assessment else old @assessment)
   claim @assessment == old @assessment or @has_unsaved_changes()
-  claim if (old @past).is_empty() { @notice == old @notice } else { @notice is not none }
+  claim if (old @past).is_empty() {
+    @status.notice == old @status.notice
+  } else {
+    @status.notice is not none
+  }
 
   version = @past.pop_back() else return
   if @page is not :report { @page = version.page }
-  @notice = notice.of_undo(@assessment, version.assessment)
+  @status.notice = notice.of_undo(@assessment, version.assessment)
   @make_current(version.assessment) catch _ { panic("it was accepted before") }
 }
 
@@ -158,7 +166,7 @@ pub fn App.submit(edit self) {
     @assessment == old @assessment
   }
 
-  claim if @assessment == old @assessment { @notice == old @notice }
+  claim if @assessment == old @assessment { @status.notice == old @status.notice }
 
   // A refusal leaves the text to be corrected, and adds no step to undo.
   claim if old @prompt is some(typed) and @prompt is some(kept) {
@@ -197,7 +205,7 @@ fn App.move_past(edit self, field: Field) {
 
 fn App.enter(edit self, field: Field, text: Str) {
   claim if fails { identical(self, old self) }
-  claim if @assessment == old @assessment { @notice == old @notice }
+  claim if @assessment == old @assessment { @status.notice == old @status.notice }
   claim if succeeds { is_entered(old @assessment, field, text, @assessment) }
 
   match field {
@@ -280,7 +288,7 @@ pub fn App.remove_sighting(edit self, at: Size) {
 
   var sightings = @assessment.sightings
   _ = sightings.remove(at)
-  @attempt(Assessment { ..@assessment, sightings })
+  _ = @attempt(Assessment { ..@assessment, sightings })
 }
 
 pub fn App.remove_criterion(edit self, at: Size) {
@@ -289,7 +297,7 @@ pub fn App.remove_criterion(edit self, at: Size) {
 
   var rules = @assessment.criteria
   _ = rules.remove(at)
-  @attempt(Assessment { ..@assessment, criteria: rules })
+  _ = @attempt(Assessment { ..@assessment, criteria: rules })
 }
 
 pub fn App.toggle_survey_complete(edit self) {
@@ -298,7 +306,7 @@ pub fn App.toggle_survey_complete(edit self) {
     is_survey_complete: not old @assessment.is_survey_complete,
   })
 
-  @attempt(Assessment { ..@assessment, is_survey_complete: not @assessment.is_survey_complete })
+  _ = @attempt(Assessment { ..@assessment, is_survey_complete: not @assessment.is_survey_complete })
 }
 
 pub fn App.clear_figure(edit self, fact: Fact, part: Part) {
@@ -321,16 +329,30 @@ pub fn App.make_exact(edit self, fact: Fact) {
     @assessment == old @assessment
   }
 
-  claim if @assessment == old @assessment { @notice == old @notice } else { @notice is not none }
+  claim if @assessment == old @assessment {
+    @status.notice == old @status.notice
+  } else {
+    @status.notice is not none
+  }
 
   before = @assessment.estimate(fact)
   best = before.best else return
   exact = Estimate { low: best, best, high: best }
   if before == exact { return }
 
-  @attempt(@assessment.with_estimate(fact, exact))
-  if @refusal is none { @notice = notice.of_making_exact(fact, before) }
+  if @attempt(@assessment.with_estimate(fact, exact)) {
+    @status.notice = notice.of_making_exact(fact, before)
+  }
 }
+
+pub fn App.ask_for_text_report(edit self) { @wants_text_report = true }
+
+pub fn App.finish_text_report(edit self, take reply: Reply) {
+  @wants_text_report = false
+  @status.reply = reply
+}
+
+pub fn App.dismiss_reply(edit self) { @status.reply = none }
 
 pub fn App.turn_page(edit self, pages: Int) {
   @page = Page.all[(Int(@page) + pages).floor_mod(Page.all.size)]

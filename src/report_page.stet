@@ -12,7 +12,7 @@ pub fn show(edit app: App) {
     section(report.criteria_title, written.criteria_met)
   })
 
-  if ui.is_pressed(:char('w'), help: "write as text") { app.export = :wanted }
+  if ui.is_pressed(:char('w'), help: "write as text") { app.ask_for_text_report() }
 }
 
 fn section(title: Str, lines: [Text]) {

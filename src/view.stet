@@ -10,6 +10,7 @@ import ./prompt { Field }
 import ./report_page
 import ./result_panel
 import ./sightings_page
+import ./status_line { StatusLine }
 
 const coordinates_hint = "Latitude, longitude in degrees, as in -18.93, 48.41."
 
@@ -21,28 +22,14 @@ const criterion_hint = """
   """
 
 pub fn show(edit app: App) {
-  // A refusal or news of the text report lasts until the next key, which still does its usual job.
+  // The key that dismisses a reply still does its usual job.
   ui.intercept_keys(_ => {
-    app.refusal = none
-    app.export = :idle
+    app.dismiss_reply()
     false
   })
 
   page_titles(edit app)
-
-  // A notice takes the separator's row, which no prompt covers, so it hides and moves nothing.
-  if app.refusal is some(reason) {
-    message("Refused. {reason}", ui.theme().error)
-  } else if app.export is :failed(reason) {
-    message("The report wasn't written: {reason}.", ui.theme().error)
-  } else if app.export is :written(file) {
-    message("The report was written to {file}", Style { color: :green, bold: true })
-  } else if app.notice is some(line) {
-    ui.label(" {line}", style: Style { color: :yellow, bold: true })
-  } else {
-    ui.separator()
-  }
-
+  show_status(app.status)
   if app.saving is :failed(reason) { ui.text("Not saved: {reason}", style: ui.theme().error) }
 
   ui.column(height: :fill, padding: (1, 0), () => match app.page {
@@ -62,7 +49,18 @@ pub fn show(edit app: App) {
   prompt_dialog(edit app)
 }
 
-fn message(text: Str, style: Style) {
+// The line takes the separator's row, which no prompt covers. A notice is cut to that row, so it
+// hides and moves nothing.
+fn show_status(status: StatusLine) {
+  match status.message() {
+    none => ui.separator()
+    some(:notice(text)) => ui.label(" {text}", style: Style { color: :yellow, bold: true })
+    some(:success(text)) => paragraph(text, Style { color: :green, bold: true })
+    some(:failure(text)) => paragraph(text, ui.theme().error)
+  }
+}
+
+fn paragraph(text: Str, style: Style) {
   ui.column(padding: (1, 0), () => ui.text(text, style: style))
 }
 

@@ -1,8 +1,9 @@
 // One run of the program on one file: the form, and when it's saved and its text report written.
 import system { Setting }
 import extra/term_ui as ui
-import ./app { App, Export }
+import ./app { App }
 import ./file_format
+import ./status_line { Reply }
 import ./storage { Ownership }
 import ./text_report
 import ./view
@@ -27,8 +28,9 @@ pub fn Window.open(file: Setting) -> Window {
 // Runs the view, and then writes whatever is due.
 pub fn Window.show(edit self) {
   view.show(edit @app)
-  if @app.export is :wanted {
-    @app.export = @write_report()
+  if @app.wants_text_report {
+    reply = @write_report()
+    @app.finish_text_report(reply)
     storage.record_report("{@file}", edit @ownership)
   }
 
@@ -64,17 +66,20 @@ fn Window.save(edit self) {
 }
 
 // A failure is only shown, since the assessor can go on working and press w again.
-fn Window.write_report(edit self) -> Export {
+fn Window.write_report(edit self) -> Reply {
   claim before storage.replace_report(_, _, _, text) {
     text == text_report.write(old @app.assessment, old @app.findings)
       and storage.check_and_take_over_record returned _
   }
 
   claim never uses files except [files.read, storage.replace_report]
-  claim (result is :written(_)) == (storage.replace_report returned _)
+  claim (result is :report_written(_)) == (storage.replace_report returned _)
 
-  name = @file.with_extension("txt") else return :failed("the assessment has no file name")
+  name = @file.with_extension("txt") else return :report_failed("the assessment has no file name")
   text = text_report.write(@app.assessment, @app.findings)
-  storage.save_report("{name}", "{@file}", edit @ownership, text) catch e { return :failed("{e}") }
-  :written("{name}")
+  storage.save_report("{name}", "{@file}", edit @ownership, text) catch e {
+    return :report_failed("{e}")
+  }
+
+  :report_written("{name}")
 }

@@ -1,11 +1,12 @@
 // The line under the page titles, which says what a key took away.
 import extra/term_ui as ui
-import /src/app { App, Export }
+import /src/app { App }
 import /src/assessment { Assessment }
 import /src/criteria
 import /src/facts { Estimate, Fact, Part }
 import /src/helpers { clear_line, delete, down, escape, go_to, left, pasted, up }
 import /src/sighting
+import /src/status_line { Reply }
 import ./session { Index, after_typing, entered, notice_on, render, screen }
 
 test "a criterion or a sighting that's deleted is named, and so is its coming back" {
@@ -59,13 +60,13 @@ test "a long notice is cut, and changes no other line of any page or prompt" {
 
 test "news of the text report takes the notice's place until the next key or paste" {
   (news, line) = each(
-    (Export.written("frog.txt"), " The report was written to frog.txt"),
-    (Export.failed("the disk is full"), " The report wasn't written: the disk is full."),
+    (Reply.report_written("frog.txt"), " The report was written to frog.txt"),
+    (Reply.report_failed("the disk is full"), " The report wasn't written: the disk is full."),
   )
 
   var app = after_typing(["cdr"]).0
   before = after_typing([], app).1
-  app.export = news
+  app.finish_text_report(news)
   expect after_typing([], app).1.lines().map(row => "{row.trim_end()}")
     == before.lines().map(row => if notice_on(row) is none { "{row.trim_end()}" } else { "{line}" })
   expect after_typing([each(up, down, left, "x", "r", escape, pasted("x"))], app).1 == before

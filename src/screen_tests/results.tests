@@ -104,5 +104,5 @@ test "w is listed on the Report page, and asks for the report only there" {
   page = each(Page.all)
   (app, text) = after_typing(["1\r{page.key}"])
   expect text.contains("w write as text") == (page is :report) and text.contains("q quit")
-  expect (after_typing(["w"], app).0.export is :wanted) == (page is :report)
+  expect after_typing(["w"], app).0.wants_text_report == (page is :report)
 }

@@ -129,12 +129,12 @@ fn expect_like_sheet(steps: [Step]) {
   var session = ui.Session.new((80, 24)), sheet = Sheet {}, past = List<Sheet>()
   for step in steps {
     next = if step is :undo { past.pop() else sheet } else { sheet.after(step) }
-    notice = app.notice
+    notice = app.status.notice
     session.send_keys(step.keys())
     at_once = render(edit session, edit app)
     if next.clash() is some(words) {
       told = app.prompt?.problem else words_on(at_once.text())
-      expect words.all(word => told.contains(word)) and app.notice == notice
+      expect words.all(word => told.contains(word)) and app.status.notice == notice
     } else {
       if step is not :undo and next != sheet { past.push(sheet) }
       sheet = next
@@ -144,7 +144,7 @@ fn expect_like_sheet(steps: [Step]) {
     for keys in [escape, "f"] { session.send_keys(keys) }
     frame = render(edit session, edit app)
     shown = words_on(frame.text())
-    expect not shown.contains("Refused") and notice_on(frame.text()) == app.notice
+    expect not shown.contains("Refused") and notice_on(frame.text()) == app.status.notice
     for (title, figures) in sheet.rows() {
       cells = figures.map(figure => figure.map(amount => "{amount}") else "unknown")
       expect shown.contains("{title} {cells.join(" ")} ")
