@@ -193,11 +193,10 @@ pub fn App.submit(edit self) {
 // The name and the figures are typed in the form's order, and the cursor stays on the last one.
 fn App.move_past(edit self, field: Field) {
   match field {
-    :species => (@row, @part) = (:population, :low)
-    :figure(:population, :high) => (@row, @part) = (:decline, :low)
-    :figure(:decline, :high) => (@row, @part) = (:range, :low)
-    :figure(:range, :high) => (@row, @part) = (:squares, :low)
-    :figure(:squares, :high) => (@row, @part) = (:locations, :low)
+    :species | :figure(_, :high) => {
+      next = FormRow.all[Int(@row) + 1]
+      if next.fact is not none { (@row, @part) = (next, :low) }
+    }
     :figure(_, _) => @move_across(1)
     :new_sightings | :sighting(_) | :new_criterion | :criterion(_) => {}
   }
@@ -310,7 +309,6 @@ pub fn App.toggle_survey_complete(edit self) {
 }
 
 pub fn App.clear_figure(edit self, fact: Fact, part: Part) {
-  claim @assessment.estimate(fact).replaces((old @assessment).estimate(fact), part, none)
   claim is_entered(old @assessment, :figure(fact, part), "", @assessment)
 
   @enter(:figure(fact, part), "") catch _ { panic("a blank is never refused") }

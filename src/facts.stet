@@ -182,6 +182,10 @@ pub fn Fact.format_part(self, amount: Amount?) -> Text {
   if amount is some(known) { @format(known) } else { "" }
 }
 
+pub fn Fact.format_or_unknown(self, amount: Amount?) -> Text {
+  if amount is some(known) { @format(known) } else { "unknown" }
+}
+
 // Reads one part of an estimate, which is none if it's blank.
 pub fn Fact.parse_part(self, typed: Str) -> Amount? {
   claim if typed.is_blank() { succeeds and result is none }

@@ -62,7 +62,7 @@ fn estimate_row(title: Str, fact: Fact, estimate: Estimate, selected: Part?) {
     ui.label(title, width: :fixed(title_width))
     for part in Part.all {
       amount = estimate.get(part)
-      text: Text = if amount is some(known) { fact.format(known) } else { "unknown" }
+      text = fact.format_or_unknown(amount)
       style = Style { reverse: selected == part, dim: amount is none }
       ui.label(text, style: style, align: :right, width: :fixed(figure_width))
     }

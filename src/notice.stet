@@ -5,7 +5,7 @@
 // then what went, since a long line is cut at its end.
 import ./assessment { Assessment }
 import ./criteria { Criterion }
-import ./facts { Amount, Estimate, Fact, Part }
+import ./facts { Estimate, Fact, Part }
 import ./sighting { Sighting }
 
 // Returns what a change deleted or blanked, or none if it did neither.
@@ -47,12 +47,13 @@ pub spec fn is_loss(before: Assessment, after: Assessment) -> Bool {
 
 fn of_blanking(fact: Fact, before: Estimate, after: Estimate) -> Text? {
   part = try Part.all.first_where(part => before.get(part) is not none and after.get(part) is none)
-  "Blanked the {possessive(fact)} {part.name} figure, {figure(fact, before.get(part))}"
+  "Blanked the {possessive(fact)} {part.name} figure, {fact.format_or_unknown(before.get(part))}"
 }
 
 pub fn of_making_exact(fact: Fact, before: Estimate) -> Text {
-  were = "low was {figure(fact, before.low)}, high was {figure(fact, before.high)}"
-  "Made the {fact.name} exactly {figure(fact, before.best)}: {were}"
+  (low, high) = (fact.format_or_unknown(before.low), fact.format_or_unknown(before.high))
+  best = fact.format_or_unknown(before.best)
+  "Made the {fact.name} exactly {best}: low was {low}, high was {high}"
 }
 
 pub fn of_undo(before: Assessment, after: Assessment) -> Text {
@@ -85,12 +86,13 @@ pub fn of_undo(before: Assessment, after: Assessment) -> Text {
 fn undone_figures(fact: Fact, before: Estimate, after: Estimate) -> Text {
   // Only = changes two figures at once, and it leaves them equal.
   [part] = Part.all.filter(part => before.get(part) != after.get(part)) else {
-    earlier = "{figure(fact, after.low)} and {figure(fact, after.high)}"
-    return "Undid the {possessive(fact)} low and high, {figure(fact, before.low)}: back to {earlier}"
+    earlier = "{fact.format_or_unknown(after.low)} and {fact.format_or_unknown(after.high)}"
+    exact = fact.format_or_unknown(before.low)
+    return "Undid the {possessive(fact)} low and high, {exact}: back to {earlier}"
   }
 
   subject = "the {possessive(fact)} {part.name} figure"
-  earlier = figure(fact, after.get(part))
+  earlier = fact.format_or_unknown(after.get(part))
   went = before.get(part) else return "Undo brought back {subject}, {earlier}"
   "Undid {subject}, {fact.format(went)}: back to {earlier}"
 }
@@ -116,8 +118,4 @@ fn first_difference<T: Equal>(one: [T], other: [T]) -> Size {
 
 fn possessive(fact: Fact) -> Text {
   if fact.name.ends_with("s") { "{fact.name}'" } else { "{fact.name}'s" }
-}
-
-fn figure(fact: Fact, amount: Amount?) -> Text {
-  if amount is some(known) { fact.format(known) } else { "unknown" }
 }

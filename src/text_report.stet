@@ -2,7 +2,7 @@
 //
 // It's sent to other people, so it counts the sightings and never says where they were.
 import ./assessment { Assessment }
-import ./facts { Amount, Estimate, Fact, Part }
+import ./facts { Estimate, Fact, Part }
 import ./findings { Findings }
 import ./report { Report }
 
@@ -69,19 +69,15 @@ fn survey_figures(entered: Assessment, sightings: Size, found: Findings) -> List
     "Survey: {if entered.is_survey_complete { "complete" } else { "not complete" }}",
     "Sightings: {sightings.with_commas()}",
     "Range seen: {found.seen.range.map(km2 => Fact.range.with_unit(km2)) else "unknown"}",
-    "Squares seen: {figure(:squares, found.seen.squares)}",
+    "Squares seen: {Fact.squares.format_or_unknown(found.seen.squares)}",
     estimate_line("Range used", :range, found.estimates.range),
     estimate_line("Squares used", :squares, found.estimates.squares),
   ]
 }
 
 fn estimate_line(title: Str, fact: Fact, estimate: Estimate) -> Text {
-  parts = Part.all.map(part => "{part.name} {figure(fact, estimate.get(part))}")
+  parts = Part.all.map(part => "{part.name} {fact.format_or_unknown(estimate.get(part))}")
   "{title}: {parts.join("; ")} ({fact.unit})"
-}
-
-fn figure(fact: Fact, amount: Amount?) -> Text {
-  if amount is some(known) { fact.format(known) } else { "unknown" }
 }
 
 // A name that was edited by hand can hold a line break, after which it could pass for a result.

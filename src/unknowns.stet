@@ -1,7 +1,7 @@
 // The uncertain facts that could change the category, and which of them matters most.
 import ./criteria { Category, Condition, Criterion, category_for }
 import ./estimates { Estimates }
-import ./facts { Amount, Estimate, Fact, Figures, Part }
+import ./facts { Amount, Estimate, Fact, Figures }
 import ./verdict { Span }
 
 // The category moves across `swing` as this fact goes from one end of its estimate to the other.

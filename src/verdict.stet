@@ -4,7 +4,7 @@
 // ends of the span, and nothing between them has to be tried.
 import ./criteria { Category, Criterion, category_for }
 import ./estimates { Estimates }
-import ./facts { Fact, Figures }
+import ./facts { Figures }
 
 pub data Span { mildest: Category, worst: Category }
 
