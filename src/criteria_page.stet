@@ -26,7 +26,7 @@ fn criteria_list(edit app: App) {
   count = app.assessment.criteria.size
   at = ui.table_list("criteria", columns, count, app.selected_criterion, (row, column) => {
     rule = app.assessment.criteria[row]
-    status = verdict.status(rule, app.findings.estimates)
+    status = verdict.status(rule, app.findings.used)
     style = Style { bold: status is :certain | :met, dim: status is :ruled_out }
     match column {
       0 => ui.label(rule.code, style: style)

@@ -12,7 +12,7 @@ import ./unknowns { Unknown }
 import ./verdict { Span }
 
 pub data Findings {
-  estimates: Estimates,  // These are the figures used.
+  used: Estimates,  // These are the assessor's own, combined with what was seen.
   seen: Survey,
   best: Category?,  // This is none for Data Deficient.
   span: Span,
@@ -27,38 +27,38 @@ pub fn Findings.of(entered: Assessment) -> Findings {
 
   // Each figure reaches its own fact, and a blank stays blank unless the sightings fill it.
   claim if succeeds {
-    result.estimates.population == entered.population
-      and result.estimates.decline == entered.decline
-      and result.estimates.locations == entered.locations
+    result.used.population == entered.population
+      and result.used.decline == entered.decline
+      and result.used.locations == entered.locations
   }
 
   claim if succeeds {
     identical(result.seen, Survey.of(entered.sightings))
       and evidence.is_combined(
-        result.estimates.range, entered.range, result.seen.range, entered.is_survey_complete,
+        result.used.range, entered.range, result.seen.range, entered.is_survey_complete,
       )
       and evidence.is_combined(
-        result.estimates.squares, entered.squares, result.seen.squares, entered.is_survey_complete,
+        result.used.squares, entered.squares, result.seen.squares, entered.is_survey_complete,
       )
   }
 
   claim if succeeds {
-    respects(result.estimates.range, entered.range, result.seen.range)
-      and respects(result.estimates.squares, entered.squares, result.seen.squares)
+    respects(result.used.range, entered.range, result.seen.range)
+      and respects(result.used.squares, entered.squares, result.seen.squares)
   }
 
   // The result is what the assessor's own criteria make of those.
   claim if succeeds {
-    result.best == verdict.best_category(entered.criteria, result.estimates)
-      and result.span == verdict.plausible_span(entered.criteria, result.estimates)
-      and result.met == verdict.criteria_met(entered.criteria, result.estimates)
-      and result.unknowns == unknowns.ranked(entered.criteria, result.estimates)
+    result.best == verdict.best_category(entered.criteria, result.used)
+      and result.span == verdict.plausible_span(entered.criteria, result.used)
+      and result.met == verdict.criteria_met(entered.criteria, result.used)
+      and result.unknowns == unknowns.ranked(entered.criteria, result.used)
   }
 
   // With nothing entered for a fact, the span covers whatever its figure turns out to be.
   claim if succeeds {
     every figures: Figures {
-      if result.estimates.allows(figures) {
+      if result.used.allows(figures) {
         every fact: Fact {
           every amount: Amount {
             if is_blank(entered, fact) and amount <= fact.most {
@@ -71,7 +71,7 @@ pub fn Findings.of(entered: Assessment) -> Findings {
   }
 
   seen = Survey.of(entered.sightings)
-  known = Estimates {
+  used = Estimates {
     population: entered.population,
     decline: entered.decline,
     range: evidence.combine(:range, entered.range, seen.range, entered.is_survey_complete),
@@ -80,12 +80,12 @@ pub fn Findings.of(entered: Assessment) -> Findings {
   }
 
   Findings {
-    estimates: known,
+    used,
     seen,
-    best: verdict.best_category(entered.criteria, known),
-    span: verdict.plausible_span(entered.criteria, known),
-    met: verdict.criteria_met(entered.criteria, known),
-    unknowns: unknowns.ranked(entered.criteria, known),
+    best: verdict.best_category(entered.criteria, used),
+    span: verdict.plausible_span(entered.criteria, used),
+    met: verdict.criteria_met(entered.criteria, used),
+    unknowns: unknowns.ranked(entered.criteria, used),
   }
 }
 

@@ -3,13 +3,13 @@ fn assessed(sightings: [Sighting], rules: [Criterion]) -> Findings {
 }
 
 test "with no figures typed, the high ones are known only once the survey is complete" {
-  blank = Findings.of(Assessment { is_survey_complete: each(true, false) }).estimates
+  blank = Findings.of(Assessment { is_survey_complete: each(true, false) }).used
   expect blank.range == Estimate {} and blank.squares == Estimate {}
 
   entered = Assessment { sightings: sighting.parse_lines("0, 0\n0, 1\n1, 1\n1, 0\n1, 0") }
-  expect Findings.of(entered).estimates.range == Estimate { low: 12_364, best: 12_364 }
+  expect Findings.of(entered).used.range == Estimate { low: 12_364, best: 12_364 }
 
-  complete = Findings.of(Assessment { ..entered, is_survey_complete: true }).estimates
+  complete = Findings.of(Assessment { ..entered, is_survey_complete: true }).used
   expect complete.range == Estimate { low: 12_364, best: 12_364, high: 12_364 }
   expect complete.squares == Estimate { low: 4, best: 4, high: 4 }
 }
@@ -32,9 +32,9 @@ test "if both facts clash with the sightings, the range is named" {
 test "another sighting never widens the span" (first: Sighting, others: List<Sighting>) {
   var sightings: List<Sighting> = [first]
   for another in others {
-    known = assessed(sightings, []).estimates
+    used = assessed(sightings, []).used
     rules = [Fact.range, Fact.squares].map(fact => {
-      Criterion.parse("X CR {fact.name} < {known.get(fact).low else panic("it was seen")}")
+      Criterion.parse("X CR {fact.name} < {used.get(fact).low else panic("it was seen")}")
     })
 
     expect assessed(sightings, rules).span.text() == "LC"

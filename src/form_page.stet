@@ -28,8 +28,8 @@ pub fn show(edit app: App) {
   text_row("Survey complete", completeness, is_selected: app.row is :survey)
   ui.label("")
   text_row("Seen", seen_text(app), is_selected: false)
-  estimate_row("Range used", :range, app.findings.estimates.range, none)
-  estimate_row("Squares used", :squares, app.findings.estimates.squares, none)
+  estimate_row("Range used", :range, app.findings.used.range, none)
+  estimate_row("Squares used", :squares, app.findings.used.squares, none)
   handle_keys(edit app)
 }
 

@@ -50,21 +50,15 @@ pub fn Report.of(found: Findings) -> Report {
 fn citation(found: Findings, rule: Criterion) -> Text {
   claim cites(result, rule)
 
-  used = Fact.all.filter(fact => rule.conditions.any(condition => condition.fact == fact))
-  "{rule.text()} ({used.map(fact => evidence(found, fact)).join("; ")})"
+  tested = Fact.all.filter(fact => rule.conditions.any(condition => condition.fact == fact))
+  "{rule.text()} ({tested.map(fact => cited_figure(found, fact)).join("; ")})"
 }
 
 // Where the best figure is blank, it's the mild bound that meets a criterion.
-fn evidence(found: Findings, fact: Fact) -> Text {
-  if found.estimates.get(fact).best is some(best) {
-    return "{fact.name} {quoted(found, fact, best)}"
-  }
+fn cited_figure(found: Findings, fact: Fact) -> Text {
+  if found.used.get(fact).best is some(best) { return "{fact.name} {quoted(found, fact, best)}" }
 
-  bound = if fact.is_worse_when_high {
-    found.estimates.get(fact).low
-  } else {
-    found.estimates.get(fact).high
-  }
+  bound = if fact.is_worse_when_high { found.used.get(fact).low } else { found.used.get(fact).high }
 
   amount = bound else return "whatever the {fact.name}"
   "{fact.name} {if fact.is_worse_when_high { "at least" } else { "at most" }} {quoted(found, fact, amount)}"
@@ -99,11 +93,11 @@ pub fn unknown_text(found: Findings, unknown: Unknown) -> Text {
 // Says what isn't known about a fact.
 fn gap(found: Findings, unknown: Unknown) -> Text {
   fact = unknown.fact
-  match (found.estimates.get(fact).low, found.estimates.get(fact).high) {
+  match (found.used.get(fact).low, found.used.get(fact).high) {
     (some(low), some(high)) => "{fact.with_unit(low)} to {fact.with_unit(high)}"
     (some(_), none) => "no high figure"
     (none, some(_)) => "no low figure"
-    (none, none) => if found.estimates.get(fact).best is none {
+    (none, none) => if found.used.get(fact).best is none {
       "unknown"
     } else {
       "no low or high figure"

@@ -32,7 +32,7 @@ pub fn Survey.of(sightings: [Sighting]) -> Survey {
 }
 
 // Another sighting in an occupied square leaves the number of squares alone.
-pub proof fn a_repeat_changes_no_figure(
+pub proof fn a_repeat_keeps_the_number_of_squares(
   sightings: [Sighting],
   with_repeat: [Sighting],
   repeat: Sighting,

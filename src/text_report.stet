@@ -70,8 +70,8 @@ fn survey_figures(entered: Assessment, sightings: Size, found: Findings) -> List
     "Sightings: {sightings.with_commas()}",
     "Range seen: {found.seen.range.map(km2 => Fact.range.with_unit(km2)) else "unknown"}",
     "Squares seen: {Fact.squares.format_or_unknown(found.seen.squares)}",
-    estimate_line("Range used", :range, found.estimates.range),
-    estimate_line("Squares used", :squares, found.estimates.squares),
+    estimate_line("Range used", :range, found.used.range),
+    estimate_line("Squares used", :squares, found.used.squares),
   ]
 }
 

@@ -39,11 +39,11 @@ test "a deletion or a mark that's refused says so until the next key, and isn't 
   switch = go_to(6, 0) + " "
   refusal = "Refused. The sightings would give a range of 8 km², below your low figure of 100."
   (complete, text) = after_typing([switch, "s", each("d", "dd", delete)], start)
-  expect complete.findings.estimates.range == Estimate { low: 181, best: 181, high: 181 }
+  expect complete.findings.used.range == Estimate { low: 181, best: 181, high: 181 }
   expect complete.assessment.sightings.size == 3 and words_on(text).contains(refusal)
 
   (deleted, _) = after_typing([switch, "sd"], complete)
-  expect deleted.findings.estimates.range == start.assessment.range
+  expect deleted.findings.used.range == start.assessment.range
 
   (marked, shown) = after_typing([switch], deleted)
   expect marked.assessment == deleted.assessment and words_on(shown).contains(refusal)
