@@ -3,6 +3,7 @@ import system { Setting }
 import extra/term_ui as ui
 import ./app { App }
 import ./file_format
+import ./findings { Findings }
 import ./status_line { Reply }
 import ./storage { Ownership }
 import ./text_report
@@ -61,6 +62,8 @@ fn Window.save(edit self) {
     @app.saving == old @app.saving
   }
 
+  // This is the App's own claim, which encode needs.
+  prove Findings.of(@app.assessment) returns fresh and identical(@app.findings.value, fresh)
   storage.save("{@file}", edit @ownership, @app.assessment, @app.findings)
   @app.saving = :saved
 }
