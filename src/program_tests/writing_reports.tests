@@ -21,6 +21,19 @@ fn frog_with_sightings() -> HostProcess {
   running
 }
 
+test "the first assessment in README.md runs as it's shown" with scenarios {
+  on_a_machine(() => {
+    running = start()
+    press(running, "Frog\r200\r900\r1200\r5\r8\r9\rsa{three_places.join("\ra")}\r", "3 sightings")
+    expect screen(running).contains("NT to EN     lc  ══NT═══[VU]═══EN══  cr")
+    expect screen(running).contains("Population (200 to 1,200) could give NT to EN by itself")
+    expect write_as_text(running, "").starts_with(
+      "Species: Frog\nBest category: Vulnerable (VU) under D\nPlausible span: NT to EN\n"
+    )
+    expect quit(running) == 0 and names_in_folder() == ["frog.json", "frog.txt"]
+  })
+}
+
 test "w writes the report beside the assessment, without its places" with scenarios {
   on_a_machine(() => {
     running = frog_with_sightings()
