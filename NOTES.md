@@ -38,12 +38,11 @@ There are none.
   best and high out of order is refused.
 - A blank low or high figure is unbounded, so a best figure alone doesn't narrow the span. Where a
   best figure is blank, a bound can still meet a criterion: at most 200 is fewer than 250.
-- If no criterion is met, but one could be once a blank best figure is filled in, the best category
-  is Data Deficient.
-- Unknowns that change the category with the other facts at their best estimates come first. (A
-  blank best estimate is taken at its mild end for this.) Next, they go by how many categories they
-  cross, how severe a one they reach, and how many of their figures are blank. Ties keep the form's
-  order.
+- An unknown acts "by itself" if it changes the category with the other facts at their best
+  estimates, or at their mildest where those are blank. It quotes the mildest and the worst category
+  that it gives there. Any other quotes the widest swing that it has for any plausible figures.
+- Unknowns that act by themselves come first. Next, they go by how many categories they cross, how
+  severe a one they reach, and how many of their figures are blank. Ties keep the form's order.
 - A new assessment's criteria follow the Red List's A2, B1, B2, C1 and D, with one decline figure
   and Near Threatened thresholds of our own. B1 and B2 need at most 1 location for CR, 5 for EN, 10
   for VU and 15 for NT.
@@ -76,8 +75,8 @@ There are none.
   is half a percent, and `-35` or `<250` is refused whole. `d` and `=` aren't commands on the name.
 - Accepting the name or a figure moves the cursor to the next figure that's typed. It stays on the
   last, which is the locations' high figure.
-- A prompt's text is read as it's shown. The Tab key types nothing there, though a tab can be
-  pasted, and a line break that's pasted into a prompt of one line becomes a space.
+- A prompt's text is read as it's shown, and stays there if it's refused. The Tab key types nothing
+  there, though a tab can be pasted. A line break pasted into a prompt of one line becomes a space.
 - The form cuts off a figure of 10 billion or more with "…". Enter shows all of it, and it's
   assessed and saved in full.
 - A notice gives the action and the values that went, or the number of sightings if undo removes

@@ -47,14 +47,18 @@ is below 1,000, which is criterion D. Its low and high figures allow anything fr
 
 ## Criteria
 
-A criterion is a code, a category (NT, VU, EN or CR), and conditions that all have to hold. The most
-severe category of any criterion that's met wins. You can edit them on the Criteria page.
+A criterion is a code, a category (NT, VU, EN or CR), and conditions that all have to hold:
 
     C1 EN population < 2500 and decline >= 20
 
 A condition is about one of five facts. `decline` (%) takes `>` or `>=`. The others take `<` or
 `<=`: `population`, the enclosing `range` (km²), the occupied 2 × 2 km `squares`, and `locations`,
 which are areas that one threat could wipe out.
+
+The most severe category of any criterion that's met wins. If none is met, but one could be once a
+blank best figure is filled in, the best category is Data Deficient (DD). The Criteria page lets you
+edit them, and gives each a status. It's "certainly met" if all plausible figures meet it, "met" if
+the best ones do, "ruled out" if none do, and otherwise "could be met".
 
 ## Keys
 
@@ -129,7 +133,7 @@ NOTES.md has the finer rules.
   Report page. Its text is the same wherever the sightings were, so long as they give the same
   count, range and squares. It counts as written only if the write succeeded.
 - **Only saving and `w` change files,** and `w` writes the report only after its check for a change
-  by something else has passed.
+  by something else has passed. That the check finds such a change is only tested.
 
 The proofs have these limits:
 
@@ -145,10 +149,11 @@ The proofs have these limits:
 - The tests cover which square a sighting is in, and the measured area. They check only to within
   0.001 km² that another sighting doesn't shrink it, and rounding can take 1 km² off the range.
 - They cover reading and writing text: that valid input is accepted, that a sighting needs exactly
-  two columns, and that a saved assessment reads back the same.
-- They cover the standard criteria, the keys and the screen, that a deletion or a blanking shows its
-  notice, and the wording of notices, refusals, citations and the text report. Generated edits are
-  compared with a plain sheet of figures.
+  two columns, that a saved assessment reads back the same, and joining the report's lines.
+- They cover the standard criteria, the codes after "under", the figures that a citation quotes, and
+  the wording of unknowns, notices and refusals.
+- They cover the keys and the screen, and that a deletion or a blanking shows its notice. Generated
+  edits are compared with a plain sheet of figures.
 - They run the program on a simulated disk, with crashes, a full disk, outside edits and two
   windows. That checks that a change is saved, that opening an older file doesn't rewrite it, and
   that neither a save nor `w` overwrites anybody else's work.
