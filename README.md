@@ -57,8 +57,8 @@ which are areas that one threat could wipe out.
 
 The most severe category of any criterion that's met wins. If none is met, but one could be once a
 blank best figure is filled in, the best category is Data Deficient (DD). The Criteria page lets you
-edit them, and gives each a status. It's "certainly met" if all plausible figures meet it, "met" if
-the best ones do, "ruled out" if none do, and otherwise "could be met".
+edit the criteria, and gives each a status. It's "certainly met" if all plausible figures meet it,
+"met" if the best ones do, "ruled out" if none do, and otherwise "could be met".
 
 ## Keys
 
